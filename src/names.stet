@@ -1,0 +1,64 @@
+// Paths inside the practice folder, such as "archive/report.txt". The folder itself is "".
+
+import printf
+
+pub fn last_name(path: Str) -> Str {
+  (_, name) = path.cut_last('/')
+  name else path
+}
+
+pub fn parent(path: Str) -> Str {
+  (folder, name) = path.cut_last('/')
+  if name is none { "" } else { folder }
+}
+
+pub fn join(folder: Str, name: Str) -> Text {
+  if folder.is_empty() { name } else { "{folder}/{name}" }
+}
+
+// A student can put anything in a name, including a terminal's escape codes.
+pub fn quoted(path: Str) -> Text { "'{printf.replace_control_chars(path)}'" }
+
+const temporary_prefixes: List<Text> = [
+  ".#",               // Emacs's lock
+  ".~lock.",          // LibreOffice's lock
+  ".goutputstream-",  // GNOME's editors
+  // NFS and FUSE keep a deleted file under these names for as long as it's open.
+  ".nfs",
+  ".fuse_hidden",
+]
+
+const temporary_suffixes: List<Text> = [
+  "~",      // a backup by Vim, Emacs, nano and others
+  ".save",  // nano's emergency copy
+  ".kate-swp",
+  "___jb_tmp___",  // JetBrains
+  "___jb_old___",
+  ".vsctmp",  // VS Code
+  ".bck",     // Helix
+  ".crswap",  // editors that run in Chrome
+]
+
+// Whether an editor would give this name to a swap, backup, lock or draft file. It leaves out .tmp
+// and .bak, which people choose for themselves.
+pub fn is_editor_temporary(path: Str) -> Bool {
+  name = last_name(path)
+  temporary_prefixes.any(prefix => name.starts_with(prefix))
+    or temporary_suffixes.any(suffix => name.ends_with(suffix))
+    or (name.starts_with("#") and name.ends_with("#"))
+    or is_vim_temporary(name)
+    or is_numbered_nano_copy(name)
+}
+
+// Vim's swap files count down from .NAME.swp. It also tests whether it may write in a folder by
+// creating 4913, or if that's taken 5036, and so on.
+fn is_vim_temporary(name: Str) -> Bool {
+  if name is "4913" | "5036" | "5159" { return true }
+  (_, some(extension)) = name.cut_last('.') else return false
+  name.starts_with(".") and extension.bytes is ['s', 'w', 'a'..='z'] | ['s', 'w', 'p', 'x']
+}
+
+fn is_numbered_nano_copy(name: Str) -> Bool {
+  (stem, some(number)) = name.cut_last('.') else return false
+  stem.ends_with(".save") and number.parse_digits(10) is not none
+}

@@ -1,0 +1,64 @@
+// What the practice folder holds at one moment.
+
+import ./names
+
+// Says which file a name stands for. Hard links share an identity, and a copy has its own. Linux
+// reuses the number of a deleted inode, so the time of birth is kept too where it can be read.
+pub data Identity { device: Int, inode: Int, born: Int? = none }
+
+pub fn Identity.is_same_file(self, other: Identity) -> Bool {
+  @device == other.device
+    and @inode == other.inode
+    and (@born is none or other.born is none or @born == other.born)
+}
+
+// `other` is for a file that's binary, or far longer than any lesson's.
+pub type Contents = text(Text) | other | unreadable
+
+// Where a symbolic link ends up, once every link on the way has been followed.
+pub type Destination = inside(Text) | outside | nowhere
+
+pub type Kind = file(Contents) | folder | symlink(target: Text, destination: Destination) | special
+
+pub data Entry { identity: Identity, mode: Int, kind: Kind }
+
+pub fn Entry.text(self) -> Str? {
+  if @kind is :file(:text(text)) { text[..] } else { none }
+}
+
+// `is_partial` means that some folder couldn't be read, so there may be more entries.
+pub data Snapshot { entries: Map<Text, Entry> = Map(), is_partial: Bool = false }
+
+const max_links_followed = 40  // as in Linux
+
+// Follows `path` as the system would. An absolute target counts as outside, wherever it points.
+pub fn Snapshot.resolve(self, path: Str) -> Destination {
+  var reached = "", remaining = components_backward(path), links_followed = 0
+  while remaining.pop() is some(name) {
+    if name is "" | "." { continue }
+    if name == ".." {
+      if reached.is_empty() { return :outside }
+      reached = names.parent(reached)
+      continue
+    }
+
+    next = names.join(reached, name)
+    entry = @entries.get(next) else return :nowhere
+    match entry.kind {
+      :folder => reached = next
+      :file(_) | :special => return if remaining.is_empty() { :inside(next) } else { :nowhere }
+      :symlink(target, _) => {
+        if target.starts_with("/") { return :outside }
+        if links_followed == max_links_followed { return :nowhere }
+        links_followed += 1
+        remaining.append(components_backward(target))
+      }
+    }
+  }
+
+  :inside(reached)
+}
+
+fn components_backward(path: Str) -> List<Text> {
+  path.split('/').map(name => copy name).reversed()
+}

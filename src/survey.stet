@@ -1,0 +1,83 @@
+// Reads a folder into a Snapshot. It follows no link, and opens nothing but regular files.
+
+import file_details
+import io
+import system
+import unix { FileInfo }
+import ./snapshots { Contents, Entry, Identity, Kind, Snapshot }
+
+// Every lesson's files are much shorter than this, so a longer one can't match a goal.
+pub const max_text_bytes = 4096
+
+// Surveys the folder `name` in `parent`. If that's no longer a folder, it counts as empty.
+pub fn take_snapshot(parent: io.Folder, name: Str) -> Snapshot {
+  var snapshot = Snapshot {}
+  add_entries(edit snapshot, parent.subfolder(name)) catch e { note_failure(edit snapshot, e) }
+
+  for path in snapshot.entries.keys() {
+    if snapshot.entries[path].kind is :symlink(target, _) {
+      kind = Kind.symlink(target, snapshot.resolve(path))
+      snapshot.entries[path].kind = kind
+    }
+  }
+
+  snapshot
+}
+
+fn add_entries(edit snapshot: Snapshot, folder: io.Folder) {
+  listed = folder.walk(_ => true, on_failure: (_, e) => note_failure(edit snapshot, e))
+  for item in listed {
+    found = read_entry(folder, item.name) catch e {
+      note_failure(edit snapshot, e)
+      continue
+    }
+
+    if found is some(entry) { snapshot.entries[item.name] = entry }
+  }
+}
+
+// Passes on any failure that the student's own work doesn't explain.
+fn note_failure(edit snapshot: Snapshot, failure: io.Error) {
+  match failure.reason {
+    // The name was removed or replaced meanwhile. The watch reports that, and we survey again.
+    :missing | :not_folder | :is_folder | :not_file | :link => {}
+    :denied | :busy | :changed => snapshot.is_partial = true
+    else => fail failure
+  }
+}
+
+fn read_entry(folder: io.Folder, path: Str) -> Entry? {
+  metadata = try file_details.metadata_in(folder, path)
+  var identity = Identity { device: metadata.device, inode: metadata.inode }
+  kind: Kind = match metadata.kind {
+    :folder => :folder
+    :link => :symlink(system.decode_file_name(file_details.link_target_in(folder, path)), :nowhere)
+    :file => {
+      file = folder.open(path) catch io.Error { reason: :denied, .. } {
+        return Entry { identity, mode: metadata.mode, kind: :file(:unreadable) }
+      }
+
+      identity = identity_of(file)
+      :file(read_contents(file))
+    }
+    :pipe | :socket | :char_device | :block_device | :unknown => :special
+  }
+
+  Entry { identity, mode: metadata.mode, kind }
+}
+
+fn read_contents(file: io.File) -> Contents {
+  bytes = file.read_all(max_text_bytes) catch io.Error { reason: :too_large, .. } { return :other }
+  if bytes.utf8() is some(text) { :text(text) } else { :other }
+}
+
+pub fn identity_of(file: io.File) -> Identity {
+  stat = file.stat()
+  born = match FileInfo.id_of(file.handle) {
+    :ok(details) => details.created
+    :unsupported => none
+    :failed(reason) => fail file.error(reason)
+  }
+
+  Identity { device: stat.device, inode: stat.inode, born }
+}
