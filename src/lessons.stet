@@ -1,0 +1,50 @@
+// What a lesson is made of. The lessons themselves are in catalog.stet.
+
+import ./names { quoted }
+
+// A file that the practice folder starts with. `also_at` lists its other hard links.
+pub data Seed { path: Text, text: Text, mode: Int = 0o644, also_at: List<Text> = [] }
+
+// What a goal asks of its path.
+pub type Want =
+  | folder
+  | absent
+  | original(Seed)       // that very file, with its contents unchanged
+  | contents_of(Seed)    // any regular file with those contents
+  | line(Text)           // a regular file with this one line, which the student types
+  | hard_link_to(Text)   // the same file as the one at that path
+  | separate_from(Text)  // not the same file as the one at that path
+  | symlink_to(Text)     // a relative symbolic link that leads to that path
+  | mode(Int)
+
+pub data Goal { path: Text, want: Want }
+
+// A rule about how the goal is reached, which the final state can't show.
+pub type Limit = no_copies | max_moves(Size) | always_whole(path: Text)
+
+pub data Lesson {
+  name: Text,
+  title: Text,
+  task: Text,
+  folders: List<Text> = [],
+  files: List<Seed>,
+  goals: List<Goal>,
+  limits: List<Limit> = [],
+}
+
+pub const folder_mode = 0o755
+
+pub fn Limit.statement(self) -> Text {
+  match self {
+    :no_copies => "Don't copy any file."
+    :max_moves(most) => "Use at most {most} moves."
+    :always_whole(path) => "{quoted(path)} must never be missing or be written to in place."
+  }
+}
+
+// All that the student will be judged by.
+pub fn Lesson.briefing(self) -> Text {
+  var text = "{@title}\n\n{@task}\n\nLimits:\n"
+  for limit in @limits { text.add("- {limit.statement()}\n") }
+  text + "- Keep the other files' names and contents, and leave nothing extra behind.\n"
+}
