@@ -16,6 +16,29 @@ pub fn join(folder: Str, name: Str) -> Text {
   if folder.is_empty() { name } else { "{folder}/{name}" }
 }
 
+// Removes `path` and all that's below it from a map. Each value is returned with the rest of its
+// path, which is "" for `path` itself and otherwise starts with a slash.
+pub fn take_tree<T: Owned>(
+  edit map: Map<Text, T>,
+  path: Str,
+  may_be_folder: Bool,
+) -> List<(Text, T)> {
+  var suffixes: List<Text> = [""], tree = List<(Text, T)>()
+  if may_be_folder {
+    for key, _ in map {
+      if key.strip_prefix(path) is some(suffix) and suffix.starts_with("/") {
+        suffixes.push(suffix)
+      }
+    }
+  }
+
+  for suffix in take suffixes {
+    if map.swap_remove(path + suffix) is some(value) { tree.push((suffix, value)) }
+  }
+
+  tree
+}
+
 // A student can put anything in a name, including a terminal's escape codes.
 pub fn quoted(path: Str) -> Text { "'{printf.replace_control_chars(path)}'" }
 
