@@ -1,0 +1,90 @@
+// Gathers changes into bursts, each with a snapshot that was taken while the folder was still. So a
+// command that's halfway done, such as an editor's save, isn't judged.
+
+import file_watch
+import io
+import system
+import tasks
+import unix { Change }
+import ./names
+import ./practice
+import ./snapshots { Snapshot }
+import ./survey
+
+// How often to look when nothing is reported. inotify misses some changes, such as a write through
+// a hard link that's outside the folder.
+const poll_interval = 1s
+
+// A pause this long ends a burst.
+const quiet_time = 200ms
+
+// If the folder has no such pause for this long, we try for a snapshot between two changes.
+const patience = 2s
+
+// A change can be seen slightly before it's reported, so a snapshot is trusted only after this.
+const report_delay = 50ms
+
+// Beyond this, a burst's changes are dropped and count as missed, as when the kernel's queue fills.
+const max_burst_changes = 100_000
+
+pub data Burst { changes: List<Change>, after: Snapshot, has_missed_events: Bool }
+
+pub type Observer {
+  watch: file_watch.TreeWatch,
+  pending: List<Change> = [],
+  has_missed_events: Bool = false,
+}
+
+// It watches the folder above the practice folder, and so outlives an `rm -r` of that.
+pub fn Observer.start(home: Path) -> Observer {
+  Observer { watch: file_watch.watch_tree(home, []) }
+}
+
+// Returns within a few seconds. It returns none if the folder hasn't been still, and then keeps the
+// changes for the next call.
+pub fn Observer.next(edit self, home: io.Folder) -> Burst? {
+  if @wait_for_activity(poll_interval) {
+    deadline = Clock.monotonic() + patience
+    while Clock.monotonic() < deadline and @wait_for_activity(quiet_time) {}
+  }
+
+  after = survey.take_snapshot(home, practice.folder_name)
+  if @wait_for_activity(report_delay) { return none }
+  Burst {
+    changes: replace(edit @pending, []),
+    after,
+    has_missed_events: replace(edit @has_missed_events, false),
+  }
+}
+
+fn Observer.wait_for_activity(edit self, time: Duration) -> Bool {
+  tasks.limit_waits(time, () => {
+    var is_active = false
+    while not is_active and @watch.next() is some(changes) {
+      for change in take changes {
+        if @record(change) { is_active = true }
+      }
+    }
+
+    is_active
+  })
+}
+
+// Returns whether the change could make a snapshot out of date.
+fn Observer.record(edit self, take change: Change) -> Bool {
+  if change.kind is :events_lost or @pending.size == max_burst_changes {
+    @has_missed_events = true
+    @pending.clear()
+    return true
+  }
+
+  name = change.name.strip_prefix("{practice.folder_name}/") else return false
+  if change.kind is :unreadable { @has_missed_events = true }
+
+  // An editor may write to its swap file at every keystroke.
+  is_write = change.kind is :written | :closed_after_write
+  if is_write and names.is_editor_temporary(system.decode_file_name(name)) { return false }
+
+  @pending.push(Change { ..change, name })
+  true
+}
