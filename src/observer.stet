@@ -80,10 +80,12 @@ fn Observer.record(edit self, take change: Change) -> Bool {
 
   name = change.name.strip_prefix("{practice.folder_name}/") else return false
   if change.kind is :unreadable { @has_missed_events = true }
+  if change.kind is :closed_after_write { return false }
 
   // An editor may write to its swap file at every keystroke.
-  is_write = change.kind is :written | :closed_after_write
-  if is_write and names.is_editor_temporary(system.decode_file_name(name)) { return false }
+  if change.kind is :written and names.is_editor_temporary(system.decode_file_name(name)) {
+    return false
+  }
 
   @pending.push(Change { ..change, name })
   true

@@ -1,0 +1,67 @@
+import io
+import system { Disks, FakeDisk }
+import unix { FakeWatch }
+import ./lessons { Lesson, Seed }
+import ./observer { Observer }
+import ./practice
+import ./student
+import ./survey
+
+with Fs, Disk, Disks, FileInfo, FileControl = FakeDisk.new(), Watch = FakeWatch.new()
+
+// Runs the commands as one burst, in a folder that has a, b and d/c.
+fn steps_of(commands: Str) -> List<Step> {
+  files = ["a", "b", "d/c"].map(path => Seed { path, text: "This is {path}.\n" })
+  lesson = Lesson { name: "", title: "", task: "", folders: ["d"], files, goals: [] }
+  home = io.Folder.open_or_create("home")
+  known = practice.build(home, lesson)
+  var watcher = Observer.start("home")
+  before = survey.take_snapshot(home, practice.folder_name)
+
+  student.run(commands)
+  burst = watcher.next(home) else panic("the folder is still")
+  replayed = replay(before, events.from_changes(burst.changes, burst.after), known)
+  replayed.steps
+}
+
+test "a move, a copy and the two kinds of link are told apart" {
+  expect steps_of("mv a d/a") == [:moved("a", "d/a")]
+  expect steps_of("cp a d/a") == [:made("d/a", :copy_of("a"))]
+  expect steps_of("ln a d/a") == [:made("d/a", :hard_link_to("a"))]
+  expect steps_of("ln -s ../a d/a") == [:made("d/a", :symlink_to("../a"))]
+  expect steps_of("touch x; touch y") == [:made("x", :new_file), :made("y", :new_file)]
+}
+
+test "a deletion says what's left of the file" {
+  expect steps_of("rm a") == [:deleted("a")]
+  expect steps_of("cp a x; rm a") == [:made("x", :copy_of("a")), :deleted_after_copy("a", "x")]
+  expect steps_of("ln a x; rm a") == [:made("x", :hard_link_to("a")), :unlinked("a", "x")]
+}
+
+test "the ways to replace a file are told apart" {
+  expect steps_of("mv a b") == [:moved_over("a", "b")]
+  expect steps_of("cp a b") == [:overwrote("b", "a")]
+  expect steps_of("rm b; mv a b") == [:deleted("b"), :moved("a", "b")]
+  expect steps_of("cp a b; mv a b") == [:edited("b"), :moved_over("a", "b")]
+  expect steps_of("mv-out a; mv-in b") == [:moved_out("a"), :replaced("b", :outside)]
+}
+
+test "quick moves are each a step" {
+  expect steps_of("mv a t; mv b a; mv t b")
+    == [:moved("a", "t"), :moved("b", "a"), :moved("t", "b")]
+  expect steps_of("mv a t; mv t a") == [:moved("a", "t"), :moved("t", "a")]
+  expect steps_of("exchange a b") == [:swapped("b", "a")]
+}
+
+test "a change to a file is one step, however many writes and names it has" {
+  expect steps_of("write a one; append a two") == [:edited("a")]
+  expect steps_of("ln a x; append a two; append x three")
+    == [:made("x", :hard_link_to("a")), :edited("a")]
+  expect steps_of("append a two; cp a x") == [:edited("a"), :made("x", :copy_of("a"))]
+  expect steps_of("chmod 600 a; chmod 644 b") == [:changed_mode("a", 0o644, 0o600)]
+}
+
+test "a new hard link doesn't hide a change to its file" {
+  expect steps_of("ln a x; append a two; chmod 600 a")
+    == [:made("x", :hard_link_to("a")), :edited("a"), :changed_mode("a", 0o644, 0o600)]
+}

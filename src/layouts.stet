@@ -1,0 +1,63 @@
+// The practice folder partway through a burst, as far as its events tell.
+
+import ./names
+import ./snapshots { Entry, Identity, Snapshot }
+
+// The two indexes keep a burst of thousands of files quick. They list every path that has matched
+// during the burst, so what they give is checked against `entries`.
+pub type Layout {
+  pub readonly entries: Map<Text, Entry> = Map(),
+  paths_by_inode: Map<Int, List<Text>> = Map(),
+  paths_by_text: Map<Text, List<Text>> = Map(),
+}
+
+pub fn Layout.of(snapshot: Snapshot) -> Layout {
+  var layout = Layout {}
+  for path, entry in snapshot.entries { layout.put(path, entry) }
+  layout
+}
+
+pub fn Layout.put(edit self, path: Str, take entry: Entry) {
+  if not names.is_editor_temporary(path) {
+    @paths_by_inode.get_or_insert(entry.identity.inode, []).push(path)
+
+    // An empty file is no sign of a copy.
+    if entry.text() is some(text) and not text.is_empty() {
+      @paths_by_text.get_or_insert(text, []).push(path)
+    }
+  }
+
+  @entries[path] = entry
+}
+
+// Records a change to a file under each of its names.
+pub fn Layout.update(edit self, entry: Entry) {
+  indexed = Set.of(@paths_by_inode.get(entry.identity.inode) else return)
+  for path in indexed {
+    if @is_name_of(path, entry.identity) { @put(path, entry) }
+  }
+}
+
+pub fn Layout.remove(edit self, path: Str) -> Entry? { @entries.swap_remove(path) }
+
+pub fn Layout.take_tree(edit self, path: Str, may_be_folder: Bool) -> List<(Text, Entry)> {
+  names.take_tree(edit @entries, path, may_be_folder)
+}
+
+pub fn Layout.put_tree(edit self, path: Str, take tree: List<(Text, Entry)>) {
+  for (suffix, entry) in take tree { @put(path + suffix, entry) }
+}
+
+fn Layout.is_name_of(self, path: Str, identity: Identity) -> Bool {
+  @entries.get(path) is some(entry) and entry.identity.is_same_file(identity)
+}
+
+// This and `path_with_text_of` leave out editors' temporary files.
+pub fn Layout.name_of(self, identity: Identity) -> Text? {
+  (try @paths_by_inode.get(identity.inode)).first_where(path => @is_name_of(path, identity))
+}
+
+pub fn Layout.path_with_text_of(self, entry: Entry) -> Text? {
+  text = try entry.text()
+  (try @paths_by_text.get(text)).first_where(path => @entries.get(path)?.text() == text)
+}

@@ -1,0 +1,63 @@
+// What a student did, in the terms that the course teaches.
+
+import ./names { quoted }
+
+// Where a new name's file came from.
+pub type Origin =
+  | new_file
+  | new_folder
+  | copy_of(Text)
+  | hard_link_to(Text)
+  | symlink_to(Text)
+  | outside
+
+pub type Step =
+  | made(path: Text, Origin)
+  | replaced(path: Text, Origin)  // with no moment at which the name was missing
+  | moved(from: Text, to: Text)
+  | moved_over(from: Text, to: Text)
+  | moved_out(path: Text)
+  | swapped(path: Text, other: Text)
+  | edited(path: Text)
+  | overwrote(path: Text, source: Text)
+  | changed_mode(path: Text, from: Int, to: Int)
+  | deleted(path: Text)
+  | deleted_after_copy(path: Text, duplicate: Text)
+  | unlinked(path: Text, remaining: Text)
+
+// Completes a sentence that begins with "You".
+pub fn Step.describe(self) -> Text {
+  match self {
+    :made(path, :copy_of(source)) => "copied {quoted(source)} to {quoted(path)}"
+    :made(path, :outside) => "moved {quoted(path)} in from outside the practice folder"
+    :made(path, origin) => "made {quoted(path)}, {origin.describe()}"
+    :replaced(path, origin) => "replaced {quoted(path)} in one step with {origin.describe()}"
+    :moved(from, to) => "moved {quoted(from)} to {quoted(to)}"
+    :moved_over(from, to) => "moved {quoted(from)} onto {quoted(to)}, replacing it in one step"
+    :moved_out(path) => "moved {quoted(path)} out of the practice folder"
+    :swapped(path, other) => "exchanged {quoted(path)} and {quoted(other)} in one step"
+    :edited(path) => "wrote to {quoted(path)} in place"
+    :overwrote(path, source) => "copied {quoted(source)} into {quoted(path)}, writing it in place"
+    :changed_mode(path, from, to) => {
+      "changed the mode of {quoted(path)} from {from.to_radix(8, 3)} to {to.to_radix(8, 3)}"
+    }
+    :deleted(path) => "deleted {quoted(path)}"
+    :deleted_after_copy(path, duplicate) => {
+      "deleted {quoted(path)} and kept {quoted(duplicate)}: a copy and a deletion, not a move"
+    }
+    :unlinked(path, remaining) => {
+      "removed the name {quoted(path)}, and its file lives on as {quoted(remaining)}"
+    }
+  }
+}
+
+fn Origin.describe(self) -> Text {
+  match self {
+    :new_file => "a new file"
+    :new_folder => "a new folder"
+    :copy_of(source) => "a copy of {quoted(source)}"
+    :hard_link_to(other) => "a hard link to {quoted(other)}"
+    :symlink_to(target) => "a symbolic link to {quoted(target)}"
+    :outside => "something from outside the practice folder"
+  }
+}

@@ -1,0 +1,47 @@
+// Plays a student on the fake disk. Each command makes the calls that its real namesake does.
+import file_details
+import io
+import shlex
+import unix { FileControl }
+
+// Runs commands such as "cp a b; rm a" in home/practice.
+pub fn run(commands: Str) {
+  folder = io.Folder.open_to_edit("home/practice")
+  for command in commands.split(';') {
+    run_one(folder, shlex.split(command) else panic("a quote is left open"))
+  }
+}
+
+fn run_one(folder: io.Folder, words: [Text]) {
+  match words {
+    [] => {}
+    ["mv", from, to] => folder.rename(from, to)
+    ["exchange", from, to] => { _ = folder.swap(from, to) }
+    ["mv-out", from] => folder.rename(from, "parked", into: io.Folder.open_or_create("away"))
+    ["mv-in", to] => io.Folder.open_to_edit("away").rename("parked", to, into: folder)
+    ["cp", from, to] => write(folder, to, folder.read(from))
+    ["ln", from, to] => file_details.make_hard_link_in(folder, from, to)
+    ["ln", "-s", target, at] => folder.with_parent(at, (parent, name) => {
+      if FileControl.any_link_in(target, parent.handle, name) is :failed(reason) { fail reason }
+    })
+    ["rm", path] => folder.remove_tree(path)
+    ["mkdir", path] => folder.make_folders(path)
+    ["touch", path] => write(folder, path, "")
+    ["write", path, line] => write(folder, path, "{line}\n")
+    ["append", path, line] => folder.open_to_write(path).add("{line}\n")
+    ["chmod", digits, path] => {
+      file_details.set_metadata(
+        folder,
+        path,
+        mode: Int(digits.parse_digits(8) else panic("a mode")),
+      )
+    }
+    else => panic("unknown command")
+  }
+}
+
+fn write(folder: io.Folder, path: Str, contents: [u8]) {
+  file = folder.open_to_write(path)
+  file.resize(0)
+  file.add(contents)
+}
