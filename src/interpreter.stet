@@ -2,6 +2,7 @@
 
 import ./events { Event }
 import ./layouts { Layout }
+import ./names { is_editor_temporary }
 import ./originals { Originals }
 import ./snapshots { Entry, Identity, Snapshot }
 import ./steps { Origin, Step }
@@ -12,7 +13,11 @@ pub type Replay {
   layout: Layout,
   // The files whose new contents a step already accounts for. One command may write many times.
   written: Set<Identity> = Set(),
+  // The file that the last step moved out of the way, as an editor does just before it saves.
+  set_aside: SetAside? = none,
 }
+
+type SetAside { path: Text, entry: Entry }
 
 pub fn replay(before: Snapshot, burst: [Event], take known: Originals) -> Replay {
   var state = Replay { originals: known, layout: Layout.of(before) }
@@ -33,9 +38,21 @@ fn Replay.apply(edit self, event: Event) {
   }
 }
 
-fn Replay.tell(edit self, take step: Step) { @steps.push(step) }
+fn Replay.tell(edit self, take step: Step) {
+  @steps.push(step)
+  @set_aside = none
+}
+
+fn Replay.is_original(self, entry: Entry) -> Bool { @originals.seed_of(entry.identity) is not none }
 
 fn Replay.appear(edit self, path: Str, outcome: Entry?, is_from_outside: Bool) {
+  if outcome?.kind != :folder and is_editor_temporary(path) {
+    if outcome is some(temporary) { @layout.put(path, temporary) }
+    return
+  }
+
+  if @try_save(path, outcome) { return }
+
   // A file that came and went within the burst is some tool's scratch file, and not a step.
   entry = outcome else return
   origin: Origin = if is_from_outside { :outside } else { @origin_of(entry) }
@@ -50,31 +67,90 @@ fn Replay.appear(edit self, path: Str, outcome: Entry?, is_from_outside: Bool) {
   }
 }
 
+// Tells the arrival of `outcome` at `path` as an editor's save, if that's what it looks like.
+fn Replay.try_save(edit self, path: Str, outcome: Entry?) -> Bool {
+  was_set_aside = @set_aside?.path == path
+  displaced: Entry? = if was_set_aside { @set_aside?.entry } else { @layout.entries.get(path) }
+  previous = displaced else return false
+  if previous.kind is not :file(_) { return false }
+  if outcome is some(entry) {
+    if not @is_new_version(entry, previous) { return false }
+    @originals.inherit(previous.identity, entry.identity)
+  }
+
+  // The move that made room was part of the save.
+  if was_set_aside { _ = @steps.pop() }
+  @tell(:saved(path))
+
+  // If this version was gone before we looked, the previous one stands in for it.
+  latest = outcome else previous
+  @written.add(latest.identity)
+  @layout.put(path, latest)
+  true
+}
+
+fn Replay.is_new_version(self, entry: Entry, previous: Entry) -> Bool {
+  entry.kind is :file(_) and match @origin_of(entry) {
+    :new_file => true
+    :copy_of(_) => entry.text() == previous.text()
+    :new_folder | :hard_link_to(_) | :symlink_to(_) | :outside => false
+  }
+}
+
 fn Replay.origin_of(self, entry: Entry) -> Origin {
   match entry.kind {
     :folder => :new_folder
     :symlink(target, _) => :symlink_to(target)
     :file(_) | :special => {
       if @layout.name_of(entry.identity) is some(other) { return :hard_link_to(other) }
-      if @originals.seed_of(entry.identity) is not none { return :outside }
+      if @is_original(entry) { return :outside }
       if @layout.path_with_text_of(entry) is some(source) { :copy_of(source) } else { :new_file }
     }
   }
 }
 
 fn Replay.leave(edit self, path: Str, is_folder: Bool) {
-  if not @layout.entries.has(path) { return }
+  entry = @layout.entries.get(path) else return
   _ = @layout.take_tree(path, is_folder)
+  if entry.is_editors(path) { return }
   @tell(:moved_out(path))
+  @set_aside = SetAside { path, entry }
 }
 
 fn Replay.rename(edit self, from: Str, to: Str, is_folder: Bool) {
-  if @layout.entries.has(from) {
-    @tell(if @layout.entries.has(to) { :moved_over(from, to) } else { :moved(from, to) })
+  if not is_folder and @try_finish_draft(from, to) { return }
+  moving = @layout.entries.get(from)
+  if moving is some(entry) {
+    is_backup = entry.is_editors(to)
+    @tell(
+      if @layout.entries.has(to) and not is_backup {
+        :moved_over(from, to)
+      } else {
+        :moved(from, to)
+      }
+    )
+    if is_backup { @set_aside = SetAside { path: from, entry } }
   }
 
   tree = @layout.take_tree(from, is_folder)
   @layout.put_tree(to, tree)
+}
+
+// Editors, `sed -i`, `ln -f` and rsync make a file under a name of their own and then rename it.
+// That's told as if it had been made at its final name.
+fn Replay.try_finish_draft(edit self, from: Str, to: Str) -> Bool {
+  if @layout.entries.get(from) is some(entry) {
+    was_just_made = @steps.last() is some(:made(path, _)) and path == from
+    if was_just_made and @layout.entries.has(to) {
+      _ = @steps.pop()
+    } else if @is_original(entry) or not entry.is_editors(from) {
+      return false
+    }
+  }
+
+  draft = @layout.remove(from)
+  @appear(to, draft, is_from_outside: false)
+  true
 }
 
 fn Replay.exchange(edit self, path: Str, other: Str) {
@@ -87,10 +163,10 @@ fn Replay.exchange(edit self, path: Str, other: Str) {
 
 fn Replay.remove(edit self, path: Str) {
   entry = @layout.remove(path) else return
+  if entry.is_editors(path) { return }
   if @layout.name_of(entry.identity) is some(remaining) {
     @tell(:unlinked(path, remaining))
-  } else if @originals.seed_of(entry.identity) is not none
-      and @layout.path_with_text_of(entry) is some(duplicate) {
+  } else if @is_original(entry) and @layout.path_with_text_of(entry) is some(duplicate) {
     @tell(:deleted_after_copy(path, duplicate))
   } else {
     @tell(:deleted(path))
@@ -99,7 +175,7 @@ fn Replay.remove(edit self, path: Str) {
 
 fn Replay.write(edit self, path: Str, outcome: Entry?) {
   entry = @layout.entries.get(path) else return
-  if not @written.add(entry.identity) { return }
+  if entry.is_editors(path) or not @written.add(entry.identity) { return }
   latest = outcome else return @tell(:edited(path))
   if entry.text() is not none and entry.text() == latest.text() { return }
 
@@ -114,6 +190,7 @@ fn Replay.write(edit self, path: Str, outcome: Entry?) {
 // A new time, owner or count of links isn't a step.
 fn Replay.change_mode(edit self, path: Str, outcome: Entry?) {
   entry = @layout.entries.get(path) else return
+  if entry.is_editors(path) { return }
   if outcome is some(latest) and latest.mode != entry.mode {
     @tell(:changed_mode(path, entry.mode, latest.mode))
     @layout.update(Entry { ..entry, mode: latest.mode })

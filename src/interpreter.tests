@@ -3,6 +3,7 @@ import system { Disks, FakeDisk }
 import unix { FakeWatch }
 import ./lessons { Lesson, Seed }
 import ./observer { Observer }
+import ./pins { Pins }
 import ./practice
 import ./student
 import ./survey
@@ -17,6 +18,8 @@ fn steps_of(commands: Str) -> List<Step> {
   known = practice.build(home, lesson)
   var watcher = Observer.start("home")
   before = survey.take_snapshot(home, practice.folder_name)
+  var held = Pins.new()
+  held.hold(home, before, known)
 
   student.run(commands)
   burst = watcher.next(home) else panic("the folder is still")
@@ -64,4 +67,30 @@ test "a change to a file is one step, however many writes and names it has" {
 test "a new hard link doesn't hide a change to its file" {
   expect steps_of("ln a x; append a two; chmod 600 a")
     == [:made("x", :hard_link_to("a")), :edited("a"), :changed_mode("a", 0o644, 0o600)]
+}
+
+test "an editor's save is one step, with or without a change" {
+  editor = each("vim", "emacs", "idea", "sed")
+  expect steps_of("{editor} d/c {each("", "changed")}") == [:saved("d/c")]
+  expect steps_of("{editor} a one; {editor} a two") == [:saved("a"), :saved("a")]
+  expect steps_of("cp a x; {editor} a") == [:made("x", :copy_of("a")), :saved("a")]
+}
+
+test "temporary files aren't steps" {
+  expect steps_of("cp a a~; chmod 600 a~; touch .a.swp; ln -s me@1 .#a; mv a~ b~; rm .a.swp") == []
+  expect steps_of("write scratch x; mv scratch other; rm other") == []
+  expect steps_of("cp a a~; write a new; rm a~") == [:edited("a")]
+}
+
+test "a draft that's renamed over a file replaces it in one step" {
+  expect steps_of("cp a x; mv x b") == [:replaced("b", :copy_of("a"))]
+  expect steps_of("ln a x; mv x b") == [:replaced("b", :hard_link_to("a"))]
+  expect steps_of("ln -s a x; mv x b") == [:replaced("b", :symlink_to("a"))]
+}
+
+test "a name like an editor's doesn't hide the student's own steps" {
+  expect steps_of("mv a t~; mv b a; mv t~ b")
+    == [:moved("a", "t~"), :moved("b", "a"), :moved("t~", "b")]
+  expect steps_of("cp a t~; mv t~ x") == [:made("x", :copy_of("a"))]
+  expect steps_of("mv b b~; cp a b") == [:moved("b", "b~"), :made("b", :copy_of("a"))]
 }

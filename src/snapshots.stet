@@ -26,6 +26,11 @@ pub fn Entry.text(self) -> Str? {
   if @kind is :file(:text(text)) { text[..] } else { none }
 }
 
+// Whether this, at `path`, is an editor's temporary file. A folder never is.
+pub fn Entry.is_editors(self, path: Str) -> Bool {
+  @kind is not :folder and names.is_editor_temporary(path)
+}
+
 // `is_partial` means that some folder couldn't be read, so there may be more entries.
 pub data Snapshot { entries: Map<Text, Entry> = Map(), is_partial: Bool = false }
 

@@ -18,6 +18,7 @@ pub type Step =
   | moved_over(from: Text, to: Text)
   | moved_out(path: Text)
   | swapped(path: Text, other: Text)
+  | saved(path: Text)  // by an editor that puts a new file in the old one's place
   | edited(path: Text)
   | overwrote(path: Text, source: Text)
   | changed_mode(path: Text, from: Int, to: Int)
@@ -36,6 +37,7 @@ pub fn Step.describe(self) -> Text {
     :moved_over(from, to) => "moved {quoted(from)} onto {quoted(to)}, replacing it in one step"
     :moved_out(path) => "moved {quoted(path)} out of the practice folder"
     :swapped(path, other) => "exchanged {quoted(path)} and {quoted(other)} in one step"
+    :saved(path) => "saved {quoted(path)} as a new file, which took the old one's place"
     :edited(path) => "wrote to {quoted(path)} in place"
     :overwrote(path, source) => "copied {quoted(source)} into {quoted(path)}, writing it in place"
     :changed_mode(path, from, to) => {

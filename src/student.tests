@@ -3,6 +3,7 @@ import file_details
 import io
 import shlex
 import unix { FileControl }
+import ./names
 
 // Runs commands such as "cp a b; rm a" in home/practice.
 pub fn run(commands: Str) {
@@ -36,6 +37,13 @@ fn run_one(folder: io.Folder, words: [Text]) {
         mode: Int(digits.parse_digits(8) else panic("a mode")),
       )
     }
+    ["vim", path, ..] => save_like_vim(folder, path, edited(folder, path, words.get(2)))
+    ["emacs", path, ..] => save_like_emacs(folder, path, edited(folder, path, words.get(2)))
+    ["idea", path, ..] => save_like_idea(folder, path, edited(folder, path, words.get(2)))
+    ["sed", path, ..] => {
+      write(folder, "sedAb12Cd", edited(folder, path, words.get(2)))
+      folder.rename("sedAb12Cd", path)
+    }
     else => panic("unknown command")
   }
 }
@@ -44,4 +52,32 @@ fn write(folder: io.Folder, path: Str, contents: [u8]) {
   file = folder.open_to_write(path)
   file.resize(0)
   file.add(contents)
+}
+
+// An editor saves the line that it's given, or else the file as it was.
+fn edited(folder: io.Folder, path: Str, line: Text?) -> List<u8> {
+  if line is some(typed) { "{typed}\n".bytes } else { folder.read(path) }
+}
+
+fn save_like_vim(folder: io.Folder, path: Str, contents: [u8]) {
+  swap_file = names.join(names.parent(path), ".{names.last_name(path)}.swp")
+  write(folder, swap_file, [0xb0])
+  write(folder, "4913", "")
+  folder.remove("4913")
+  folder.rename(path, "{path}~")
+  write(folder, path, contents)
+  folder.remove("{path}~")
+}
+
+fn save_like_emacs(folder: io.Folder, path: Str, contents: [u8]) {
+  write(folder, "#{names.last_name(path)}#", contents)
+  folder.rename(path, "{path}~")
+  write(folder, path, contents)
+}
+
+fn save_like_idea(folder: io.Folder, path: Str, contents: [u8]) {
+  write(folder, "{path}___jb_tmp___", contents)
+  folder.rename(path, "{path}___jb_old___")
+  folder.rename("{path}___jb_tmp___", path)
+  folder.remove("{path}___jb_old___")
 }
