@@ -15,19 +15,47 @@ pub type Replay {
   written: Set<Identity> = Set(),
   // The file that the last step moved out of the way, as an editor does just before it saves.
   set_aside: SetAside? = none,
+  // A new folder isn't watched at once, so a move into it shows as one name that leaves and another
+  // that's listed, in either order. These two hold the whole burst's, to pair them by identity.
+  leaving: Set<Text> = Set(),
+  listed_at: Map<Identity, Text> = Map(),
+  // The folders that were moved in from outside. What came in them isn't a further step.
+  imported: Set<Text> = Set(),
 }
 
 type SetAside { path: Text, entry: Entry }
 
 pub fn replay(before: Snapshot, burst: [Event], take known: Originals) -> Replay {
   var state = Replay { originals: known, layout: Layout.of(before) }
+  for event in burst {
+    if event.kind is :left { state.leaving.add(event.path) }
+    if event.kind is :listed and event.outcome is some(entry) {
+      state.listed_at[entry.identity] = event.path
+    }
+  }
+
   for event in burst { state.apply(event) }
   state
 }
 
+// Whether the events account for `after`. If they don't, some were missed.
+pub fn Replay.explains(self, after: Snapshot) -> Bool {
+  @layout.entries.all((path, entry) => entry.is_editors(path) or after.entries.has(path))
+    and after.entries.all((path, entry) => entry.is_editors(path) or @explains_entry(path, entry))
+}
+
+fn Replay.explains_entry(self, path: Str, actual: Entry) -> Bool {
+  expected = @layout.entries.get(path) else return false
+  has_changed =
+    expected.text() is some(text) and actual.kind != :file(:unreadable) and actual.text() != text
+  expected.identity.is_same_file(actual.identity)
+    and (not has_changed or @written.has(expected.identity))
+}
+
 fn Replay.apply(edit self, event: Event) {
   match event.kind {
-    :created | :listed => @appear(event.path, event.outcome, is_from_outside: false)
+    :created => @appear(event.path, event.outcome, is_from_outside: false)
+    :listed => if event.outcome is some(entry) { @discover(event.path, entry) }
     :arrived => @appear(event.path, event.outcome, is_from_outside: true)
     :left => @leave(event.path, event.is_folder)
     :renamed(to) => @rename(event.path, to, event.is_folder)
@@ -45,6 +73,19 @@ fn Replay.tell(edit self, take step: Step) {
 
 fn Replay.is_original(self, entry: Entry) -> Bool { @originals.seed_of(entry.identity) is not none }
 
+fn Replay.discover(edit self, path: Str, entry: Entry) {
+  if @layout.entries.has(path) { return }  // A folder that's renamed is listed again.
+  is_folder = entry.kind is :folder
+  if @layout.name_of(entry.identity) is some(from) and @leaving.has(from) {
+    @rename(from, path, is_folder)
+  } else if @imported.has(names.parent(path)) {
+    if is_folder { @imported.add(path) }
+    @layout.put(path, entry)
+  } else {
+    @appear(path, entry, is_from_outside: false)
+  }
+}
+
 fn Replay.appear(edit self, path: Str, outcome: Entry?, is_from_outside: Bool) {
   if outcome?.kind != :folder and is_editor_temporary(path) {
     if outcome is some(temporary) { @layout.put(path, temporary) }
@@ -55,6 +96,7 @@ fn Replay.appear(edit self, path: Str, outcome: Entry?, is_from_outside: Bool) {
 
   // A file that came and went within the burst is some tool's scratch file, and not a step.
   entry = outcome else return
+  if is_from_outside and entry.kind is :folder { @imported.add(path) }
   origin: Origin = if is_from_outside { :outside } else { @origin_of(entry) }
   @tell(if @layout.entries.has(path) { :replaced(path, origin) } else { :made(path, origin) })
 
@@ -111,6 +153,10 @@ fn Replay.origin_of(self, entry: Entry) -> Origin {
 
 fn Replay.leave(edit self, path: Str, is_folder: Bool) {
   entry = @layout.entries.get(path) else return
+  if @listed_at.swap_remove(entry.identity) is some(to) and not @layout.entries.has(to) {
+    return @rename(path, to, is_folder)
+  }
+
   _ = @layout.take_tree(path, is_folder)
   if entry.is_editors(path) { return }
   @tell(:moved_out(path))

@@ -10,8 +10,9 @@ import ./survey
 
 with Fs, Disk, Disks, FileInfo, FileControl = FakeDisk.new(), Watch = FakeWatch.new()
 
-// Runs the commands as one burst, in a folder that has a, b and d/c.
-fn steps_of(commands: Str) -> List<Step> {
+// Runs the commands as one burst, in a folder that has a, b and d/c. Returns none if the events
+// don't explain the result.
+fn steps_of(commands: Str) -> List<Step>? {
   files = ["a", "b", "d/c"].map(path => Seed { path, text: "This is {path}.\n" })
   lesson = Lesson { name: "", title: "", task: "", folders: ["d"], files, goals: [] }
   home = io.Folder.open_or_create("home")
@@ -24,7 +25,7 @@ fn steps_of(commands: Str) -> List<Step> {
   student.run(commands)
   burst = watcher.next(home) else panic("the folder is still")
   replayed = replay(before, events.from_changes(burst.changes, burst.after), known)
-  replayed.steps
+  if replayed.explains(burst.after) { replayed.steps } else { none }
 }
 
 test "a move, a copy and the two kinds of link are told apart" {
@@ -93,4 +94,35 @@ test "a name like an editor's doesn't hide the student's own steps" {
     == [:moved("a", "t~"), :moved("b", "a"), :moved("t~", "b")]
   expect steps_of("cp a t~; mv t~ x") == [:made("x", :copy_of("a"))]
   expect steps_of("mv b b~; cp a b") == [:moved("b", "b~"), :made("b", :copy_of("a"))]
+}
+
+test "a folder's move is one step, whatever it holds" {
+  expect steps_of("mv d e") == [:moved("d", "e")]
+  expect steps_of("mv d/c d/x; mv d e") == [:moved("d/c", "d/x"), :moved("d", "e")]
+  expect steps_of("mv-out d; mv-in e") == [:moved_out("d"), :made("e", :outside)]
+}
+
+test "what's put in a folder that's too new to be watched is known by its identity" {
+  expect steps_of("mkdir n; mv a n/a") == [:made("n", :new_folder), :moved("a", "n/a")]
+  expect steps_of("mkdir n; mv d n/d") == [:made("n", :new_folder), :moved("d", "n/d")]
+  expect steps_of("mkdir n; ln a n/a")
+    == [:made("n", :new_folder), :made("n/a", :hard_link_to("a"))]
+  expect steps_of("mkdir n; cp a n/a; rm a")
+    == [:made("n", :new_folder), :made("n/a", :copy_of("a")), :deleted_after_copy("a", "n/a")]
+}
+
+test "a move that's lost while a renamed folder is being watched afresh counts as missed" {
+  expect steps_of("mv d e; mv e/c e/x") is none
+}
+
+fn holding(inode: Int, text: Str) -> Snapshot {
+  entry = Entry { identity: Identity { device: 1, inode }, mode: 0o644, kind: :file(:text(text)) }
+  Snapshot { entries: Map.of_pairs([("a", entry)]) }
+}
+
+test "a change that no event reports is noticed" {
+  unchanged = replay(holding(1, "one"), [], Originals {})
+  expect unchanged.explains(holding(1, "one"))
+  expect not unchanged.explains(each(holding(2, "one"), holding(1, "two"), Snapshot {}))
+  expect not replay(Snapshot {}, [], Originals {}).explains(holding(1, "one"))
 }
