@@ -1,0 +1,52 @@
+// Decides how an attempt stands.
+
+import ./goals { Loss, State }
+import ./lessons { Lesson, Limit }
+import ./steps { Step }
+
+// Once an event has been missed no steps are kept, so no verdict can depend on them.
+pub type History = complete(List<Step>) | events_missed
+
+pub type Verdict = passed | unfinished | destroyed(Loss) | over_limit(Limit)
+
+pub fn verdict(lesson: Lesson, state: State, history: History) -> Verdict {
+  if history is :complete(taken) {
+    for limit in lesson.limits {
+      if is_broken(limit, taken) { return :over_limit(limit) }
+    }
+  }
+
+  if state.completes(lesson) { return :passed }
+  for goal in lesson.goals {
+    if state.loss_for(goal) is some(loss) { return :destroyed(loss) }
+  }
+
+  :unfinished
+}
+
+fn is_broken(limit: Limit, taken: [Step]) -> Bool {
+  match limit {
+    :no_copies => taken.any(step => is_copy(step))
+    :max_moves(most) => taken.count(step => is_move(step)) > most
+    :always_whole(path) => taken.any(step => disturbs(step, path))
+  }
+}
+
+fn is_copy(step: Step) -> Bool {
+  step is :made(_, :copy_of(_)) | :replaced(_, :copy_of(_)) | :overwrote(_, _)
+}
+
+fn is_move(step: Step) -> Bool {
+  step is :moved(_, _) | :moved_over(_, _) | :moved_out(_) | :swapped(_, _)
+    or step is :made(_, :outside) | :replaced(_, :outside)
+}
+
+// Whether a reader could have found `path` missing or half written.
+fn disturbs(step: Step, path: Str) -> Bool {
+  match step {
+    :moved(from, _) | :moved_over(from, _) | :moved_out(from) => from == path
+    :deleted(gone) | :deleted_after_copy(gone, _) | :unlinked(gone, _) => gone == path
+    :edited(written) | :overwrote(written, _) => written == path
+    :made(_, _) | :replaced(_, _) | :swapped(_, _) | :saved(_) | :changed_mode(_, _, _) => false
+  }
+}
