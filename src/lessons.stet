@@ -34,6 +34,11 @@ pub data Lesson {
 
 pub const folder_mode = 0o755
 
+// The file that starts at `path`.
+pub fn Lesson.seed_at(self, path: Str) -> read Seed? {
+  @files.first_where(seed => seed.path == path or seed.also_at.has(path))
+}
+
 pub fn Limit.statement(self) -> Text {
   match self {
     :no_copies => "Don't copy any file."

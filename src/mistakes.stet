@@ -1,0 +1,163 @@
+// Recognizes common mistakes, and words a hint for each. Work that simply isn't done yet is no
+// mistake, and nothing here affects the verdict.
+
+import ./goals { State }
+import ./lessons { Goal, Lesson, Seed }
+import ./names { quoted }
+import ./snapshots { Entry }
+
+pub type Mistake =
+  | copy_for_move(path: Text, original: Text)
+  | link_for_move(path: Text, old_name: Text)
+  | copy_for_hard_link(path: Text, other: Text)
+  | hard_link_for_copy(path: Text, other: Text)
+  | symlink_for_file(path: Text)
+  | not_a_file(path: Text)
+  | not_a_folder(path: Text)
+  | not_a_symlink(path: Text)
+  | dangling_symlink(path: Text)
+  | symlink_leaves(path: Text)
+  | wrong_target(path: Text, wanted: Text)
+  | wrong_mode(path: Text, mode: Int, wanted: Int)
+  | wrong_contents(path: Text)
+  | misplaced(path: Text, wanted: Text)
+  | missing(path: Text)
+  | moved_out(seed: Text)
+  | extra(first: Text, others: Size)
+  | unreadable_file(path: Text)
+  | unreadable_folder
+
+pub fn find(lesson: Lesson, state: State) -> List<Mistake> {
+  if state.snapshot.is_partial { return [:unreadable_folder] }
+
+  var found = List<Mistake>()
+  for goal in lesson.goals {
+    if in_goal(lesson, state, goal) is some(mistake) { found.push_unique(mistake) }
+  }
+
+  extras = state.snapshot.entries.filter_map((path, entry) => {
+    is_explained =
+      found.any(mistake => mistake is :misplaced(at, _) | :copy_for_move(_, at) and at == path)
+    if goals.is_extra(lesson, path, entry) and not is_explained { copy path } else { none }
+  })
+
+  if extras.first() is some(first) { found.push(:extra(first, extras.size - 1)) }
+  found
+}
+
+fn in_goal(lesson: Lesson, state: State, goal: Goal) -> Mistake? {
+  path = goal.path
+  entry = state.at(path) else return in_missing_file(lesson, state, goal)
+  if goal.want is :original(seed) and seed.path != path and state.is_named(entry, seed.path) {
+    return :link_for_move(path, seed.path)
+  }
+
+  if state.meets(goal) { return none }
+  match goal.want {
+    :absent => none
+    :folder => :not_a_folder(path)
+    :original(seed) => in_kind(path, entry) else in_original(lesson, state, path, entry, seed)
+    :contents_of(_) | :line(_) => in_kind(path, entry) else in_contents(lesson, path, entry)
+    :hard_link_to(other) if state.at(other) is none => in_kind(path, entry)
+    :hard_link_to(other) => in_kind(path, entry) else :copy_for_hard_link(path, other)
+    :separate_from(other) => :hard_link_for_copy(path, other)
+    :symlink_to(wanted) => in_symlink(path, entry, wanted)
+    :mode(_) if lesson.seed_at(path)?.mode == entry.mode => none
+    :mode(wanted) => in_kind(path, entry) else :wrong_mode(path, entry.mode, wanted)
+  }
+}
+
+fn in_missing_file(lesson: Lesson, state: State, goal: Goal) -> Mistake? {
+  if goal.want is :original(seed) | :contents_of(seed) {
+    for path, entry in state.snapshot.entries {
+      if path != seed.path and state.is_original(entry, seed) and not entry.is_editors(path) {
+        return :misplaced(path, goal.path)
+      }
+    }
+
+    if state.moved_out.has(seed.path) { return :moved_out(seed.path) }
+  }
+
+  was_there = lesson.seed_at(goal.path) is not none or lesson.folders.has(goal.path)
+  if was_there and goal.want is not :absent | :mode(_) { :missing(goal.path) } else { none }
+}
+
+fn in_kind(path: Str, entry: Entry) -> Mistake? {
+  match entry.kind {
+    :file(_) => none
+    :symlink(_, _) => :symlink_for_file(path)
+    :folder | :special => :not_a_file(path)
+  }
+}
+
+fn in_original(lesson: Lesson, state: State, path: Str, entry: Entry, seed: Seed) -> Mistake? {
+  if entry.text() != seed.text { return in_contents(lesson, path, entry) }
+  for other_path, other in state.snapshot.entries {
+    if state.is_original(other, seed) { return :copy_for_move(path, other_path) }
+  }
+
+  if state.moved_out.has(seed.path) { :moved_out(seed.path) } else { none }
+}
+
+fn in_contents(lesson: Lesson, path: Str, entry: Entry) -> Mistake? {
+  if entry.kind is :file(:unreadable) { return :unreadable_file(path) }
+  is_as_built = lesson.seed_at(path) is some(seed) and entry.text() == seed.text
+  if is_as_built { none } else { :wrong_contents(path) }
+}
+
+fn in_symlink(path: Str, entry: Entry, wanted: Str) -> Mistake {
+  match entry.kind {
+    :symlink(_, :inside(_)) => :wrong_target(path, wanted)
+    :symlink(_, :outside) => :symlink_leaves(path)
+    :symlink(_, :nowhere) => :dangling_symlink(path)
+    :file(_) | :folder | :special => :not_a_symlink(path)
+  }
+}
+
+pub fn Mistake.hint(self) -> Text {
+  match self {
+    :copy_for_move(path, original) => "{quoted(path)} is only a copy. The original is at "
+      + "{quoted(original)}, so don't delete that: move it with mv."
+    :link_for_move(path, old_name) => "{quoted(path)} and {quoted(old_name)} are two names of one "
+      + "file. A move leaves only one."
+    :copy_for_hard_link(path, other) => "{quoted(path)} and {quoted(other)} are separate files, as "
+      + "ls -i shows. Copying or replacing a file makes a new one, and ln gives one a second name."
+    :hard_link_for_copy(path, other) => "{quoted(path)} is a hard link to {quoted(other)}, so an "
+      + "edit would change both. Remove it, and make a separate file with cp."
+    :symlink_for_file(path) => "{quoted(path)} is a symbolic link, which only points to a name. "
+      + "The task needs the file itself there."
+    :not_a_file(path) => "{quoted(path)} should be a regular file. ls -ld shows what it is."
+    :not_a_folder(path) => "{quoted(path)} should be a folder. cp and mv don't make one for you, "
+      + "so use mkdir first."
+    :not_a_symlink(path) => "{quoted(path)} isn't a symbolic link. ln needs -s to make one."
+    :dangling_symlink(path) => "{quoted(path)} leads nowhere. A relative target starts from the "
+      + "link's own folder, and not from where you ran ln."
+    :symlink_leaves(path) => "The target of {quoted(path)} is absolute or leaves the practice "
+      + "folder. Use a relative one that stays inside."
+    :wrong_target(path, wanted) =>
+      "{quoted(path)} doesn't lead to {quoted(wanted)}. ls -l shows its target."
+    :wrong_mode(path, mode, wanted) =>
+      "{quoted(path)} is {mode_in_words(mode)}, but should be {mode_in_words(wanted)}."
+    :wrong_contents(path) => "{quoted(path)} doesn't hold what the task needs. Look at it with cat."
+    :misplaced(path, wanted) =>
+      "The file that belongs at {quoted(wanted)} is now at {quoted(path)}."
+    :missing(path) => "{quoted(path)} is gone, but it has to be there at the end."
+    :moved_out(seed) =>
+      "The file that began as {quoted(seed)} is now outside the practice folder. Move it back in."
+    :extra(first, 0) => "{quoted(first)} isn't part of the goal, so it can't be there at the end."
+    :extra(first, others) => "{quoted(first)} and {others} more aren't part of the goal, so they can't be there at the end."
+    :unreadable_file(path) => "I can't read {quoted(path)}. chmod u+r would let me."
+    :unreadable_folder =>
+      "I can't look inside every folder. chmod u+rx on the locked one would let me."
+  }
+}
+
+// Such as "rw-r--r-- (644)".
+fn mode_in_words(mode: Int) -> Text {
+  var letters = ""
+  for position, letter in "rwxrwxrwx".char_list() {
+    letters.push_char(if (mode & (0o400 >> position)) != 0 { letter } else { '-' })
+  }
+
+  "{letters} ({mode.to_radix(8, 3)})"
+}

@@ -1,0 +1,77 @@
+import io
+import system { FakeDisk }
+import ./catalog
+import ./pins { Pins }
+import ./practice
+import ./student
+import ./survey
+
+with Fs, Disk, FileInfo, FileControl = FakeDisk.new()
+
+fn found_after(name: Str, commands: Str) -> List<Mistake> {
+  lesson = catalog.find(name) else panic("it's in the catalog")
+  home = io.Folder.open_or_create("home")
+  known = practice.build(home, lesson)
+  var held = Pins.new()
+  held.hold(home, survey.take_snapshot(home, practice.folder_name), known)
+
+  student.run(commands)
+  find(lesson, State {
+    snapshot: survey.take_snapshot(home, practice.folder_name),
+    originals: known,
+  })
+}
+
+test "a lesson starts with no mistakes, and an editor's files add none" {
+  lesson = each(catalog.all())
+  path = lesson.files[0].path
+  commands = each("", "touch .a.swp; ln -s me@1 .#a", "vim '{path}'", "emacs '{path}'")
+  if lesson.name == "edit" and commands.contains(path) {
+    // These saves replace the file, which really does break its hard link.
+    expect found_after(lesson.name, commands) == [:copy_for_hard_link("window.txt", "door.txt")]
+  } else {
+    expect found_after(lesson.name, commands) == []
+  }
+}
+
+test "the wrong kind of move, copy or link is recognized" {
+  moved = "archive/report.txt"
+  expect found_after("move", "cp report.txt {moved}") == [:copy_for_move(moved, "report.txt")]
+  expect found_after("move", "ln report.txt {moved}") == [:link_for_move(moved, "report.txt")]
+  expect found_after("move", "mv report.txt archiv") == [:misplaced("archiv", moved)]
+
+  linked = "favorites/song.txt"
+  expect found_after("hard-link", "cp song.txt {linked}")
+    == [:copy_for_hard_link(linked, "song.txt")]
+  expect found_after("hard-link", "ln -s ../song.txt {linked}") == [:symlink_for_file(linked)]
+  expect found_after("hard-link", "mv song.txt {linked}") == [:misplaced(linked, "song.txt")]
+  expect found_after("edit", "sed door.txt open") == [:copy_for_hard_link("window.txt", "door.txt")]
+
+  expect found_after("copy", "cp thesis.txt backup") == [:not_a_folder("backup")]
+  expect found_after("copy", "mkdir backup/thesis.txt") == [:not_a_file("backup/thesis.txt")]
+  expect found_after("copy", "mkdir backup; ln thesis.txt backup/thesis.txt")
+    == [:hard_link_for_copy("backup/thesis.txt", "thesis.txt")]
+}
+
+test "each way to get a symbolic link wrong has its own hint" {
+  link = "site/current.txt"
+  expect found_after("symlink", "ln releases/v2.txt {link}") == [:not_a_symlink(link)]
+  expect found_after("symlink", "ln -s releases/v2.txt {link}") == [:dangling_symlink(link)]
+  expect found_after("symlink", "ln -s /here/home/practice/releases/v2.txt {link}")
+    == [:symlink_leaves(link)]
+  expect found_after("symlink", "ln -s ../releases/v1.txt {link}")
+    == [:wrong_target(link, "releases/v2.txt")]
+}
+
+test "modes are explained as ls shows them" {
+  expect found_after("modes", "chmod 764 greet.sh").map(mistake => mistake.hint())
+    == ["'greet.sh' is rwxrw-r-- (764), but should be rwxr-xr-x (755)."]
+  expect found_after("move", "chmod 0 notes.txt") == [:unreadable_file("notes.txt")]
+  expect found_after("move", "chmod 0 archive") == [:unreadable_folder]
+}
+
+test "side effects are pointed out" {
+  expect found_after("move", "append notes.txt oops") == [:wrong_contents("notes.txt")]
+  expect found_after("move", "rm archive") == [:missing("archive")]
+  expect found_after("move", "touch x; touch y; mkdir z~") == [:extra("x", 2)]
+}
