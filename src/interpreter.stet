@@ -2,6 +2,7 @@
 
 import ./events { Event }
 import ./layouts { Layout }
+import ./lookahead { Lookahead }
 import ./names { is_editor_temporary }
 import ./originals { Originals }
 import ./snapshots { Entry, Identity, Snapshot }
@@ -11,14 +12,11 @@ pub type Replay {
   pub readonly steps: List<Step> = [],
   pub readonly originals: Originals,
   layout: Layout,
+  ahead: Lookahead,
   // The files whose new contents a step already accounts for. One command may write many times.
   written: Set<Identity> = Set(),
   // The file that the last step moved out of the way, as an editor does just before it saves.
   set_aside: SetAside? = none,
-  // A new folder isn't watched at once, so a move into it shows as one name that leaves and another
-  // that's listed, in either order. These two hold the whole burst's, to pair them by identity.
-  leaving: Set<Text> = Set(),
-  listed_at: Map<Identity, Text> = Map(),
   // The folders that were moved in from outside. What came in them isn't a further step.
   imported: Set<Text> = Set(),
 }
@@ -26,14 +24,7 @@ pub type Replay {
 type SetAside { path: Text, entry: Entry }
 
 pub fn replay(before: Snapshot, burst: [Event], take known: Originals) -> Replay {
-  var state = Replay { originals: known, layout: Layout.of(before) }
-  for event in burst {
-    if event.kind is :left { state.leaving.add(event.path) }
-    if event.kind is :listed and event.outcome is some(entry) {
-      state.listed_at[entry.identity] = event.path
-    }
-  }
-
+  var state = Replay { originals: known, layout: Layout.of(before), ahead: Lookahead.of(burst) }
   for event in burst { state.apply(event) }
   state
 }
@@ -76,7 +67,7 @@ fn Replay.is_original(self, entry: Entry) -> Bool { @originals.seed_of(entry.ide
 fn Replay.discover(edit self, path: Str, entry: Entry) {
   if @layout.entries.has(path) { return }  // A folder that's renamed is listed again.
   is_folder = entry.kind is :folder
-  if @layout.name_of(entry.identity) is some(from) and @leaving.has(from) {
+  if @layout.name_of(entry.identity) is some(from) and @ahead.leaving.has(from) {
     @rename(from, path, is_folder)
   } else if @imported.has(names.parent(path)) {
     if is_folder { @imported.add(path) }
@@ -115,17 +106,18 @@ fn Replay.try_save(edit self, path: Str, outcome: Entry?) -> Bool {
   displaced: Entry? = if was_set_aside { @set_aside?.entry } else { @layout.entries.get(path) }
   previous = displaced else return false
   if previous.kind is not :file(_) { return false }
-  if outcome is some(entry) {
+
+  // If this version was gone before we looked, the previous one stands in for it.
+  var latest = previous
+  if (outcome else @ahead.reappearance_of(previous)) is some(entry) {
     if not @is_new_version(entry, previous) { return false }
     @originals.inherit(previous.identity, entry.identity)
+    latest = entry
   }
 
   // The move that made room was part of the save.
   if was_set_aside { _ = @steps.pop() }
   @tell(:saved(path))
-
-  // If this version was gone before we looked, the previous one stands in for it.
-  latest = outcome else previous
   @written.add(latest.identity)
   @layout.put(path, latest)
   true
@@ -153,9 +145,8 @@ fn Replay.origin_of(self, entry: Entry) -> Origin {
 
 fn Replay.leave(edit self, path: Str, is_folder: Bool) {
   entry = @layout.entries.get(path) else return
-  if @listed_at.swap_remove(entry.identity) is some(to) and not @layout.entries.has(to) {
-    return @rename(path, to, is_folder)
-  }
+  listed_at = @ahead.listed_at.get(entry.identity)
+  if listed_at is some(to) and not @layout.entries.has(to) { return @rename(path, to, is_folder) }
 
   _ = @layout.take_tree(path, is_folder)
   if entry.is_editors(path) { return }

@@ -20,3 +20,7 @@ pub fn Originals.seed_of(self, identity: Identity) -> Text? {
 pub fn Originals.inherit(edit self, saved_over: Identity, successor: Identity) {
   if @seed_of(saved_over) is some(seed) { @files.push(Original { seed, identity: successor }) }
 }
+
+pub fn Originals.forget(edit self, identity: Identity) {
+  @files.retain(file => not file.identity.is_same_file(identity))
+}

@@ -1,6 +1,8 @@
 // Holds the lesson's original files open. While a file is open, Linux can't give its inode number
 // to another, so a copy can't be taken for it even on a disk that keeps no times of birth.
+// An open file's count of links also tells one that was deleted from one that was moved away.
 
+import file_details
 import io
 import ./originals { Originals }
 import ./practice
@@ -24,4 +26,22 @@ pub fn Pins.hold(edit self, home: io.Folder, snapshot: Snapshot, known: Original
 
     if survey.identity_of(file) == entry.identity { @files[entry.identity] = file }
   }
+}
+
+// Closes the files that have no name left. Their numbers may now be reused, so they're forgotten.
+pub fn Pins.release_deleted(edit self, snapshot: Snapshot, edit known: Originals) {
+  for identity in @files.keys() {
+    if file_details.metadata_of(@files[identity]).links > 0 { continue }
+
+    // If it was deleted after the snapshot, the next burst has yet to say how.
+    if snapshot.entries.any((_, entry) => entry.identity.is_same_file(identity)) { continue }
+    _ = @files.swap_remove(identity)
+    known.forget(identity)
+  }
+}
+
+// The seeds that have an original among the held files, but none in the snapshot.
+pub fn Pins.moved_out(self, snapshot: Snapshot, known: Originals) -> List<Text> {
+  inside = Set.of(snapshot.entries.filter_map((_, entry) => known.seed_of(entry.identity)))
+  @files.filter_map((identity, _) => known.seed_of(identity)).filter(seed => not inside.has(seed))
 }

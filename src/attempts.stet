@@ -1,0 +1,55 @@
+// One try at a lesson, kept up to date from the observer's bursts.
+
+import io
+import ./events
+import ./goals { State }
+import ./interpreter
+import ./judge { History, Verdict }
+import ./lessons { Lesson }
+import ./observer { Burst }
+import ./pins { Pins }
+import ./practice
+import ./steps { Step }
+import ./survey
+
+pub type Attempt {
+  pub readonly lesson: Lesson,
+  pub readonly state: State,
+  pub readonly history: History,
+  held: Pins,
+}
+
+// Builds the practice folder afresh.
+pub fn Attempt.begin(home: io.Folder, take lesson: Lesson) -> Attempt {
+  originals = practice.build(home, lesson)
+  state = State { snapshot: survey.take_snapshot(home, practice.folder_name), originals }
+  var attempt = Attempt { lesson, state, history: :complete([]), held: Pins.new() }
+  attempt.locate_originals(home)
+  attempt
+}
+
+// Returns the burst's steps, as far as they can be told.
+pub fn Attempt.advance(edit self, home: io.Folder, take burst: Burst) -> List<Step> {
+  var taken = List<Step>(), is_explained = false
+  if not burst.has_missed_events {
+    seen = events.from_changes(burst.changes, burst.after)
+    replay = interpreter.replay(@state.snapshot, seen, @state.originals)
+    is_explained = replay.explains(burst.after) and not burst.after.is_partial
+    taken = replay.steps
+    @state.originals = replay.originals
+  }
+
+  if not is_explained { @history = :events_missed }
+  if edit @history is :complete(earlier) { earlier.extend(taken) }
+  @state.snapshot = burst.after
+  @locate_originals(home)
+  taken
+}
+
+fn Attempt.locate_originals(edit self, home: io.Folder) {
+  @held.hold(home, @state.snapshot, @state.originals)
+  @held.release_deleted(@state.snapshot, edit @state.originals)
+  @state.moved_out = @held.moved_out(@state.snapshot, @state.originals)
+}
+
+pub fn Attempt.verdict(self) -> Verdict { judge.verdict(@lesson, @state, @history) }
