@@ -1,5 +1,9 @@
 // These tests run the real main on a simulated machine.
-import server/scenarios { run_command }
+import tasks
+import server/scenarios {
+  HostProcess, becomes_true, main_host, read_file, run_command, start_command, write_file,
+}
+import ./student
 
 fn on_machine(scene: fn()) { scenarios.run(main, autostart: false, scene) }
 
@@ -7,5 +11,56 @@ test "the lessons are listed in order" with scenarios {
   on_machine(() => {
     listed = run_command("lessons").stdout
     expect listed.starts_with("move        Move a file\nrename      Rename a folder\n")
+  })
+}
+
+fn start_coach(arguments: Str) -> HostProcess {
+  coach = start_command(arguments)
+  expect becomes_true(5s, () => coach.stdout().contains("I'm watching"))
+  coach
+}
+
+// Returns what the coach says in reply.
+fn act(coach: HostProcess, commands: Str) -> Text {
+  already_said = coach.stdout().size
+  main_host().run_function(() => student.run(commands) catch e { panic("{commands}: {e}") })
+  _ = tasks.sleep(3s)
+  coach.stdout()[already_said..]
+}
+
+test "a lesson is set, followed, hinted at and passed" with scenarios {
+  on_machine(() => {
+    coach = start_coach("start hard-link home")
+    expect coach.stdout().ends_with("cd /here/home/practice\n\n")
+    expect act(coach, "cp song.txt favorites/song.txt").starts_with("""
+      1. You copied 'song.txt' to 'favorites/song.txt'.
+      Hint: 'favorites/song.txt' and 'song.txt' are separate files
+      """)
+    expect act(coach, "touch .song.txt.swp") == ""
+    expect act(coach, "rm favorites/song.txt; ln song.txt favorites/song.txt").lines() == [
+      "2. You deleted 'favorites/song.txt'.",
+      "3. You made 'favorites/song.txt', a hard link to 'song.txt'.",
+      "Passed. You reached the goal within the limits.",
+    ]
+    expect coach.exit_code() == 0
+  })
+}
+
+test "destroyed contents call for a reset, but restoring them still passes" with scenarios {
+  on_machine(() => {
+    coach = start_coach("start move home")
+    expect act(coach, "rm notes.txt").ends_with("A reset is needed: coach reset /here/home\n")
+    _ = act(coach, "write notes.txt 'Send the report by Friday.'; mv report.txt archive/report.txt")
+    expect coach.exit_code() == 0
+  })
+}
+
+test "an unknown lesson and a folder in use are refused" with scenarios {
+  on_machine(() => {
+    expect run_command("start juggling home").exit_code == 2
+    write_file("music/practice/scales.txt", "C major")
+    refusal = run_command("start move music")
+    expect refusal.exit_code == 2 and refusal.stderr.contains("name a new or empty folder")
+    expect read_file("music/practice/scales.txt") == "C major"
   })
 }

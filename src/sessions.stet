@@ -1,0 +1,68 @@
+// The coach's main loop.
+
+import ./attempts { Attempt }
+import ./homes { Home, Record, Stage }
+import ./lessons { Lesson }
+import ./narrator { Narrator }
+import ./observer { Observer }
+import ./steps { Step }
+
+// The caller holds the home's lock for as long as it has a Session.
+pub type Session { attempt: Attempt, watcher: Observer, voice: Narrator, saved: Record? = none }
+
+pub fn Session.begin(home: Home, lesson: Lesson) -> Session {
+  // If we're killed while building, the half-built folder mustn't be judged.
+  home.save(Record { lesson, stage: :building })
+  Session.of(home, Attempt.begin(home.folder, lesson))
+}
+
+fn Session.of(home: Home, take attempt: Attempt) -> Session {
+  var session = Session {
+    attempt,
+    watcher: Observer.start(home.path),
+    voice: Narrator.new(home.full_path),
+  }
+
+  session.save(home)
+  Console.print(session.voice.introduction(session.attempt.lesson))
+  session.report([])
+  session
+}
+
+// Returns when the student passes.
+pub fn Session.follow(edit self, home: Home) {
+  while @stage() is :open | :over_limit {
+    next = @watcher.next(home.folder) catch e {
+      home.check_present()
+      fail e
+    }
+
+    home.check_present()
+
+    // A broken limit ends the attempt, but something that was destroyed may yet be brought back.
+    if @stage() is :open and take next is some(burst) {
+      taken = @attempt.advance(home.folder, burst)
+      @save(home)
+      @report(taken)
+    }
+  }
+}
+
+fn Session.stage(self) -> Stage {
+  match @attempt.verdict() {
+    :passed => if @attempt.history is :complete(_) { :passed } else { :passed_on_final_state }
+    :over_limit(_) => :over_limit
+    :unfinished | :destroyed(_) => :open
+  }
+}
+
+fn Session.save(edit self, home: Home) {
+  record = Record { lesson: @attempt.lesson, stage: @stage(), originals: @attempt.state.originals }
+  if @saved == record { return }
+  home.save(record)
+  @saved = record
+}
+
+fn Session.report(edit self, taken: [Step]) {
+  for line in @voice.update(@attempt, taken) { Console.print(line) }
+}
