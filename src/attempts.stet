@@ -23,7 +23,21 @@ pub type Attempt {
 pub fn Attempt.begin(home: io.Folder, take lesson: Lesson) -> Attempt {
   originals = practice.build(home, lesson)
   state = State { snapshot: survey.take_snapshot(home, practice.folder_name), originals }
-  var attempt = Attempt { lesson, state, history: :complete([]), held: Pins.new() }
+  Attempt.of(home, lesson, state, :complete([]))
+}
+
+// Picks up an attempt that we haven't been watching.
+pub fn Attempt.resume(home: io.Folder, take lesson: Lesson, take state: State) -> Attempt {
+  Attempt.of(home, lesson, state, :events_missed)
+}
+
+fn Attempt.of(
+  home: io.Folder,
+  take lesson: Lesson,
+  take state: State,
+  take history: History,
+) -> Attempt {
+  var attempt = Attempt { lesson, state, history, held: Pins.new() }
   attempt.locate_originals(home)
   attempt
 }

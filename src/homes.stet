@@ -28,6 +28,8 @@ pub table Problem | message: LogLine {
   no_lesson       | "no lesson has been started there"
   damaged         | "its coach-attempt.json is damaged, so start in a new folder"
   watched         | "another coach is watching it"
+  restless        | "its files keep changing, so try again when they're still"
+  no_answer       | "the coach that's watching it doesn't answer. Is it suspended?"
   removed         | "it was moved or removed, or its coach-attempt.json was"
 }
 

@@ -20,10 +20,14 @@ fn start_coach(arguments: Str) -> HostProcess {
   coach
 }
 
+fn type_commands(commands: Str) {
+  main_host().run_function(() => student.run(commands) catch e { panic("{commands}: {e}") })
+}
+
 // Returns what the coach says in reply.
 fn act(coach: HostProcess, commands: Str) -> Text {
   already_said = coach.stdout().size
-  main_host().run_function(() => student.run(commands) catch e { panic("{commands}: {e}") })
+  type_commands(commands)
   _ = tasks.sleep(3s)
   coach.stdout()[already_said..]
 }
@@ -62,5 +66,58 @@ test "an unknown lesson and a folder in use are refused" with scenarios {
     refusal = run_command("start move music")
     expect refusal.exit_code == 2 and refusal.stderr.contains("name a new or empty folder")
     expect read_file("music/practice/scales.txt") == "C major"
+  })
+}
+
+test "what's done while the coach is stopped is judged by the final state alone" with scenarios {
+  on_machine(() => {
+    coach = start_coach("start replace home")
+    coach.signal(each(:int, :kill))
+    _ = act(coach, "cp update.conf server.conf")
+    expect run_command("check home").exit_code == 1
+
+    resumed = start_coach("resume home")
+    expect run_command("resume home").stderr.contains("another coach is watching it")
+    expect resumed.stdout().contains("I didn't see every step")
+    expect act(resumed, "rm update.conf").ends_with("Passed, on the final state alone.\n")
+    expect run_command("check home").stdout == "Passed, on the final state alone.\n"
+  })
+}
+
+test "a copy doesn't pass for a hard link when nobody was watching" with scenarios {
+  on_machine(() => {
+    coach = start_coach("start hard-link home")
+    coach.signal(:kill)
+    _ = act(coach, "cp song.txt favorites/song.txt")
+    checked = run_command("check home")
+    expect checked.exit_code == 1 and checked.stdout.contains("are separate files")
+
+    _ = act(coach, "rm favorites/song.txt; ln song.txt favorites/song.txt")
+    expect run_command("check home").exit_code == 0
+    _ = act(coach, "rm favorites; rm song.txt")
+    expect run_command("check home").exit_code == 3
+  })
+}
+
+test "a check doesn't get ahead of the coach that saw a limit broken" with scenarios {
+  on_machine(() => {
+    coach = start_coach("start replace home")
+    type_commands("cp update.conf server.conf; rm update.conf")
+    expect run_command("check home").exit_code == 3
+    expect coach.stdout().contains("That broke a limit: 'server.conf' must never be missing")
+
+    coach.signal(:kill)
+    _ = coach.wait_for_exit(1s)
+    expect run_command("resume home").exit_code == 3
+  })
+}
+
+test "an editor's save is remembered after the coach is stopped" with scenarios {
+  on_machine(() => {
+    coach = start_coach("start move home")
+    _ = act(coach, "vim report.txt")
+    coach.signal(:kill)
+    _ = act(coach, "mv report.txt archive/report.txt")
+    expect run_command("check home").exit_code == 0
   })
 }

@@ -48,6 +48,15 @@ pub fn Observer.next(edit self, home: io.Folder) -> Burst? {
     while Clock.monotonic() < deadline and @wait_for_activity(quiet_time) {}
   }
 
+  @look(home)
+}
+
+// For a caller that has no earlier snapshot. Returns none if the folder keeps changing.
+pub fn Observer.first_snapshot(edit self, home: io.Folder) -> Snapshot? {
+  (@look(home) else @next(home) else @next(home))?.after
+}
+
+fn Observer.look(edit self, home: io.Folder) -> Burst? {
   after = survey.take_snapshot(home, practice.folder_name)
   if @wait_for_activity(report_delay) { return none }
   Burst {

@@ -1,7 +1,8 @@
 // The coach's main loop.
 
 import ./attempts { Attempt }
-import ./homes { Home, Record, Stage }
+import ./goals { State }
+import ./homes { Home, Problem, Record, Stage }
 import ./lessons { Lesson }
 import ./narrator { Narrator }
 import ./observer { Observer }
@@ -13,15 +14,24 @@ pub type Session { attempt: Attempt, watcher: Observer, voice: Narrator, saved: 
 pub fn Session.begin(home: Home, lesson: Lesson) -> Session {
   // If we're killed while building, the half-built folder mustn't be judged.
   home.save(Record { lesson, stage: :building })
-  Session.of(home, Attempt.begin(home.folder, lesson))
+  attempt = Attempt.begin(home.folder, lesson)
+  Session.of(home, attempt, Observer.start(home.path))
 }
 
-fn Session.of(home: Home, take attempt: Attempt) -> Session {
-  var session = Session {
-    attempt,
-    watcher: Observer.start(home.path),
-    voice: Narrator.new(home.full_path),
-  }
+pub fn Session.resume(home: Home, record: Record) -> Session {
+  var watcher = Observer.start(home.path)
+  attempt = catch_up(home, record, edit watcher)
+  Session.of(home, attempt, watcher)
+}
+
+// The recorded attempt, as the folder shows it now.
+pub fn catch_up(home: Home, record: Record, edit watcher: Observer) -> Attempt {
+  snapshot = watcher.first_snapshot(home.folder) else fail Problem.restless
+  Attempt.resume(home.folder, record.lesson, State { snapshot, originals: record.originals })
+}
+
+fn Session.of(home: Home, take attempt: Attempt, take watcher: Observer) -> Session {
+  var session = Session { attempt, watcher, voice: Narrator.new(home.full_path) }
 
   session.save(home)
   Console.print(session.voice.introduction(session.attempt.lesson))

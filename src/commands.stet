@@ -1,0 +1,95 @@
+import ./catalog
+import ./homes { Home, Problem, Stage }
+import ./narrator { Narrator }
+import ./observer { Observer }
+import ./sessions { Session }
+
+// How long a coach that's already watching gets to respond.
+const answer_time = 10s
+
+pub table Exit | code: u8 {
+  success      | 0
+  unfinished   | 1
+  trouble      | 2
+  reset_needed | 3
+}
+
+pub fn list_lessons() -> Exit {
+  for lesson in catalog.all() { Console.print("{lesson.name.pad_end(12)}{lesson.title}") }
+  :success
+}
+
+pub fn start(name: Str, path: Path) -> Exit {
+  lesson = catalog.find(name) else {
+    Log.line("coach: there's no lesson named {name}. `coach lessons` lists them")
+    return :trouble
+  }
+
+  home = Home.open_or_create(path)
+  _lock = home.try_lock(0s) else fail Problem.watched
+  var session = Session.begin(home, lesson)
+  session.follow(home)
+  :success
+}
+
+pub fn resume(path: Path) -> Exit {
+  home = Home.open(path)
+  _lock = home.try_lock(0s) else fail Problem.watched
+  record = home.load()
+  if report_if_over(home, record.stage) is some(exit) { return exit }
+
+  var session = Session.resume(home, record)
+  session.follow(home)
+  :success
+}
+
+pub fn check(path: Path) -> Exit {
+  home = Home.open(path)
+  record = home.load()
+  if report_if_over(home, record.stage) is some(exit) { return exit }
+
+  var watcher = Observer.start(path)
+  attempt = sessions.catch_up(home, record, edit watcher)
+  verdict = attempt.verdict()
+  if verdict is :passed and report_if_over(home, stage_after_watcher(home)) is some(exit) {
+    return exit
+  }
+
+  if verdict is :unfinished {
+    Console.print("{record.lesson.briefing()}\nNot finished yet.")
+  }
+
+  var voice = Narrator.new(home.full_path)
+  for line in voice.update(attempt, []) { Console.print(line) }
+  match verdict {
+    :passed => :success
+    :unfinished => :unfinished
+    :destroyed(_) | :over_limit(_) => :reset_needed
+  }
+}
+
+// Once the goal is reached, a coach that's watching is about to record its verdict. It may have
+// seen a limit broken on the way, so we wait for that.
+fn stage_after_watcher(home: Home) -> Stage {
+  deadline = Clock.monotonic() + answer_time
+  while Clock.monotonic() < deadline {
+    is_unwatched = home.try_lock(100ms) is not none
+    stage = home.load().stage
+    if is_unwatched or stage is not :open { return stage }
+  }
+
+  fail Problem.no_answer
+}
+
+fn report_if_over(home: Home, stage: Stage) -> Exit? {
+  voice = Narrator.new(home.full_path)
+  Console.print(match stage {
+    :open => return none
+    :passed => narrator.passed
+    :passed_on_final_state => narrator.passed_on_final_state
+    :over_limit => voice.reset_needed("This attempt broke one of the lesson's limits.")
+    :building => voice.reset_needed("The practice folder wasn't fully built.")
+  })
+
+  if stage is :over_limit | :building { :reset_needed } else { :success }
+}
