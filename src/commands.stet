@@ -1,7 +1,10 @@
+import io
 import ./catalog
 import ./homes { Home, Problem, Stage }
+import ./lessons { Lesson }
 import ./narrator { Narrator }
 import ./observer { Observer }
+import ./requests
 import ./sessions { Session }
 
 // How long a coach that's already watching gets to respond.
@@ -25,16 +28,48 @@ pub fn start(name: Str, path: Path) -> Exit {
     return :trouble
   }
 
-  home = Home.open_or_create(path)
-  _lock = home.try_lock(0s) else fail Problem.watched
+  begin(Home.open_or_create(path), lesson)
+}
+
+pub fn reset(path: Path) -> Exit {
+  home = Home.open(path)
+  begin(home, home.load().lesson)
+}
+
+fn begin(home: Home, lesson: Lesson) -> Exit {
+  _lock = lock_or_hand_over(home, lesson) else {
+    Console.print("The practice folder is ready, and the coach that was running is watching it.")
+    return :success
+  }
+
+  requests.clear(home)
   var session = Session.begin(home, lesson)
   session.follow(home)
   :success
 }
 
+// Returns none if a coach that was already watching has begun the lesson. That coach may exit
+// before it sees the request, so we keep trying for the lock.
+fn lock_or_hand_over(home: Home, lesson: Lesson) -> io.Lock? {
+  deadline = Clock.monotonic() + answer_time
+  var is_sent = false
+  while Clock.monotonic() < deadline {
+    if home.try_lock(100ms) is some(lock) { return lock }
+    if not is_sent {
+      is_sent = requests.try_send(home, lesson)
+    } else if requests.pending(home) is none {
+      return none
+    }
+  }
+
+  requests.clear(home)
+  fail Problem.no_answer
+}
+
 pub fn resume(path: Path) -> Exit {
   home = Home.open(path)
-  _lock = home.try_lock(0s) else fail Problem.watched
+  _lock = home.try_lock(1s) else fail Problem.watched  // A check holds it for a moment.
+  requests.clear(home)  // One that a killed reset left behind mustn't wipe later work.
   record = home.load()
   if report_if_over(home, record.stage) is some(exit) { return exit }
 

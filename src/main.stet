@@ -9,6 +9,7 @@ data Options { command: Command }
 type Command =
   | lessons                                // list the lessons
   | start(lesson: Text, folder: cli.File)  // build FOLDER/practice, and watch it until you pass
+  | reset(folder: cli.File)                // empty FOLDER/practice, and start its lesson again
   | resume(folder: cli.File)               // go on watching, after the coach was stopped
   | check(folder: cli.File)                // judge the folder once, as it is now
 
@@ -30,6 +31,7 @@ fn main() -> u8 {
   exit = match options.command {
     :lessons => commands.list_lessons()
     :start(lesson, folder) => in_folder(folder, path => commands.start(lesson, path))
+    :reset(folder) => in_folder(folder, path => commands.reset(path))
     :resume(folder) => in_folder(folder, path => commands.resume(path))
     :check(folder) => in_folder(folder, path => commands.check(path))
   }

@@ -1,4 +1,5 @@
 // These tests run the real main on a simulated machine.
+import sim
 import tasks
 import server/scenarios {
   HostProcess, becomes_true, main_host, read_file, run_command, start_command, write_file,
@@ -119,5 +120,62 @@ test "an editor's save is remembered after the coach is stopped" with scenarios 
     coach.signal(:kill)
     _ = act(coach, "mv report.txt archive/report.txt")
     expect run_command("check home").exit_code == 0
+  })
+}
+
+test "a reset reaches the coach that's watching, and clears a broken limit" with scenarios {
+  on_machine(() => {
+    coach = start_coach("start replace home")
+    expect act(coach, "rm server.conf").contains("A reset is needed")
+    expect act(coach, "mv update.conf server.conf") == ""
+
+    expect run_command("reset home").exit_code == 0
+    expect act(coach, "mv update.conf server.conf").lines() == [
+      "1. You moved 'update.conf' onto 'server.conf', replacing it in one step.",
+      "Passed. You reached the goal within the limits.",
+    ]
+
+    // With no coach running, a reset does the watching itself.
+    _ = start_coach("reset home")
+    expect read_file("home/practice/server.conf") == "port = 80\n"
+  })
+}
+
+test "of several starts at once, one watches and the others hand their lessons to it"
+    with scenarios {
+  on_machine(() => {
+    coaches = ["move", "swap", "edit"].map(name => start_command("start {name} home"))
+    _ = tasks.sleep(20s)
+    [watching] = coaches.filter(coach => coach.exit_code() != 0) else panic("just one is left")
+    expect watching.exit_code() is none and watching.stdout().count("I'm watching") == 3
+    expect run_command("check home").exit_code == 1
+  })
+}
+
+test "a half-built folder isn't judged, and can be started again" with scenarios {
+  on_machine(() => {
+    operation = each(1..=300)
+    (_, cut) = sim.pause_at_file_operation(
+      operation,
+      500ms,
+      () => {
+        coach = start_command("start tidy home")
+        _ = coach.wait_for_exit(900ms)
+        coach.signal(:kill)
+      },
+      _ => main_host().power_loss(),
+    )
+    if operation == 300 { expect cut is none }  // So no operation was left out.
+
+    checked = run_command("check home")
+    match checked.exit_code {
+      1 => expect not checked.stdout.contains("Hint")
+      2 => expect read_file("home/coach-attempt.json") is none
+      else => expect checked.exit_code == 3 and checked.stdout.contains("wasn't fully built")
+    }
+
+    again = start_coach("start tidy home")
+    _ = act(again, "mv cache/results.csv results.csv; rm cache; rm -f")
+    expect again.exit_code() == 0
   })
 }

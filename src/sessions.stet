@@ -6,6 +6,7 @@ import ./homes { Home, Problem, Record, Stage }
 import ./lessons { Lesson }
 import ./narrator { Narrator }
 import ./observer { Observer }
+import ./requests
 import ./steps { Step }
 
 // The caller holds the home's lock for as long as it has a Session.
@@ -48,6 +49,13 @@ pub fn Session.follow(edit self, home: Home) {
     }
 
     home.check_present()
+
+    if requests.pending(home) is some(lesson) {
+      Console.print("")
+      self = Session.begin(home, lesson)
+      requests.clear(home)
+      continue
+    }
 
     // A broken limit ends the attempt, but something that was destroyed may yet be brought back.
     if @stage() is :open and take next is some(burst) {
