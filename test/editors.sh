@@ -1,0 +1,34 @@
+#!/bin/sh
+# Saves with the real Vim, which leaves its backup and undo files behind.
+set -eu
+. "$(dirname "$0")/helpers.sh"
+
+if ! command -v vim > /dev/null; then
+  echo "Vim isn't installed" > "$SKIP_FILE"
+  exit 0
+fi
+
+edit() {
+  vim -Nes -u NONE -i NONE --cmd 'set backup backupskip= undofile updatecount=1' "$@" -c wq < /dev/null
+}
+
+lesson edit
+edit door.txt -c s/closed/open/
+passes
+test -e door.txt~
+never_heard Hint
+
+lesson move
+edit report.txt -c 'set backupcopy=no'
+hear "1. You saved 'report.txt'"
+edit notes.txt -c 'set backupcopy=yes'
+mv report.txt archive
+passes
+never_heard Hint
+
+lesson replace
+edit server.conf -c "set backupcopy=no backupdir=$top"
+hear "1. You saved 'server.conf'"
+mv update.conf server.conf
+passes
+never_heard Hint
