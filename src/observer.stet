@@ -30,14 +30,19 @@ const max_burst_changes = 100_000
 pub data Burst { changes: List<Change>, after: Snapshot, has_missed_events: Bool }
 
 pub type Observer {
-  watch: file_watch.TreeWatch,
+  // This is none once the system has run out of watches, and then we only poll.
+  watch: file_watch.TreeWatch?,
   pending: List<Change> = [],
   has_missed_events: Bool = false,
 }
 
 // It watches the folder above the practice folder, and so outlives an `rm -r` of that.
 pub fn Observer.start(home: Path) -> Observer {
-  Observer { watch: file_watch.watch_tree(home, []) }
+  watch = file_watch.watch_tree(home, []) catch io.Error { reason: :too_many, .. } {
+    return Observer { watch: none }
+  }
+
+  Observer { watch }
 }
 
 // Returns within a few seconds. It returns none if the folder hasn't been still, and then keeps the
@@ -59,6 +64,11 @@ pub fn Observer.first_snapshot(edit self, home: io.Folder) -> Snapshot? {
 fn Observer.look(edit self, home: io.Folder) -> Burst? {
   after = survey.take_snapshot(home, practice.folder_name)
   if @wait_for_activity(report_delay) { return none }
+  if @watch is none {
+    @has_missed_events = true
+    if survey.take_snapshot(home, practice.folder_name) != after { return none }
+  }
+
   Burst {
     changes: replace(edit @pending, []),
     after,
@@ -69,7 +79,7 @@ fn Observer.look(edit self, home: io.Folder) -> Burst? {
 fn Observer.wait_for_activity(edit self, time: Duration) -> Bool {
   tasks.limit_waits(time, () => {
     var is_active = false
-    while not is_active and @watch.next() is some(changes) {
+    while not is_active and @next_changes() is some(changes) {
       for change in take changes {
         if @record(change) { is_active = true }
       }
@@ -77,6 +87,16 @@ fn Observer.wait_for_activity(edit self, time: Duration) -> Bool {
 
     is_active
   })
+}
+
+fn Observer.next_changes(edit self) -> List<Change>? {
+  if edit @watch is some(watch) {
+    { return watch.next() } catch io.Error { reason: :too_many, .. } {}
+  }
+
+  @watch = none
+  _ = tasks.sleep(forever)  // The caller's time limit ends this.
+  none
 }
 
 // Returns whether the change could make a snapshot out of date.

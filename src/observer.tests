@@ -58,3 +58,15 @@ test "an endless burst is dropped, and counts as missed" {
 
   expect observer.next(home) is some(burst) and burst.has_missed_events and burst.changes.is_empty()
 }
+
+test "if the system runs out of watches, the folder is polled and events count as missed" {
+  home = open_home()
+  Fs.max_watches = each(0, 2)
+  var observer = Observer.start("home")
+  for name in ["a", "b"] {
+    home.make_folders("practice/{name}")
+    expect observer.next(home) is some(burst)
+      and burst.has_missed_events
+      and burst.after.entries.has(name)
+  }
+}
