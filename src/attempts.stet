@@ -7,8 +7,10 @@ import ./interpreter
 import ./judge { History, Verdict }
 import ./lessons { Lesson }
 import ./observer { Burst }
+import ./originals { Originals }
 import ./pins { Pins }
 import ./practice
+import ./snapshots { Snapshot }
 import ./steps { Step }
 import ./survey
 
@@ -21,14 +23,19 @@ pub type Attempt {
 
 // Builds the practice folder afresh.
 pub fn Attempt.begin(home: io.Folder, take lesson: Lesson) -> Attempt {
-  originals = practice.build(home, lesson)
-  state = State { snapshot: survey.take_snapshot(home, practice.folder_name), originals }
+  known = practice.build(home, lesson)
+  state = State { snapshot: survey.take_snapshot(home, practice.folder_name), originals: known }
   Attempt.of(home, lesson, state, :complete([]))
 }
 
 // Picks up an attempt that we haven't been watching.
-pub fn Attempt.resume(home: io.Folder, take lesson: Lesson, take state: State) -> Attempt {
-  Attempt.of(home, lesson, state, :events_missed)
+pub fn Attempt.resume(
+  home: io.Folder,
+  take lesson: Lesson,
+  take snapshot: Snapshot,
+  take known: Originals,
+) -> Attempt {
+  Attempt.of(home, lesson, State { snapshot, originals: known }, :events_missed)
 }
 
 fn Attempt.of(

@@ -1,4 +1,6 @@
 import io
+import tasks
+import ./attempts { Attempt }
 import ./catalog
 import ./homes { Home, Problem, Stage }
 import ./lessons { Lesson }
@@ -80,11 +82,16 @@ pub fn resume(path: Path) -> Exit {
 
 pub fn check(path: Path) -> Exit {
   home = Home.open(path)
+  if report_if_over(home, home.load().stage) is some(exit) { return exit }
+
+  // A coach that's watching needs a moment to record an editor's save, so the record is read last.
+  if home.try_lock(0s) is none { _ = tasks.sleep(1s) }
+  var watcher = Observer.start(path)
+  snapshot = watcher.first_snapshot(home.folder) else fail Problem.restless
   record = home.load()
   if report_if_over(home, record.stage) is some(exit) { return exit }
 
-  var watcher = Observer.start(path)
-  attempt = sessions.catch_up(home, record, edit watcher)
+  attempt = Attempt.resume(home.folder, record.lesson, snapshot, record.originals)
   verdict = attempt.verdict()
   if verdict is :passed and report_if_over(home, stage_after_watcher(home)) is some(exit) {
     return exit

@@ -179,3 +179,11 @@ test "a half-built folder isn't judged, and can be started again" with scenarios
     expect again.exit_code() == 0
   })
 }
+
+test "a check just after an editor's save doesn't call the file destroyed" with scenarios {
+  on_machine(() => {
+    _ = start_coach("start move home")
+    type_commands("sed report.txt")
+    expect run_command("check home").exit_code == 1
+  })
+}

@@ -1,7 +1,6 @@
 // The coach's main loop.
 
 import ./attempts { Attempt }
-import ./goals { State }
 import ./homes { Home, Problem, Record, Stage }
 import ./lessons { Lesson }
 import ./narrator { Narrator }
@@ -21,14 +20,8 @@ pub fn Session.begin(home: Home, lesson: Lesson) -> Session {
 
 pub fn Session.resume(home: Home, record: Record) -> Session {
   var watcher = Observer.start(home.path)
-  attempt = catch_up(home, record, edit watcher)
-  Session.of(home, attempt, watcher)
-}
-
-// The recorded attempt, as the folder shows it now.
-pub fn catch_up(home: Home, record: Record, edit watcher: Observer) -> Attempt {
   snapshot = watcher.first_snapshot(home.folder) else fail Problem.restless
-  Attempt.resume(home.folder, record.lesson, State { snapshot, originals: record.originals })
+  Session.of(home, Attempt.resume(home.folder, record.lesson, snapshot, record.originals), watcher)
 }
 
 fn Session.of(home: Home, take attempt: Attempt, take watcher: Observer) -> Session {
