@@ -10,6 +10,20 @@ pub type History = complete(List<Step>) | events_missed
 pub type Verdict = passed | unfinished | destroyed(Loss) | over_limit(Limit)
 
 pub fn verdict(lesson: Lesson, state: State, history: History) -> Verdict {
+  // Whatever reaches the goal within the limits passes, and nothing else does.
+  claim (result is :passed) == (state.completes(lesson) and is_within_limits(lesson, history))
+  claim (result is :over_limit(_)) == not is_within_limits(lesson, history)
+  claim if result is :over_limit(broken) { lesson.limits.has(broken) }
+
+  // A loss is always announced, and never made up.
+  claim if result is :unfinished {
+    every goal in lesson.goals { state.loss_for(goal) is none }
+  }
+
+  claim if result is :destroyed(lost) {
+    any goal in lesson.goals { state.loss_for(goal) == lost }
+  }
+
   if history is :complete(taken) {
     for limit in lesson.limits {
       if is_broken(limit, taken) { return :over_limit(limit) }
@@ -22,6 +36,11 @@ pub fn verdict(lesson: Lesson, state: State, history: History) -> Verdict {
   }
 
   :unfinished
+}
+
+spec fn is_within_limits(lesson: Lesson, history: History) -> Bool {
+  :complete(taken) = history else return true
+  every limit in lesson.limits { not is_broken(limit, taken) }
 }
 
 fn is_broken(limit: Limit, taken: [Step]) -> Bool {
