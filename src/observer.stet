@@ -48,7 +48,7 @@ pub fn Observer.start(home: Path) -> Observer {
 // Returns within a few seconds. It returns none if the folder hasn't been still, and then keeps the
 // changes for the next call.
 pub fn Observer.next(edit self, home: io.Folder) -> Burst? {
-  if @wait_for_activity(poll_interval) {
+  if not @pending.is_empty() or @wait_for_activity(poll_interval) {
     deadline = Clock.monotonic() + patience
     while Clock.monotonic() < deadline and @wait_for_activity(quiet_time) {}
   }

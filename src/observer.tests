@@ -70,3 +70,12 @@ test "if the system runs out of watches, the folder is polled and events count a
       and burst.after.entries.has(name)
   }
 }
+
+test "a change that lands during a snapshot is reported without waiting for the next poll" {
+  home = open_home()
+  var observer = Observer.start("home")
+  home.save("practice/a", "")
+  expect observer.look(home) is none
+  started = Clock.monotonic()
+  expect observer.next(home) is not none and Clock.monotonic() - started < 500ms
+}
