@@ -2,9 +2,10 @@
 // nothing that a student leaves there can lead a reset to files elsewhere.
 
 import file_details
+import file_trees
 import io
+import system
 import ./lessons { Lesson }
-import ./names
 import ./originals { Original, Originals }
 import ./survey
 
@@ -50,15 +51,15 @@ fn open_emptied(home: io.Folder) -> io.Folder {
 // A student may have taken away their own right to read or change a folder. Files are left alone,
 // since one could be a hard link to a file elsewhere.
 fn unlock_subfolders(folder: io.Folder) {
-  var unlocked: List<Text> = [""]
-  while unlocked.pop() is some(parent) {
-    for entry in folder.list(parent) {
-      if entry.stat.kind is not :folder { continue }
-      path = names.join(parent, entry.name)
-      set_mode(folder, path, 0o700)
-      unlocked.push(path)
+  file_trees.walk_in(folder, item => {
+    if item.event is :found(:folder) and file_trees.metadata_of(item) is some(metadata) {
+      if (metadata.mode & 0o700) != 0o700 {
+        set_mode(folder, system.decode_file_name(item.relative_path), 0o700)
+      }
     }
-  }
+
+    :enter
+  })
 }
 
 fn set_mode(folder: io.Folder, path: Str, mode: Int) {

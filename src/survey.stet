@@ -1,6 +1,7 @@
 // Reads a folder into a Snapshot. It follows no link, and opens nothing but regular files.
 
 import file_details
+import file_trees
 import io
 import system
 import unix { FileInfo }
@@ -25,15 +26,20 @@ pub fn take_snapshot(parent: io.Folder, name: Str) -> Snapshot {
 }
 
 fn add_entries(edit snapshot: Snapshot, folder: io.Folder) {
-  listed = folder.walk(_ => true, on_failure: (_, e) => note_failure(edit snapshot, e))
-  for item in listed {
-    found = read_entry(folder, item.name) catch e {
-      note_failure(edit snapshot, e)
-      continue
+  file_trees.walk_in(folder, item => {
+    if item.event is :failed(reason) { note_failure(edit snapshot, folder.error("", reason)) }
+    if item.event is :found(_) {
+      path = system.decode_file_name(item.relative_path)
+      found = read_entry(folder, path, item) catch e {
+        note_failure(edit snapshot, e)
+        return :skip
+      }
+
+      if found is some(entry) { snapshot.entries[path] = entry }
     }
 
-    if found is some(entry) { snapshot.entries[item.name] = entry }
-  }
+    :enter
+  })
 }
 
 // Passes on any failure that the student's own work doesn't explain.
@@ -46,17 +52,18 @@ fn note_failure(edit snapshot: Snapshot, failure: io.Error) {
   }
 }
 
-fn read_entry(folder: io.Folder, path: Str) -> Entry? {
-  metadata = try file_details.metadata_in(folder, path)
+fn read_entry(folder: io.Folder, path: Str, item: file_trees.WalkEntry) -> Entry? {
+  metadata = try file_trees.metadata_of(item)
   var identity = Identity { device: metadata.device, inode: metadata.inode }
   kind: Kind = match metadata.kind {
     :folder => :folder
     :link => :symlink(system.decode_file_name(file_details.link_target_in(folder, path)), :nowhere)
     :file => {
-      file = folder.open(path) catch io.Error { reason: :denied, .. } {
+      opened = file_trees.open_entry(item) catch io.Error { reason: :denied, .. } {
         return Entry { identity, mode: metadata.mode, kind: :file(:unreadable) }
       }
 
+      file = try opened
       identity = identity_of(file)
       :file(read_contents(file))
     }

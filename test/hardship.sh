@@ -47,6 +47,14 @@ watch_with resume
 rm -r crowd && mv report.txt archive
 passes "Passed, on the final state alone."
 
+# A runaway loop can nest folders far beyond the longest path that the system takes.
+lesson move
+mkdir -p "$(yes dd | head -n 2500 | tr '\n' /)"
+hear "and 2499 more aren't part of the goal"
+"$PROGRAM" reset "$home" > /dev/null
+mv report.txt archive
+passes
+
 lesson move
 cd "$top" && rm -r "$home"
 hear "it was moved or removed"
