@@ -12,3 +12,15 @@
 4. When the coach missed events, it judges only what the final state shows.
 5. I'm told to reset when something essential is destroyed, and not while it's still in the folder.
 6. Starting or resetting a lesson never deletes or changes my files outside the practice folder.
+
+## Other rules
+- A lesson is passed as soon as the folder is still with every goal met and nothing extra in it. A verdict that a watching coach gave stands until the next start or reset. `check` records nothing.
+- After a broken limit, the coach only waits for a reset. After something is destroyed it goes on judging, so a student who restores the contents can still pass.
+- A file that's moved out of the practice folder, on the same disk, isn't destroyed. Only a coach that was watching can tell.
+- Contents aren't destroyed while any text file still includes them, even an editor's backup, or while some file or folder can't be read.
+- Contents are compared only for UTF-8 files of up to 4,096 bytes, which covers every lesson's. A copy of any other file, or of an empty one, is told as a new file.
+- Editors' files are known by name (src/names.stet). A folder is never one, and nor is a name that just ends in .tmp or .bak.
+- Putting a new file in an old one's place within one burst is an editor's save, whoever does it, unless the new one is a copy of some other file. A save breaks no limit, but it does break a hard link.
+- Events count as missed after the coach was stopped, a queue overflows, watches run out or a folder can't be read, and whenever a name or contents change with no event to explain it. That lasts until the next start or reset.
+- A line that the student types may end in any whitespace, or none.
+- At most 20 steps are printed for one burst. All of them are judged.
