@@ -21,6 +21,7 @@
 - Contents are compared only for UTF-8 files of up to 4,096 bytes, which covers every lesson's. A copy of any other file, or of an empty one, is told as a new file.
 - Editors' files are known by name (src/names.stet). A folder is never one, and nor is a name that just ends in .tmp or .bak.
 - Putting a new file in an old one's place within one burst is an editor's save, whoever does it, unless the new one is a copy of some other file. A save breaks no limit, but it does break a hard link.
+- A write in place counts under every name of its file, even if the contents end up the same. `touch -m` is reported as one too, though a plain `touch` isn't.
 - Events count as missed after the coach was stopped, a queue overflows, watches run out or a folder can't be read, and whenever a name or contents change with no event to explain it. That lasts until the next start or reset.
 - A line that the student types may end in any whitespace, or none.
 - At most 20 steps are printed for one burst. All of them are judged.

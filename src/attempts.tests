@@ -74,6 +74,12 @@ test "saving a file in an editor first spoils no solution" {
 test "reaching the goal outside the limits doesn't pass" {
   (name, commands) = each(
     ("replace", "cp update.conf server.conf; rm update.conf"),
+    // The fake disk reports a write under the file's oldest name, whichever one was used.
+    (
+      "replace",
+      "ln update.conf x; mv x server.conf; write update.conf 'port = 443'; rm update.conf",
+    ),
+    ("replace", "cp server.conf b; cp b server.conf; rm b; mv update.conf server.conf"),
     ("replace", "rm server.conf; mv update.conf server.conf"),
     ("replace", "mv server.conf server.conf~; mv update.conf server.conf"),
     ("swap", "mv cats.txt a; mv dogs.txt b; mv a dogs.txt; mv b cats.txt"),

@@ -213,12 +213,13 @@ fn Replay.remove(edit self, path: Str) {
 fn Replay.write(edit self, path: Str, outcome: Entry?) {
   entry = @layout.entries.get(path) else return
   if entry.is_editors(path) or not @written.add(entry.identity) { return }
-  latest = outcome else return @tell(:edited(path))
-  if entry.text() is not none and entry.text() == latest.text() { return }
+  others = @layout.names_of(entry.identity).filter(name => name != path)
 
+  // Even if the contents end up as they were, a reader could have found them half written.
+  latest = outcome else return @tell(:edited(path, others))
   @tell(match @layout.path_with_text_of(latest) {
-    some(source) => :overwrote(path, source)
-    none => :edited(path)
+    some(source) if latest.text() != entry.text() => :overwrote(path, source, others)
+    else => :edited(path, others)
   })
 
   @layout.update(Entry { ..entry, kind: latest.kind })

@@ -44,9 +44,9 @@ test "a deletion says what's left of the file" {
 
 test "the ways to replace a file are told apart" {
   expect steps_of("mv a b") == [:moved_over("a", "b")]
-  expect steps_of("cp a b") == [:overwrote("b", "a")]
+  expect steps_of("cp a b") == [:overwrote("b", "a", [])]
   expect steps_of("rm b; mv a b") == [:deleted("b"), :moved("a", "b")]
-  expect steps_of("cp a b; mv a b") == [:edited("b"), :moved_over("a", "b")]
+  expect steps_of("cp a b; mv a b") == [:edited("b", []), :moved_over("a", "b")]
   expect steps_of("mv-out a; mv-in b") == [:moved_out("a"), :replaced("b", :outside)]
 }
 
@@ -58,16 +58,25 @@ test "quick moves are each a step" {
 }
 
 test "a change to a file is one step, however many writes and names it has" {
-  expect steps_of("write a one; append a two") == [:edited("a")]
+  expect steps_of("write a one; append a two") == [:edited("a", [])]
   expect steps_of("ln a x; append a two; append x three")
-    == [:made("x", :hard_link_to("a")), :edited("a")]
-  expect steps_of("append a two; cp a x") == [:edited("a"), :made("x", :copy_of("a"))]
+    == [:made("x", :hard_link_to("a")), :edited("a", ["x"])]
+  expect steps_of("append a two; cp a x") == [:edited("a", []), :made("x", :copy_of("a"))]
   expect steps_of("chmod 600 a; chmod 644 b") == [:changed_mode("a", 0o644, 0o600)]
+}
+
+test "a write is a step even if it leaves the contents as they were" {
+  expect steps_of("cp a x; cp x a") == [:made("x", :copy_of("a")), :edited("a", [])]
+}
+
+test "a write through one name is told with the file's other names" {
+  expect steps_of("ln a x; cp b a")?.last()?.describe()
+    == "copied 'b' into 'a', writing it in place, and so to 'x', which is the same file"
 }
 
 test "a new hard link doesn't hide a change to its file" {
   expect steps_of("ln a x; append a two; chmod 600 a")
-    == [:made("x", :hard_link_to("a")), :edited("a"), :changed_mode("a", 0o644, 0o600)]
+    == [:made("x", :hard_link_to("a")), :edited("a", ["x"]), :changed_mode("a", 0o644, 0o600)]
 }
 
 test "an editor's save is one step, with or without a change" {
@@ -80,7 +89,7 @@ test "an editor's save is one step, with or without a change" {
 test "temporary files aren't steps" {
   expect steps_of("cp a a~; chmod 600 a~; touch .a.swp; ln -s me@1 .#a; mv a~ b~; rm .a.swp") == []
   expect steps_of("write scratch x; mv scratch other; rm other") == []
-  expect steps_of("cp a a~; write a new; rm a~") == [:edited("a")]
+  expect steps_of("cp a a~; write a new; rm a~") == [:edited("a", [])]
 }
 
 test "a draft that's renamed over a file replaces it in one step" {

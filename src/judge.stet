@@ -52,7 +52,7 @@ fn is_broken(limit: Limit, taken: [Step]) -> Bool {
 }
 
 fn is_copy(step: Step) -> Bool {
-  step is :made(_, :copy_of(_)) | :replaced(_, :copy_of(_)) | :overwrote(_, _)
+  step is :made(_, :copy_of(_)) | :replaced(_, :copy_of(_)) | :overwrote(_, _, _)
 }
 
 fn is_move(step: Step) -> Bool {
@@ -65,7 +65,7 @@ fn disturbs(step: Step, path: Str) -> Bool {
   match step {
     :moved(from, _) | :moved_over(from, _) | :moved_out(from) => from == path
     :deleted(gone) | :deleted_after_copy(gone, _) | :unlinked(gone, _) => gone == path
-    :edited(written) | :overwrote(written, _) => written == path
+    :edited(written, others) | :overwrote(written, _, others) => written == path or others.has(path)
     :made(_, _) | :replaced(_, _) | :swapped(_, _) | :saved(_) | :changed_mode(_, _, _) => false
   }
 }

@@ -32,10 +32,7 @@ pub fn Layout.put(edit self, path: Str, take entry: Entry) {
 
 // Records a change to a file under each of its names.
 pub fn Layout.update(edit self, entry: Entry) {
-  indexed = Set.of(@paths_by_inode.get(entry.identity.inode) else return)
-  for path in indexed {
-    if @is_name_of(path, entry.identity) { @put(path, entry) }
-  }
+  for path in @names_of(entry.identity) { @put(path, entry) }
 }
 
 pub fn Layout.remove(edit self, path: Str) -> Entry? { @entries.swap_remove(path) }
@@ -52,7 +49,12 @@ fn Layout.is_name_of(self, path: Str, identity: Identity) -> Bool {
   @entries.get(path) is some(entry) and entry.identity.is_same_file(identity)
 }
 
-// This and `path_with_text_of` leave out editors' temporary files.
+// This and the two that follow leave out editors' temporary files.
+pub fn Layout.names_of(self, identity: Identity) -> List<Text> {
+  indexed = Set.of(@paths_by_inode.get(identity.inode) else return [])
+  indexed.keys().filter(path => @is_name_of(path, identity))
+}
+
 pub fn Layout.name_of(self, identity: Identity) -> Text? {
   (try @paths_by_inode.get(identity.inode)).first_where(path => @is_name_of(path, identity))
 }

@@ -19,8 +19,8 @@ pub type Step =
   | moved_out(path: Text)
   | swapped(path: Text, other: Text)
   | saved(path: Text)  // by an editor that puts a new file in the old one's place
-  | edited(path: Text)
-  | overwrote(path: Text, source: Text)
+  | edited(path: Text, other_names: List<Text>)
+  | overwrote(path: Text, source: Text, other_names: List<Text>)
   | changed_mode(path: Text, from: Int, to: Int)
   | deleted(path: Text)
   | deleted_after_copy(path: Text, duplicate: Text)
@@ -38,8 +38,10 @@ pub fn Step.describe(self) -> Text {
     :moved_out(path) => "moved {quoted(path)} out of the practice folder"
     :swapped(path, other) => "exchanged {quoted(path)} and {quoted(other)} in one step"
     :saved(path) => "saved {quoted(path)} as a new file, which took the old one's place"
-    :edited(path) => "wrote to {quoted(path)} in place"
-    :overwrote(path, source) => "copied {quoted(source)} into {quoted(path)}, writing it in place"
+    :edited(path, others) => "wrote to {quoted(path)} in place{also_changed(others)}"
+    :overwrote(path, source, others) => {
+      "copied {quoted(source)} into {quoted(path)}, writing it in place{also_changed(others)}"
+    }
     :changed_mode(path, from, to) => {
       "changed the mode of {quoted(path)} from {from.to_radix(8, 3)} to {to.to_radix(8, 3)}"
     }
@@ -50,6 +52,14 @@ pub fn Step.describe(self) -> Text {
     :unlinked(path, remaining) => {
       "removed the name {quoted(path)}, and its file lives on as {quoted(remaining)}"
     }
+  }
+}
+
+fn also_changed(other_names: [Text]) -> Text {
+  match other_names {
+    [] => ""
+    [other] => ", and so to {quoted(other)}, which is the same file"
+    [other, ..] => ", and so to {quoted(other)} and every other name of that file"
   }
 }
 

@@ -77,3 +77,13 @@ lesson replace
 mv update.conf server.conf
 passes
 check_gives 0
+
+# A write in place counts through any of the file's names, and whether or not it changes anything.
+lesson replace
+ln server.conf x
+hear "a hard link to 'server.conf'"
+cat update.conf > x && rm x update.conf
+hear "That broke a limit"
+lesson replace
+cp server.conf b && cp b server.conf && rm b && mv update.conf server.conf
+hear "That broke a limit"
