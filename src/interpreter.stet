@@ -137,7 +137,11 @@ fn Replay.origin_of(self, entry: Entry) -> Origin {
     :symlink(target, _) => :symlink_to(target)
     :file(_) | :special => {
       if @layout.name_of(entry.identity) is some(other) { return :hard_link_to(other) }
-      if @is_original(entry) { return :outside }
+      if @is_original(entry) {
+        backups = @layout.names_of(entry.identity)
+        return if backups.first() is some(backup) { :hard_link_to(backup) } else { :outside }
+      }
+
       if @layout.path_with_text_of(entry) is some(source) { :copy_of(source) } else { :new_file }
     }
   }
@@ -212,8 +216,10 @@ fn Replay.remove(edit self, path: Str) {
 
 fn Replay.write(edit self, path: Str, outcome: Entry?) {
   entry = @layout.entries.get(path) else return
-  if entry.is_editors(path) or not @written.add(entry.identity) { return }
-  others = @layout.names_of(entry.identity).filter(name => name != path)
+  others =
+    @layout.names_of(entry.identity).filter(name => name != path and not entry.is_editors(name))
+  if entry.is_editors(path) and others.is_empty() { return }
+  if not @written.add(entry.identity) { return }
 
   // Even if the contents end up as they were, a reader could have found them half written.
   latest = outcome else return @tell(:edited(path, others))

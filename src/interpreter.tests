@@ -74,6 +74,11 @@ test "a write through one name is told with the file's other names" {
     == "copied 'b' into 'a', writing it in place, and so to 'x', which is the same file"
 }
 
+test "a name like an editor's doesn't hide a write to a file that has an ordinary one" {
+  expect steps_of("mv a a~; ln a~ x; write a~ new")
+    == [:moved("a", "a~"), :made("x", :hard_link_to("a~")), :edited("a~", ["x"])]
+}
+
 test "a new hard link doesn't hide a change to its file" {
   expect steps_of("ln a x; append a two; chmod 600 a")
     == [:made("x", :hard_link_to("a")), :edited("a", ["x"]), :changed_mode("a", 0o644, 0o600)]

@@ -18,13 +18,11 @@ pub fn Layout.of(snapshot: Snapshot) -> Layout {
 }
 
 pub fn Layout.put(edit self, path: Str, take entry: Entry) {
-  if not names.is_editor_temporary(path) {
-    @paths_by_inode.get_or_insert(entry.identity.inode, []).push(path)
+  @paths_by_inode.get_or_insert(entry.identity.inode, []).push(path)
 
-    // An empty file is no sign of a copy.
-    if entry.text() is some(text) and not text.is_empty() {
-      @paths_by_text.get_or_insert(text, []).push(path)
-    }
+  // An empty file is no sign of a copy.
+  if entry.text() is some(text) and not text.is_empty() and not entry.is_editors(path) {
+    @paths_by_text.get_or_insert(text, []).push(path)
   }
 
   @entries[path] = entry
@@ -49,14 +47,15 @@ fn Layout.is_name_of(self, path: Str, identity: Identity) -> Bool {
   @entries.get(path) is some(entry) and entry.identity.is_same_file(identity)
 }
 
-// This and the two that follow leave out editors' temporary files.
 pub fn Layout.names_of(self, identity: Identity) -> List<Text> {
   indexed = Set.of(@paths_by_inode.get(identity.inode) else return [])
   indexed.keys().filter(path => @is_name_of(path, identity))
 }
 
+// This and `path_with_text_of` leave out editors' temporary files.
 pub fn Layout.name_of(self, identity: Identity) -> Text? {
-  (try @paths_by_inode.get(identity.inode)).first_where(path => @is_name_of(path, identity))
+  indexed = try @paths_by_inode.get(identity.inode)
+  indexed.first_where(path => @is_name_of(path, identity) and not @entries[path].is_editors(path))
 }
 
 pub fn Layout.path_with_text_of(self, entry: Entry) -> Text? {

@@ -24,9 +24,7 @@ pub fn Lookahead.of(burst: [Event]) -> Lookahead {
   for event in burst {
     entry = event.outcome else continue
     may_be_returning = event.kind is :listed | :arrived and not ahead.leaving.is_empty()
-
-    // Writes to an editor's temporary file aren't recorded, so nothing follows from their absence.
-    may_be_link = event.kind is :created and not entry.is_editors(event.path)
+    may_be_link = event.kind is :created
     if (may_be_link or may_be_returning)
         and not written.has(entry.identity)
         and entry.text() is some(text) {

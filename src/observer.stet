@@ -34,6 +34,8 @@ pub type Observer {
   watch: file_watch.TreeWatch?,
   pending: List<Change> = [],
   has_missed_events: Bool = false,
+  // The names like an editor's that were hard links to the student's files at the last look.
+  disguised: Set<Text> = Set(),
 }
 
 // It watches the folder above the practice folder, and so outlives an `rm -r` of that.
@@ -63,6 +65,7 @@ pub fn Observer.first_snapshot(edit self, home: io.Folder) -> Snapshot? {
 
 fn Observer.look(edit self, home: io.Folder) -> Burst? {
   after = survey.take_snapshot(home, practice.folder_name)
+  @disguised = after.disguised_names()
   if @wait_for_activity(report_delay) { return none }
   if @watch is none {
     @has_missed_events = true
@@ -111,11 +114,11 @@ fn Observer.record(edit self, take change: Change) -> Bool {
   if change.kind is :unreadable { @has_missed_events = true }
   if change.kind is :closed_after_write { return false }
 
-  // An editor may write to its swap file at every keystroke.
-  if change.kind is :written and names.is_editor_temporary(system.decode_file_name(name)) {
-    return false
-  }
-
-  @pending.push(Change { ..change, name })
-  true
+  // An editor may write to its swap file at every keystroke, so that doesn't hold up a burst.
+  path = system.decode_file_name(name)
+  is_busywork =
+    change.kind is :written and names.is_editor_temporary(path) and not @disguised.has(path)
+  relative = Change { ..change, name }
+  if not is_busywork or @pending.last() != relative { @pending.push(relative) }
+  not is_busywork
 }

@@ -1,3 +1,4 @@
+import file_details
 import system { Disks, FakeDisk }
 import unix { FakeWatch }
 
@@ -39,6 +40,27 @@ test "a busy swap file, or a log beside the practice folder, doesn't hold up a b
   var observer = Observer.start("home")
   (next, _) = tasks.all(() => observer.next(home), () => write_repeatedly(path, 300, 10ms))
   expect next is not none
+}
+
+test "however often a swap file is written, no events count as missed" {
+  home = open_home()
+  var observer = Observer.start("home")
+  for _ in 0..=max_burst_changes {
+    _ = observer.record(Change { id: 1, kind: :written, name: "practice/.a.swp".bytes })
+  }
+
+  expect observer.next(home)?.has_missed_events == false
+}
+
+test "writes under an editor's name do hold up a burst if the file has an ordinary name too" {
+  home = open_home()
+  home.save("practice/a~", "")
+  file_details.make_hard_link_in(home, "practice/a~", "practice/a")
+  var observer = Observer.start("home")
+  _ = observer.first_snapshot(home)
+  (next, _) =
+    tasks.all(() => observer.next(home), () => write_repeatedly("home/practice/a~", 300, 10ms))
+  expect next is none
 }
 
 test "an overflow of the kernel's queue is reported once" {

@@ -34,6 +34,22 @@ pub fn Entry.is_editors(self, path: Str) -> Bool {
 // `is_partial` means that some folder couldn't be read, so there may be more entries.
 pub data Snapshot { entries: Map<Text, Entry> = Map(), is_partial: Bool = false }
 
+// The names like an editor's whose file has an ordinary name too.
+pub fn Snapshot.disguised_names(self) -> Set<Text> {
+  var temporaries = Map<Identity, List<Text>>(), disguised = Set<Text>()
+  for path, entry in @entries {
+    if entry.is_editors(path) { temporaries.get_or_insert(entry.identity, []).push(path) }
+  }
+
+  for path, entry in @entries {
+    if temporaries.has(entry.identity) and not entry.is_editors(path) {
+      disguised.extend(temporaries.swap_remove(entry.identity) else [])
+    }
+  }
+
+  disguised
+}
+
 const max_links_followed = 40  // as in Linux
 
 // Follows `path` as the system would. An absolute target counts as outside, wherever it points.

@@ -85,5 +85,8 @@ hear "a hard link to 'server.conf'"
 cat update.conf > x && rm x update.conf
 hear "That broke a limit"
 lesson replace
+ln server.conf x~ && cat update.conf > x~ && rm update.conf
+hear "That broke a limit"
+lesson replace
 cp server.conf b && cp b server.conf && rm b && mv update.conf server.conf
 hear "That broke a limit"
