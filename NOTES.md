@@ -3,7 +3,7 @@
 ## Open questions
 - **Should a pass on the final state alone earn the same credit?** The spec says to judge only the final state when events were missed, so a student who stops the coach escapes a limit such as "make no copies". For now that's a pass, and both the message and the saved attempt say which kind it was.
 - **Does a broken limit still count if events are missed later?** For now it does. The coach gives that verdict while it has seen everything, and the verdict ends the attempt.
-- **Is a file still "the original" after an editor saves it as a new file?** For now it is, if the coach saw the save. Otherwise `:wq` in Vim would force a reset.
+- **Is a file still "the original" after an editor saves it as a new file?** For now it is, if the coach saw the save. Otherwise `:wq` in Vim would force a reset. The price is that `cp a x && mv x a` counts as a save too, since its events are those of `sed -i`.
 
 ## Rules that must always hold
 1. If I reach the goal within the lesson's stated limits I pass, whichever tools and order I chose. Otherwise I don't.
@@ -20,7 +20,7 @@
 - Contents aren't destroyed while any text file still includes them, even an editor's backup, or while some file or folder can't be read.
 - Contents are compared only for UTF-8 files of up to 4,096 bytes, which covers every lesson's. A copy of any other file, or of an empty one, is told as a new file.
 - Editors' files are known by name (src/names.stet). A folder is never one, and nor is a name that just ends in .tmp or .bak.
-- Putting a new file in an old one's place within one burst is an editor's save, whoever does it, unless the new one is a copy of some other file. A save breaks no limit, but it does break a hard link.
+- Making a file and putting it in an old one's place within one burst is an editor's save, whoever does it, unless the new one is a copy of some other file. Only a file with a draft's name, such as `a.vsctmp`, may have been made earlier. A backup that's put back later, or a file that's moved in from outside, is no save. A save breaks no limit, but it does break a hard link.
 - A write in place counts under every name of its file, even if the contents end up the same. `touch -m` is reported as one too, though a plain `touch` isn't.
 - Events count as missed after the coach was stopped, a queue overflows, watches run out or a folder can't be read, and whenever a name or contents change with no event to explain it. That lasts until the next start or reset.
 - A line that the student types may end in any whitespace, or none.

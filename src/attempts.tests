@@ -110,6 +110,21 @@ test "saving a file first doesn't let a copy pass for a move" {
   expect play("move", commands, each(Pace.all)).verdict() == :destroyed(:file("report.txt"))
 }
 
+test "a copy that was made earlier doesn't become the original by taking its place" {
+  commands = each(
+    "cp report.txt report.txt~; mv report.txt~ report.txt",
+    "cp report.txt x; mv-out x; mv-in report.txt",
+  )
+  expect play("move", "{commands}; mv report.txt archive/report.txt", :typed).verdict()
+    == :destroyed(:file("report.txt"))
+}
+
+test "an editor may take its time over a draft" {
+  draft = each(".goutputstream-X1Y2Z3", "report.txt___jb_tmp___", "report.txt.vsctmp")
+  commands = "cp report.txt {draft}; mv {draft} report.txt; mv report.txt archive/report.txt"
+  expect play("move", commands, :typed).verdict() == :passed
+}
+
 // What follows plays random commands, and compares the verdict with a plain model of the folder.
 type Slot = first | second | spare | backup
 type Command = mv(Slot, Slot) | cp(Slot, Slot) | ln(Slot, Slot) | rm(Slot) | spoil(Slot) | pause

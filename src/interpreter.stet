@@ -13,6 +13,9 @@ pub type Replay {
   pub readonly originals: Originals,
   layout: Layout,
   ahead: Lookahead,
+  // The files that no save can have just made: those that were here before the burst, other than
+  // editors' drafts, and those that were moved in.
+  older: Set<Identity>,
   // The files whose new contents a step already accounts for. One command may write many times.
   written: Set<Identity> = Set(),
   // The file that the last step moved out of the way, as an editor does just before it saves.
@@ -24,7 +27,18 @@ pub type Replay {
 type SetAside { path: Text, entry: Entry }
 
 pub fn replay(before: Snapshot, burst: [Event], take known: Originals) -> Replay {
-  var state = Replay { originals: known, layout: Layout.of(before), ahead: Lookahead.of(burst) }
+  var older = Set<Identity>()
+  for path, entry in before.entries {
+    if not names.is_editor_draft(path) { older.add(entry.identity) }
+  }
+
+  var state = Replay {
+    originals: known,
+    layout: Layout.of(before),
+    ahead: Lookahead.of(burst),
+    older,
+  }
+
   for event in burst { state.apply(event) }
   state
 }
@@ -78,6 +92,7 @@ fn Replay.discover(edit self, path: Str, entry: Entry) {
 }
 
 fn Replay.appear(edit self, path: Str, outcome: Entry?, is_from_outside: Bool) {
+  if is_from_outside and outcome is some(arrival) { @older.add(arrival.identity) }
   if outcome?.kind != :folder and is_editor_temporary(path) {
     if outcome is some(temporary) { @layout.put(path, temporary) }
     return
@@ -124,7 +139,7 @@ fn Replay.try_save(edit self, path: Str, outcome: Entry?) -> Bool {
 }
 
 fn Replay.is_new_version(self, entry: Entry, previous: Entry) -> Bool {
-  entry.kind is :file(_) and match @origin_of(entry) {
+  entry.kind is :file(_) and not @older.has(entry.identity) and match @origin_of(entry) {
     :new_file => true
     :copy_of(_) => entry.text() == previous.text()
     :new_folder | :hard_link_to(_) | :symlink_to(_) | :outside => false
@@ -218,7 +233,12 @@ fn Replay.write(edit self, path: Str, outcome: Entry?) {
   entry = @layout.entries.get(path) else return
   others =
     @layout.names_of(entry.identity).filter(name => name != path and not entry.is_editors(name))
-  if entry.is_editors(path) and others.is_empty() { return }
+  if entry.is_editors(path) and others.is_empty() {
+    // It's no step, but the file may yet be given an ordinary name.
+    if outcome is some(draft) { @layout.update(Entry { ..entry, kind: draft.kind }) }
+    return
+  }
+
   if not @written.add(entry.identity) { return }
 
   // Even if the contents end up as they were, a reader could have found them half written.

@@ -30,7 +30,9 @@ pub fn Layout.put(edit self, path: Str, take entry: Entry) {
 
 // Records a change to a file under each of its names.
 pub fn Layout.update(edit self, entry: Entry) {
-  for path in @names_of(entry.identity) { @put(path, entry) }
+  for path in @names_of(entry.identity) {
+    if @entries[path] != entry { @put(path, entry) }
+  }
 }
 
 pub fn Layout.remove(edit self, path: Str) -> Entry? { @entries.swap_remove(path) }

@@ -43,9 +43,8 @@ pub fn take_tree<T: Owned>(
 pub fn quoted(path: Str) -> Text { "'{printf.replace_control_chars(path)}'" }
 
 const temporary_prefixes: List<Text> = [
-  ".#",               // Emacs's lock
-  ".~lock.",          // LibreOffice's lock
-  ".goutputstream-",  // GNOME's editors
+  ".#",       // Emacs's lock
+  ".~lock.",  // LibreOffice's lock
   // NFS and FUSE keep a deleted file under these names for as long as it's open.
   ".nfs",
   ".fuse_hidden",
@@ -55,12 +54,23 @@ const temporary_suffixes: List<Text> = [
   "~",      // a backup by Vim, Emacs, nano and others
   ".save",  // nano's emergency copy
   ".kate-swp",
-  "___jb_tmp___",  // JetBrains
-  "___jb_old___",
-  ".vsctmp",  // VS Code
-  ".bck",     // Helix
-  ".crswap",  // editors that run in Chrome
+  "___jb_old___",  // JetBrains
+  ".bck",          // Helix
 ]
+
+const draft_suffixes: List<Text> = [
+  "___jb_tmp___",  // JetBrains
+  ".vsctmp",       // VS Code
+  ".crswap",       // editors that run in Chrome
+]
+
+const gnome_draft_prefix = ".goutputstream-"
+
+// Whether an editor would write a file's next version under this name, and then rename it.
+pub fn is_editor_draft(path: Str) -> Bool {
+  name = last_name(path)
+  name.starts_with(gnome_draft_prefix) or draft_suffixes.any(suffix => name.ends_with(suffix))
+}
 
 // Whether an editor would give this name to a swap, backup, lock or draft file. It leaves out .tmp
 // and .bak, which people choose for themselves.
@@ -69,6 +79,7 @@ pub fn is_editor_temporary(path: Str) -> Bool {
   temporary_prefixes.any(prefix => name.starts_with(prefix))
     or temporary_suffixes.any(suffix => name.ends_with(suffix))
     or (name.starts_with("#") and name.ends_with("#"))
+    or is_editor_draft(name)
     or is_vim_temporary(name)
     or is_numbered_nano_copy(name)
 }

@@ -90,3 +90,10 @@ hear "That broke a limit"
 lesson replace
 cp server.conf b && cp b server.conf && rm b && mv update.conf server.conf
 hear "That broke a limit"
+
+# A backup that's put back later is a copy, and not an editor's save.
+lesson move
+cp report.txt report.txt~ && chmod 600 notes.txt
+hear "changed the mode"
+mv report.txt~ report.txt && mv report.txt archive
+hear "The original 'report.txt' is destroyed"
