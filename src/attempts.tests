@@ -2,6 +2,7 @@ import system { Disks, FakeDisk }
 import unix { FakeWatch }
 import ./catalog
 import ./observer { Observer }
+import ./solutions
 import ./student
 
 with Fs, Disk, Disks, FileInfo, FileControl = FakeDisk.new(), Watch = FakeWatch.new()
@@ -22,47 +23,20 @@ fn play(name: Str, commands: Str, pace: Pace) -> Attempt {
   attempt
 }
 
-const solutions: List<(Text, Text)> = [
-  ("move", "mv report.txt archive/report.txt"),
-  ("move", "ln report.txt archive/report.txt; rm report.txt"),
-  ("move", "mv-out report.txt; mv-in archive/report.txt"),
-  ("move", "rm archive; mkdir x; mv report.txt x/report.txt; mv x archive"),
-  ("move", "cp report.txt archive/report.txt; mv report.txt archive/report.txt"),
-  ("rename", "mv 'New Folder' holiday"),
-  ("copy", "mkdir backup; cp thesis.txt backup/thesis.txt"),
-  ("copy", "mkdir backup; mv thesis.txt backup/thesis.txt; cp backup/thesis.txt thesis.txt"),
-  ("tidy", "cp cache/results.csv results.csv; rm cache; rm -f"),
-  ("swap", "mv cats.txt t; mv dogs.txt cats.txt; mv t dogs.txt"),
-  ("swap", "mv cats.txt t~; mv dogs.txt cats.txt; mv t~ dogs.txt"),
-  ("swap", "mv-out cats.txt; mv dogs.txt cats.txt; mv-in dogs.txt"),
-  ("swap", "ln cats.txt t; mv dogs.txt cats.txt; mv t dogs.txt"),
-  ("swap", "exchange cats.txt dogs.txt"),
-  ("modes", "chmod 0 diary.txt; chmod 755 greet.sh; chmod 600 diary.txt"),
-  ("hard-link", "ln song.txt favorites/song.txt"),
-  ("hard-link", "mv song.txt favorites/song.txt; ln favorites/song.txt song.txt"),
-  ("symlink", "ln -s ../releases/v2.txt x; mv x site/current.txt"),
-  ("edit", "write window.txt open"),
-  ("edit", "sed door.txt open; rm window.txt; ln door.txt window.txt"),
-  ("replace", "mv update.conf server.conf"),
-  ("replace", "cp update.conf x; mv x server.conf; rm update.conf"),
-  ("replace", "exchange server.conf update.conf; rm update.conf"),
-  ("replace", "exchange update.conf server.conf; rm update.conf"),
-]
-
 test "each lesson starts unfinished, and has a solution" {
   lesson = each(catalog.all())
   expect play(lesson.name, "", :typed).verdict() == :unfinished
-  expect solutions.any(((name, _)) => name == lesson.name)
+  expect solutions.all.any(((name, _)) => name == lesson.name)
 }
 
 test "any way to the goal passes, at any pace" {
-  (name, commands) = each(solutions)
+  (name, commands) = each(solutions.all)
   attempt = play(name, commands, each(Pace.all))
   expect attempt.verdict() == :passed and attempt.history is :complete(_)
 }
 
 test "saving a file in an editor first spoils no solution" {
-  (name, commands) = each(solutions)
+  (name, commands) = each(solutions.all)
   seed = (catalog.find(name) else panic("it's in the catalog")).files[0]
   if not seed.also_at.is_empty() { return }  // Such a save really does break a hard link.
 

@@ -32,6 +32,14 @@ fn pair_moves(changes: [Change]) -> List<Event> {
     path = system.decode_file_name(change.name)
     if change.kind is :moved_here and departures.swap_remove(change.move_id) is some(position) {
       events[position].kind = :renamed(path)
+
+      // In an exchange, the watch finds the other folder under the old name, and reports it as new.
+      if events.get(position + 1) is some(next)
+          and next.kind is :created
+          and next.path == events[position].path {
+        events[position + 1].kind = :listed
+      }
+
       continue
     }
 
@@ -63,8 +71,8 @@ fn with_outcomes(take events: List<Event>, after: Snapshot) -> List<Event> {
     // An atomic exchange is reported as a rename and its reverse, but leaves both names in place.
     if event.kind is :renamed(to)
         and outcomes.has(event.path)
-        and ends_with_rename(events, to, event.path) {
-      _ = events.pop()
+        and final_rename(events, to, event.path) is some(position) {
+      events.truncate(position)
       event.kind = :swapped(to)
     }
 
@@ -76,8 +84,11 @@ fn with_outcomes(take events: List<Event>, after: Snapshot) -> List<Event> {
   undone
 }
 
-fn ends_with_rename(events: [Event], from: Str, to: Str) -> Bool {
-  events.last() is some(event) and event.path == from and event.kind == :renamed(to)
+// The position of that rename, if nothing but a folder's listing follows it.
+fn final_rename(events: [Event], from: Str, to: Str) -> Size? {
+  position = try events.find_last_where(event => event.kind is not :listed)
+  event = events[position]
+  if event.path == from and event.kind == :renamed(to) { position } else { none }
 }
 
 // Returns the event's outcome.

@@ -116,6 +116,11 @@ test "a folder's move is one step, whatever it holds" {
   expect steps_of("mv-out d; mv-in e") == [:moved_out("d"), :made("e", :outside)]
 }
 
+test "an exchange is one step for folders too" {
+  expect steps_of("exchange d a") == [:swapped("a", "d")]
+  expect steps_of("exchange a d") == [:swapped("d", "a")]
+}
+
 test "what's put in a folder that's too new to be watched is known by its identity" {
   expect steps_of("mkdir n; mv a n/a") == [:made("n", :new_folder), :moved("a", "n/a")]
   expect steps_of("mkdir n; mv d n/d") == [:made("n", :new_folder), :moved("d", "n/d")]
