@@ -57,13 +57,17 @@ test "reaching the goal outside the limits doesn't pass" {
     ("replace", "rm server.conf; mv update.conf server.conf"),
     ("replace", "mv server.conf server.conf~; mv update.conf server.conf"),
     ("swap", "mv cats.txt a; mv dogs.txt b; mv a dogs.txt; mv b cats.txt"),
+    ("swap", "mv cats.txt t~; mv-out t~; mv-in t~; mv dogs.txt cats.txt; ln t~ dogs.txt"),
   )
   attempt = play(name, commands, each(Pace.all))
   expect attempt.state.completes(attempt.lesson) and attempt.verdict() is :over_limit(_)
 }
 
 test "a copy breaks the limit on copies" {
-  commands = "mkdir holiday; cp 'New Folder/beach.txt' holiday/beach.txt"
+  commands = each(
+    "mkdir holiday; cp 'New Folder/beach.txt' holiday/beach.txt",
+    "mv 'New Folder/beach.txt' x~; cp x~ y",
+  )
   expect play("rename", commands, each(Pace.all)).verdict() == :over_limit(:no_copies)
 }
 

@@ -78,6 +78,11 @@ fn Replay.tell(edit self, take step: Step) {
 
 fn Replay.is_original(self, entry: Entry) -> Bool { @originals.seed_of(entry.identity) is not none }
 
+// An original is the student's own file, even under a name like an editor's.
+fn Replay.is_ignored(self, path: Str, entry: Entry) -> Bool {
+  entry.is_editors(path) and not @is_original(entry)
+}
+
 fn Replay.discover(edit self, path: Str, entry: Entry) {
   if @layout.entries.has(path) { return }  // A folder that's renamed is listed again.
   is_folder = entry.kind is :folder
@@ -93,7 +98,8 @@ fn Replay.discover(edit self, path: Str, entry: Entry) {
 
 fn Replay.appear(edit self, path: Str, outcome: Entry?, is_from_outside: Bool) {
   if is_from_outside and outcome is some(arrival) { @older.add(arrival.identity) }
-  if outcome?.kind != :folder and is_editor_temporary(path) {
+  is_returning = is_from_outside and outcome is some(arrival) and @is_original(arrival)
+  if outcome?.kind != :folder and is_editor_temporary(path) and not is_returning {
     if outcome is some(temporary) { @layout.put(path, temporary) }
     return
   }
@@ -157,9 +163,14 @@ fn Replay.origin_of(self, entry: Entry) -> Origin {
         return if backups.first() is some(backup) { :hard_link_to(backup) } else { :outside }
       }
 
-      if @layout.path_with_text_of(entry) is some(source) { :copy_of(source) } else { :new_file }
+      if @source_of(entry) is some(source) { :copy_of(source) } else { :new_file }
     }
   }
+}
+
+// A file that these contents could have been copied from.
+fn Replay.source_of(self, entry: Entry) -> Text? {
+  @layout.path_with_text_of(entry, (path, other) => not @is_ignored(path, other))
 }
 
 fn Replay.leave(edit self, path: Str, is_folder: Bool) {
@@ -168,7 +179,7 @@ fn Replay.leave(edit self, path: Str, is_folder: Bool) {
   if listed_at is some(to) and not @layout.entries.has(to) { return @rename(path, to, is_folder) }
 
   _ = @layout.take_tree(path, is_folder)
-  if entry.is_editors(path) { return }
+  if @is_ignored(path, entry) { return }
   @tell(:moved_out(path))
   @set_aside = SetAside { path, entry }
 }
@@ -222,7 +233,9 @@ fn Replay.remove(edit self, path: Str) {
   if entry.is_editors(path) { return }
   if @layout.name_of(entry.identity) is some(remaining) {
     @tell(:unlinked(path, remaining))
-  } else if @is_original(entry) and @layout.path_with_text_of(entry) is some(duplicate) {
+  } else if @is_original(entry)
+      and @layout.path_with_text_of(entry, (name, other) => not other.is_editors(name))
+        is some(duplicate) {
     @tell(:deleted_after_copy(path, duplicate))
   } else {
     @tell(:deleted(path))
@@ -243,7 +256,7 @@ fn Replay.write(edit self, path: Str, outcome: Entry?) {
 
   // Even if the contents end up as they were, a reader could have found them half written.
   latest = outcome else return @tell(:edited(path, others))
-  @tell(match @layout.path_with_text_of(latest) {
+  @tell(match @source_of(latest) {
     some(source) if latest.text() != entry.text() => :overwrote(path, source, others)
     else => :edited(path, others)
   })
