@@ -97,6 +97,11 @@ test "a copy that was made earlier doesn't become the original by taking its pla
     == :destroyed(:file("report.txt"))
 }
 
+test "a save is seen even if the new file gets the inode number of an old backup" {
+  commands = "cp report.txt report.txt~; touch .report.txt.swp; vim report.txt; mv report.txt archive/report.txt"
+  expect play("move", commands, :typed).verdict() == :passed
+}
+
 test "an editor may take its time over a draft" {
   draft = each(".goutputstream-X1Y2Z3", "report.txt___jb_tmp___", "report.txt.vsctmp")
   commands = "cp report.txt {draft}; mv {draft} report.txt; mv report.txt archive/report.txt"

@@ -13,9 +13,9 @@ pub type Replay {
   pub readonly originals: Originals,
   layout: Layout,
   ahead: Lookahead,
-  // The files that no save can have just made: those that were here before the burst, other than
-  // editors' drafts, and those that were moved in.
-  older: Set<Identity>,
+  // The files that could be another's next version: those that were made during this burst, and
+  // those that had a draft's name when it began.
+  drafts: Set<Identity> = Set(),
   // The files whose new contents a step already accounts for. One command may write many times.
   written: Set<Identity> = Set(),
   // The file that the last step moved out of the way, as an editor does just before it saves.
@@ -27,16 +27,9 @@ pub type Replay {
 type SetAside { path: Text, entry: Entry }
 
 pub fn replay(before: Snapshot, burst: [Event], take known: Originals) -> Replay {
-  var older = Set<Identity>()
+  var state = Replay { originals: known, layout: Layout.of(before), ahead: Lookahead.of(burst) }
   for path, entry in before.entries {
-    if not names.is_editor_draft(path) { older.add(entry.identity) }
-  }
-
-  var state = Replay {
-    originals: known,
-    layout: Layout.of(before),
-    ahead: Lookahead.of(burst),
-    older,
+    if names.is_editor_draft(path) { state.drafts.add(entry.identity) }
   }
 
   for event in burst { state.apply(event) }
@@ -59,7 +52,7 @@ fn Replay.explains_entry(self, path: Str, actual: Entry) -> Bool {
 
 fn Replay.apply(edit self, event: Event) {
   match event.kind {
-    :created => @appear(event.path, event.outcome, is_from_outside: false)
+    :created => @create(event.path, event.outcome)
     :listed => if event.outcome is some(entry) { @discover(event.path, entry) }
     :arrived => @appear(event.path, event.outcome, is_from_outside: true)
     :left => @leave(event.path, event.is_folder)
@@ -83,6 +76,14 @@ fn Replay.is_ignored(self, path: Str, entry: Entry) -> Bool {
   entry.is_editors(path) and not @is_original(entry)
 }
 
+fn Replay.create(edit self, path: Str, outcome: Entry?) {
+  if outcome is some(entry) and @layout.any_name_of(entry.identity) is none {
+    @drafts.add(entry.identity)
+  }
+
+  @appear(path, outcome, is_from_outside: false)
+}
+
 fn Replay.discover(edit self, path: Str, entry: Entry) {
   if @layout.entries.has(path) { return }  // A folder that's renamed is listed again.
   is_folder = entry.kind is :folder
@@ -97,14 +98,13 @@ fn Replay.discover(edit self, path: Str, entry: Entry) {
 }
 
 fn Replay.appear(edit self, path: Str, outcome: Entry?, is_from_outside: Bool) {
-  if is_from_outside and outcome is some(arrival) { @older.add(arrival.identity) }
   is_returning = is_from_outside and outcome is some(arrival) and @is_original(arrival)
   if outcome?.kind != :folder and is_editor_temporary(path) and not is_returning {
     if outcome is some(temporary) { @layout.put(path, temporary) }
     return
   }
 
-  if @try_save(path, outcome) { return }
+  if not is_from_outside and @try_save(path, outcome) { return }
 
   // A file that came and went within the burst is some tool's scratch file, and not a step.
   entry = outcome else return
@@ -127,6 +127,7 @@ fn Replay.try_save(edit self, path: Str, outcome: Entry?) -> Bool {
   displaced: Entry? = if was_set_aside { @set_aside?.entry } else { @layout.entries.get(path) }
   previous = displaced else return false
   if previous.kind is not :file(_) { return false }
+  if outcome is some(entry) and not @drafts.has(entry.identity) { return false }
 
   // If this version was gone before we looked, the previous one stands in for it.
   var latest = previous
@@ -145,9 +146,9 @@ fn Replay.try_save(edit self, path: Str, outcome: Entry?) -> Bool {
 }
 
 fn Replay.is_new_version(self, entry: Entry, previous: Entry) -> Bool {
-  entry.kind is :file(_) and not @older.has(entry.identity) and match @origin_of(entry) {
+  entry.kind is :file(_) and match @origin_of(entry) {
     :new_file => true
-    :copy_of(_) => entry.text() == previous.text()
+    :copy_of(source) => entry.text() == previous.text() or is_editor_temporary(source)
     :new_folder | :hard_link_to(_) | :symlink_to(_) | :outside => false
   }
 }
@@ -159,8 +160,7 @@ fn Replay.origin_of(self, entry: Entry) -> Origin {
     :file(_) | :special => {
       if @layout.name_of(entry.identity) is some(other) { return :hard_link_to(other) }
       if @is_original(entry) {
-        backups = @layout.names_of(entry.identity)
-        return if backups.first() is some(backup) { :hard_link_to(backup) } else { :outside }
+        return :hard_link_to(@layout.any_name_of(entry.identity) else return :outside)
       }
 
       if @source_of(entry) is some(source) { :copy_of(source) } else { :new_file }

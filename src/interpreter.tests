@@ -88,6 +88,7 @@ test "an editor's save is one step, with or without a change" {
   editor = each("vim", "emacs", "idea", "sed")
   expect steps_of("{editor} d/c {each("", "changed")}") == [:saved("d/c")]
   expect steps_of("{editor} a one; {editor} a two") == [:saved("a"), :saved("a")]
+  expect steps_of("mv b b~; {editor} a 'This is b.'") == [:moved("b", "b~"), :saved("a")]
   expect steps_of("cp a x; {editor} a") == [:made("x", :copy_of("a")), :saved("a")]
 }
 

@@ -54,6 +54,10 @@ pub fn Layout.names_of(self, identity: Identity) -> List<Text> {
   indexed.keys().filter(path => @is_name_of(path, identity))
 }
 
+pub fn Layout.any_name_of(self, identity: Identity) -> Text? {
+  (try @paths_by_inode.get(identity.inode)).first_where(path => @is_name_of(path, identity))
+}
+
 // This leaves out editors' temporary files.
 pub fn Layout.name_of(self, identity: Identity) -> Text? {
   indexed = try @paths_by_inode.get(identity.inode)

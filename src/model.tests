@@ -1,0 +1,256 @@
+// A plain model of the practice folder, which knows what the student really did. It takes the
+// commands of student.tests, and shares no logic with the coach.
+import ./lessons { Goal, Lesson, Limit, Seed }
+
+pub type Kind = file(Text) | folder | symlink(target: Text)
+
+// `seed` is the lesson's file that this is, or that an editor saved it over.
+pub data File { kind: Kind, mode: Int = 0o644, seed: Text? = none }
+
+// A name has the position of its file in `files`. What's moved out is named from `away`.
+pub data Model {
+  lesson: Lesson,
+  names: Map<Text, Size> = Map(),
+  files: List<File> = [],
+  moves: Int = 0,
+  has_copied: Bool = false,
+  // A copy may go unnoticed if it's to or from an editor's file, or changes nothing.
+  may_have_copied: Bool = false,
+  // The names that were ever missing or written in place, other than during an editor's save.
+  disturbed: Set<Text> = Set(),
+  // Unlike Linux, the fake disk may report a write only under a name that's outside the folder, and
+  // follows a symbolic link when it reports an exchange.
+  may_have_hidden_events: Bool = false,
+}
+
+const away = "../away"
+
+fn is_temporary(path: Str) -> Bool { path.ends_with("~") or path.ends_with("#") }
+fn is_within(path: Str, top: Str) -> Bool { path == top or path.starts_with("{top}/") }
+fn parent(path: Str) -> Str { path[..(path.find_last('/') else 0)] }
+
+pub fn Model.new(lesson: Lesson) -> Model {
+  var model = Model { lesson }
+  for path in lesson.folders { model.make(path, File { kind: :folder }) }
+  for seed in lesson.files {
+    model.make(seed.path, File { kind: :file(seed.text), seed: seed.path })
+    for path in seed.also_at { model.names[path] = model.names[seed.path] }
+  }
+
+  model
+}
+
+pub fn Model.at(self, path: Str) -> File? { @files[try @names.get(path)] }
+pub fn Model.paths(self) -> List<Text> { @names.keys().filter(path => not is_within(path, away)) }
+
+// Returns none for a locked file.
+fn Model.text_at(self, path: Str) -> Text? {
+  file = try @at(path)
+  if file.kind is :file(text) and file.mode != 0 { text } else { none }
+}
+
+fn Model.is_free(self, path: Str) -> Bool {
+  not @names.has(path) and (parent(path) is "" | ".." or @at(parent(path))?.kind == :folder)
+}
+
+// Whether this is more than an editor's temporary file.
+fn Model.is_students(self, path: Str) -> Bool {
+  not is_temporary(path)
+    or (@at(path) is some(file) and (file.kind is :folder or file.seed is not none))
+}
+
+// Returns false, and changes nothing, if the command doesn't suit the files that it names.
+pub fn Model.run(edit self, words: [Text]) -> Bool {
+  // An editor's file may be a copy, which is the student's own once they give it another name.
+  is_adopted = words is ["mv" | "ln", from, _] and not @is_students(from)
+  if not @apply(words) { return false }
+  if is_adopted { @may_have_copied = true }
+  true
+}
+
+fn Model.apply(edit self, words: [Text]) -> Bool {
+  match words {
+    ["mv", from, to] => return @move(from, to)
+    ["mv-out", from] => return @is_free(away) and @move(from, away)
+    ["mv-in", to] => return @move(away, to)
+    ["exchange", one, other] => {
+      if not @names.has(one) or not @names.has(other) { return false }
+      if @names[one] == @names[other] { return false }  // Linux does nothing.
+      if is_within(one, other) or is_within(other, one) { return false }
+      if [one, other].any(path => @at(path)?.kind is some(:symlink(_))) {
+        @may_have_hidden_events = true
+      }
+
+      @rename(one, "../aside")
+      @rename(other, one)
+      @rename("../aside", other)
+      @moves += 1
+    }
+    ["cp", from, to] => {
+      text = @text_at(from) else return false
+      is_noticeable = @is_students(from) and not is_temporary(to) and @text_at(to) != text
+      if @names.get(to) == @names[from] or not @write(to, text) { return false }
+      @may_have_copied = true
+      if is_noticeable { @has_copied = true }
+    }
+    ["ln", from, to] if @text_at(from) is not none and @is_free(to) => @names[to] = @names[from]
+    ["ln", "-s", target, at] if @is_free(at) =>
+      @make(at, File { kind: :symlink(target), mode: 0o777 })
+    ["rm", path] if @names.has(path) => {
+      @names.retain((name, _) => not is_within(name, path))
+      @disturbed.add(path)
+    }
+    ["mkdir", path] if @is_free(path) => @make(path, File { kind: :folder })
+    ["write", path, line] => return @write(path, "{line}\n")
+    ["chmod", digits, path] if @at(path)?.kind is some(:file(_)) => {
+      @files[@names[path]].mode = Int(digits.parse_digits(8) else panic("a mode"))
+    }
+    ["vim" | "emacs" | "idea" | "sed", path, ..] => return @save(words[0], path, words.get(2))
+    else => return false
+  }
+
+  true
+}
+
+fn Model.make(edit self, path: Str, take file: File) {
+  @names[path] = @files.size
+  @files.push(file)
+}
+
+fn Model.rename(edit self, from: Str, to: Str) {
+  for path in @names.keys().filter(name => is_within(name, from)) {
+    file = @names.swap_remove(path) else panic("it was just listed")
+    @names[to + path[from.size..]] = file
+  }
+}
+
+fn Model.move(edit self, from: Str, to: Str) -> Bool {
+  file = @at(from) else return false
+  may_replace = file.kind is not :folder and @at(to) is some(target) and target.kind is not :folder
+  if not may_replace and not @is_free(to) { return false }
+  if is_within(to, from) or @names.get(to) == @names[from] { return false }
+
+  was_students = @is_students(from)
+  @rename(from, to)
+  @disturbed.add(from)
+  if was_students and (from != away or @is_students(to)) { @moves += 1 }
+  true
+}
+
+fn Model.write(edit self, path: Str, text: Str) -> Bool {
+  if @is_free(path) {
+    @make(path, File { kind: :file(text) })
+    return true
+  }
+
+  if @text_at(path) is none { return false }
+  @files[@names[path]].kind = :file(text)
+  for name, file in @names {
+    if file != @names[path] { continue }
+    @disturbed.add(name)
+    if is_within(name, away) { @may_have_hidden_events = true }
+  }
+
+  true
+}
+
+fn Model.save(edit self, editor: Str, path: Str, line: Text?) -> Bool {
+  before = @text_at(path) else return false
+  backup = "{path}~"
+  if is_temporary(path) or @at(backup)?.kind == :folder or @names.get(backup) == @names[path] {
+    return false
+  }
+
+  text = if line is some(typed) { "{typed}\n" } else { before }
+  if editor == "vim" { _ = @names.swap_remove(backup) }
+  if editor == "emacs" {
+    if not @write("#{path.cut_last('/').1 else path}#", text) { return false }
+    @names[backup] = @names[path]
+  }
+
+  // NOTES.md says that it's no save if the new file is a copy of some other one.
+  is_copy =
+    text != before and @paths().any(name => not is_temporary(name) and @text_at(name) == text)
+  if is_copy { @has_copied = true }
+  if is_copy and editor != "sed" {
+    @moves += 1
+    @disturbed.add(path)
+  }
+
+  @make(path, File { kind: :file(text), seed: if is_copy { none } else { @at(path)?.seed } })
+  true
+}
+
+pub fn Model.has_broken(self, limit: Limit) -> Bool {
+  match limit {
+    :no_copies => @has_copied
+    :max_moves(most) => @moves > most
+    :always_whole(path) => @disturbed.has(path)
+  }
+}
+
+pub fn Model.may_have_broken(self, limit: Limit) -> Bool {
+  @has_broken(limit) or (limit is :no_copies and @may_have_copied)
+}
+
+pub fn Model.extras(self) -> List<Text> {
+  @paths().filter(path => {
+    is_ignored = is_temporary(path) and @at(path)?.kind != :folder
+    not is_ignored and not @lesson.goals.any(goal => goal.path == path)
+  })
+}
+
+pub fn Model.is_done(self) -> Bool {
+  @extras().is_empty() and @lesson.goals.all(goal => @meets(goal))
+}
+
+fn Model.meets(self, goal: Goal) -> Bool {
+  file = @at(goal.path) else return goal.want is :absent
+  match goal.want {
+    :absent => false
+    :folder => file.kind is :folder
+    :original(seed) => file.kind == :file(seed.text) and file.seed == seed.path
+    :contents_of(seed) => file.kind == :file(seed.text)
+    :line(line) => file.kind == :file("{line}\n")
+    :hard_link_to(other) => file.kind is :file(_) and @names.get(other) == @names[goal.path]
+    :separate_from(other) => @names.get(other) != @names[goal.path]
+    :symlink_to(other) => file.kind is :symlink(_) and @follow("", goal.path) == other
+    :mode(mode) => file.mode == mode
+  }
+}
+
+fn Model.follow(self, from: Str, path: Str, depth: Int = 0) -> Text? {
+  var reached: Text = from
+  for name in path.split('/') {
+    if depth == 10 or (name == ".." and reached == "") { return none }
+    next: Text = if name == ".." { parent(reached) } else { "{reached}/{name}".trim_prefix("/") }
+    if next != "" and (try @at(next)).kind is :symlink(target) {
+      reached = try @follow(reached, target, depth + 1)
+    } else {
+      reached = next
+    }
+  }
+
+  reached
+}
+
+// Whether all that the goals need is in these names' files.
+pub fn Model.has_essentials_at(self, paths: [Text]) -> Bool {
+  @lesson.goals.all(goal => match goal.want {
+    :original(seed) => @has_text_at(paths, seed) and paths.any(path => @at(path)?.seed == seed.path)
+    :contents_of(seed) => @has_text_at(paths, seed)
+    else => true
+  })
+}
+
+fn Model.has_text_at(self, paths: [Text], seed: Seed) -> Bool {
+  paths.any(path => @text_at(path) == seed.text)
+}
+
+// The coach can't read an original that's outside, or a file that's locked.
+pub fn Model.hides_contents(self) -> Bool {
+  @names.any(
+    (path, file) => @files[file].mode == 0
+      or (is_within(path, away) and @files[file].seed is not none)
+  )
+}
