@@ -16,8 +16,10 @@ pub type Replay {
   // The files that could be another's next version: those that were made during this burst, and
   // those that had a draft's name when it began.
   drafts: Set<Identity> = Set(),
-  // The files whose new contents a step already accounts for. One command may write many times.
+  // The files whose new contents a step already accounts for.
   written: Set<Identity> = Set(),
+  // One command may write many times, so a further write under these names is no new step.
+  filling: Set<Text> = Set(),
   // The file that the last step moved out of the way, as an editor does just before it saves.
   set_aside: SetAside? = none,
   // The folders that were moved in from outside. What came in them isn't a further step.
@@ -51,6 +53,9 @@ fn Replay.explains_entry(self, path: Str, actual: Entry) -> Bool {
 }
 
 fn Replay.apply(edit self, event: Event) {
+  if event.kind is :created | :arrived | :swapped(_) { _ = @filling.swap_remove(event.path) }
+  if event.kind is :renamed(to) | :swapped(to) { _ = @filling.swap_remove(to) }
+
   match event.kind {
     :created => @create(event.path, event.outcome)
     :listed => if event.outcome is some(entry) { @discover(event.path, entry) }
@@ -77,8 +82,10 @@ fn Replay.is_ignored(self, path: Str, entry: Entry) -> Bool {
 }
 
 fn Replay.create(edit self, path: Str, outcome: Entry?) {
-  if outcome is some(entry) and @layout.any_name_of(entry.identity) is none {
-    @drafts.add(entry.identity)
+  is_link = outcome is some(entry) and @layout.any_name_of(entry.identity) is not none
+  if not is_link {
+    @filling.add(path)
+    if outcome is some(entry) { @drafts.add(entry.identity) }
   }
 
   @appear(path, outcome, is_from_outside: false)
@@ -93,6 +100,7 @@ fn Replay.discover(edit self, path: Str, entry: Entry) {
     if is_folder { @imported.add(path) }
     @layout.put(path, entry)
   } else {
+    if @layout.any_name_of(entry.identity) is none { @filling.add(path) }
     @appear(path, entry, is_from_outside: false)
   }
 }
@@ -100,7 +108,9 @@ fn Replay.discover(edit self, path: Str, entry: Entry) {
 fn Replay.appear(edit self, path: Str, outcome: Entry?, is_from_outside: Bool) {
   is_returning = is_from_outside and outcome is some(arrival) and @is_original(arrival)
   if outcome?.kind != :folder and is_editor_temporary(path) and not is_returning {
-    if outcome is some(temporary) { @layout.put(path, temporary) }
+    temporary = outcome else return
+    linked = @layout.any_name_of(temporary.identity)
+    @layout.put(path, if linked is some(other) { @layout.entries[other] } else { temporary })
     return
   }
 
@@ -244,6 +254,7 @@ fn Replay.remove(edit self, path: Str) {
 
 fn Replay.write(edit self, path: Str, outcome: Entry?) {
   entry = @layout.entries.get(path) else return
+  if not @filling.add(path) { return }
   others =
     @layout.names_of(entry.identity).filter(name => name != path and not entry.is_editors(name))
   if entry.is_editors(path) and others.is_empty() {
@@ -252,7 +263,8 @@ fn Replay.write(edit self, path: Str, outcome: Entry?) {
     return
   }
 
-  if not @written.add(entry.identity) { return }
+  @written.add(entry.identity)
+  @filling.extend(@layout.names_of(entry.identity))
 
   // Even if the contents end up as they were, a reader could have found them half written.
   latest = outcome else return @tell(:edited(path, others))

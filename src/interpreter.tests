@@ -75,6 +75,7 @@ test "a write through one name is told with the file's other names" {
 }
 
 test "a name like an editor's doesn't hide a write to a file that has an ordinary one" {
+  expect steps_of("ln a a~; write a~ new") == [:edited("a", [])]
   expect steps_of("mv a a~; ln a~ x; write a~ new")
     == [:moved("a", "a~"), :made("x", :hard_link_to("a~")), :edited("a~", ["x"])]
 }
@@ -114,6 +115,8 @@ test "a name like an editor's doesn't hide the student's own steps" {
 test "a folder's move is one step, whatever it holds" {
   expect steps_of("mv d e") == [:moved("d", "e")]
   expect steps_of("mv d/c d/x; mv d e") == [:moved("d/c", "d/x"), :moved("d", "e")]
+  expect steps_of("mv-out a; mv-in d/a; mv d e")
+    == [:moved_out("a"), :made("d/a", :outside), :moved("d", "e")]
   expect steps_of("mv-out d; mv-in e") == [:moved_out("d"), :made("e", :outside)]
 }
 
