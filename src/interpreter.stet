@@ -108,9 +108,7 @@ fn Replay.discover(edit self, path: Str, entry: Entry) {
 fn Replay.appear(edit self, path: Str, outcome: Entry?, is_from_outside: Bool) {
   is_returning = is_from_outside and outcome is some(arrival) and @is_original(arrival)
   if outcome?.kind != :folder and is_editor_temporary(path) and not is_returning {
-    temporary = outcome else return
-    linked = @layout.any_name_of(temporary.identity)
-    @layout.put(path, if linked is some(other) { @layout.entries[other] } else { temporary })
+    if outcome is some(temporary) { @layout.add_name(path, temporary) }
     return
   }
 
@@ -122,13 +120,9 @@ fn Replay.appear(edit self, path: Str, outcome: Entry?, is_from_outside: Bool) {
   origin: Origin = if is_from_outside { :outside } else { @origin_of(entry) }
   @tell(if @layout.entries.has(path) { :replaced(path, origin) } else { :made(path, origin) })
 
-  if origin is :hard_link_to(other) {
-    @layout.put(path, @layout.entries[other])
-  } else {
-    // Filling a new file and setting its mode are part of making it.
-    @written.add(entry.identity)
-    @layout.put(path, entry)
-  }
+  // Filling a new file and setting its mode are part of making it.
+  if origin is not :hard_link_to(_) { @written.add(entry.identity) }
+  @layout.add_name(path, entry)
 }
 
 // Tells the arrival of `outcome` at `path` as an editor's save, if that's what it looks like.

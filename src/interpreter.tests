@@ -76,6 +76,7 @@ test "a write through one name is told with the file's other names" {
 
 test "a name like an editor's doesn't hide a write to a file that has an ordinary one" {
   expect steps_of("ln a a~; write a~ new") == [:edited("a", [])]
+  expect steps_of("ln a x; mv-out a; mv-in a~; write a~ new")?.last() is some(:edited(_, _))
   expect steps_of("mv a a~; ln a~ x; write a~ new")
     == [:moved("a", "a~"), :made("x", :hard_link_to("a~")), :edited("a~", ["x"])]
 }

@@ -28,11 +28,15 @@ pub fn Layout.put(edit self, path: Str, take entry: Entry) {
   @entries[path] = entry
 }
 
+// If the file has a name already, it's kept as it is so far, since later events may change it.
+pub fn Layout.add_name(edit self, path: Str, outcome: Entry) {
+  linked = @any_name_of(outcome.identity)
+  @put(path, if linked is some(other) { @entries[other] } else { outcome })
+}
+
 // Records a change to a file under each of its names.
 pub fn Layout.update(edit self, entry: Entry) {
-  for path in @names_of(entry.identity) {
-    if @entries[path] != entry { @put(path, entry) }
-  }
+  for path in @names_of(entry.identity) { @put(path, entry) }
 }
 
 pub fn Layout.remove(edit self, path: Str) -> Entry? { @entries.swap_remove(path) }
