@@ -54,6 +54,11 @@ test "reaching the goal outside the limits doesn't pass" {
       "ln update.conf x; mv x server.conf; write update.conf 'port = 443'; rm update.conf",
     ),
     ("replace", "cp server.conf b; cp b server.conf; rm b; mv update.conf server.conf"),
+    ("replace", "cp update.conf x; mv x server.conf; cp update.conf server.conf; rm update.conf"),
+    (
+      "replace",
+      "write update.conf half; mv update.conf server.conf; write server.conf 'port = 443'",
+    ),
     ("replace", "rm server.conf; mv update.conf server.conf"),
     ("replace", "mv server.conf server.conf~; mv update.conf server.conf"),
     ("swap", "mv cats.txt a; mv dogs.txt b; mv a dogs.txt; mv b cats.txt"),
@@ -61,6 +66,12 @@ test "reaching the goal outside the limits doesn't pass" {
   )
   attempt = play(name, commands, each(Pace.all))
   expect attempt.state.completes(attempt.lesson) and attempt.verdict() is :over_limit(_)
+}
+
+test "a hard link from outside isn't a move" {
+  commands = "mv cats.txt t; mv-out t; mv dogs.txt cats.txt; ln-in dogs.txt"
+  attempt = play("swap", commands, each(Pace.all))
+  expect attempt.verdict() == :passed and attempt.history is :complete(_)
 }
 
 test "a copy breaks the limit on copies" {

@@ -100,8 +100,9 @@ fn Replay.discover(edit self, path: Str, entry: Entry) {
     if is_folder { @imported.add(path) }
     @layout.put(path, entry)
   } else {
-    if @layout.any_name_of(entry.identity) is none { @filling.add(path) }
-    @appear(path, entry, is_from_outside: false)
+    is_unseen = @layout.any_name_of(entry.identity) is none
+    if is_unseen { @filling.add(path) }
+    @appear(path, entry, is_from_outside: is_unseen and @is_original(entry))
   }
 }
 
@@ -153,7 +154,7 @@ fn Replay.is_new_version(self, entry: Entry, previous: Entry) -> Bool {
   entry.kind is :file(_) and match @origin_of(entry) {
     :new_file => true
     :copy_of(source) => entry.text() == previous.text() or is_editor_temporary(source)
-    :new_folder | :hard_link_to(_) | :symlink_to(_) | :outside => false
+    :new_folder | :hard_link_to(_) | :hard_link_to_unseen | :symlink_to(_) | :outside => false
   }
 }
 
@@ -164,7 +165,7 @@ fn Replay.origin_of(self, entry: Entry) -> Origin {
     :file(_) | :special => {
       if @layout.name_of(entry.identity) is some(other) { return :hard_link_to(other) }
       if @is_original(entry) {
-        return :hard_link_to(@layout.any_name_of(entry.identity) else return :outside)
+        return :hard_link_to(@layout.any_name_of(entry.identity) else return :hard_link_to_unseen)
       }
 
       if @source_of(entry) is some(source) { :copy_of(source) } else { :new_file }

@@ -8,6 +8,7 @@ pub type Origin =
   | new_folder
   | copy_of(Text)
   | hard_link_to(Text)
+  | hard_link_to_unseen  // to an original whose other names are out of sight
   | symlink_to(Text)
   | outside
 
@@ -69,6 +70,7 @@ fn Origin.describe(self) -> Text {
     :new_folder => "a new folder"
     :copy_of(source) => "a copy of {quoted(source)}"
     :hard_link_to(other) => "a hard link to {quoted(other)}"
+    :hard_link_to_unseen => "a hard link to one of the lesson's files"
     :symlink_to(target) => "a symbolic link to {quoted(target)}"
     :outside => "something from outside the practice folder"
   }

@@ -22,6 +22,7 @@ fn run_one(folder: io.Folder, words: [Text]) {
     ["mv-in", to] => io.Folder.open_to_edit("away").rename("parked", to, into: folder)
     ["cp", from, to] => write(folder, to, folder.read(from))
     ["ln", from, to] => file_details.make_hard_link_in(folder, from, to)
+    ["ln-in", at] => file_details.make_hard_link("away/parked", "home/practice/{at}")
     ["ln", "-s", target, at] => folder.with_parent(at, (parent, name) => {
       if FileControl.any_link_in(target, parent.handle, name) is :failed(reason) { fail reason }
     })
