@@ -13,12 +13,15 @@ pub type Lookahead {
 }
 
 pub fn Lookahead.of(burst: [Event]) -> Lookahead {
-  var ahead = Lookahead {}, written = Set<Identity>()
+  var ahead = Lookahead {}, written = Set<Identity>(), arrived = Set<Identity>()
   for event in burst {
     if event.kind is :left { ahead.leaving.add(event.path) }
     entry = event.outcome else continue
-    if event.kind is :listed { ahead.listed_at[entry.identity] = event.path }
     if event.kind is :written { written.add(entry.identity) }
+    if event.kind is :arrived { arrived.add(entry.identity) }
+
+    // A file that was seen to arrive is listed too if its folder is then renamed.
+    if event.kind is :listed and not arrived.has(entry.identity) { ahead.listed_at[entry.identity] = event.path }
   }
 
   for event in burst {

@@ -5,7 +5,7 @@ import ./lessons { Goal, Lesson, Limit, Seed }
 pub type Kind = file(Text) | folder | symlink(target: Text)
 
 // `seed` is the lesson's file that this is, or that an editor saved it over.
-pub data File { kind: Kind, mode: Int = 0o644, seed: Text? = none }
+pub data File { kind: Kind, mode: Int = 0o644, seed: Text? = none, rewrites: Int = 0 }
 
 // A name has the position of its file in `files`. What's moved out is named from `away`.
 pub data Model {
@@ -18,9 +18,10 @@ pub data Model {
   may_have_copied: Bool = false,
   // The names that were ever missing or written in place, other than during an editor's save.
   disturbed: Set<Text> = Set(),
-  // Unlike Linux, the fake disk may report a write only under a name that's outside the folder, and
-  // follows a symbolic link when it reports an exchange.
+  // Unlike Linux, the fake disk may report a write only under a name that's outside the folder. And
+  // the watch may report lost events when a symbolic link that loops takes a folder's name.
   may_have_hidden_events: Bool = false,
+  past_folders: Set<Text> = Set(),
 }
 
 const away = "../away"
@@ -63,8 +64,11 @@ fn Model.is_students(self, path: Str) -> Bool {
 pub fn Model.run(edit self, words: [Text]) -> Bool {
   // An editor's file may be a copy, which is the student's own once they give it another name.
   is_adopted = words is ["mv" | "ln", from, _] and not @is_students(from)
+  @past_folders.extend(@paths().filter(path => @at(path)?.kind == :folder))
   if not @apply(words) { return false }
+
   if is_adopted { @may_have_copied = true }
+  if @past_folders.any(path => @names.has(path) and @follow("", path) is none) { @may_have_hidden_events = true }
   true
 }
 
@@ -77,10 +81,6 @@ fn Model.apply(edit self, words: [Text]) -> Bool {
       if not @names.has(one) or not @names.has(other) { return false }
       if @names[one] == @names[other] { return false }  // Linux does nothing.
       if is_within(one, other) or is_within(other, one) { return false }
-      if [one, other].any(path => @at(path)?.kind is some(:symlink(_))) {
-        @may_have_hidden_events = true
-      }
-
       @rename(one, "../aside")
       @rename(other, one)
       @rename("../aside", other)
@@ -145,6 +145,7 @@ fn Model.write(edit self, path: Str, text: Str) -> Bool {
 
   if @text_at(path) is none { return false }
   @files[@names[path]].kind = :file(text)
+  @files[@names[path]].rewrites += 1
   for name, file in @names {
     if file != @names[path] { continue }
     @disturbed.add(name)

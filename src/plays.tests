@@ -14,6 +14,7 @@ pub type Editor = vim | emacs | idea | sed
 
 pub type Action =
   | proceed  // with the next command of a solution
+  | pause
   | mv(Pick, Pick)
   | mv_out(Pick)
   | mv_in(Pick)
@@ -60,6 +61,7 @@ fn Play.any_name(self, pick: Pick) -> Text {
 pub fn Play.command_for(edit self, action: Action) -> Text {
   match action {
     :proceed => @remaining.pop() else ""
+    :pause => "pause"
     :mv(from, to) => "mv '{@existing(from)}' '{@any_name(to)}'"
     :mv_out(from) => "mv-out '{@existing(from)}'"
     :mv_in(to) => "mv-in '{@any_name(to)}'"
@@ -103,4 +105,5 @@ pub fn Play.each_command<E>(edit self, actions: [Action], handle: fn(edit Play, 
   }
 
   for path in @model.extras() { handle(edit self, "rm '{path}'") }
+  handle(edit self, "pause")
 }

@@ -1,36 +1,45 @@
 // Strays from each solution by any kind of command, and compares the verdicts with model.tests.
+import shlex
 import system { Disks, FakeDisk }
 import unix { FakeWatch }
+import ./model { Model }
 import ./plays { Actions, Play }
 import ./solutions
 
 with Fs, Disk, Disks, FileInfo, FileControl = FakeDisk.new(), Watch = FakeWatch.new()
 
+fn complaint(game: Play, problem: Str) -> Text {
+  "{game.attempt.verdict()}, but {problem}: {game.typed.join("; ")}"
+}
+
+// Says how the verdict is harsher than the model's.
+fn unfairness(game: Play) -> Text? {
+  truth = game.model
+  match game.attempt.verdict() {
+    :over_limit(limit) if not truth.may_have_broken(limit) => complaint(game, "it was kept")
+    :unfinished | :destroyed(_) if truth.is_done() => complaint(game, "the goal was reached")
+    :destroyed(_) if truth.has_essentials_at(truth.paths()) => complaint(game, "it's still there")
+    else => none
+  }
+}
+
+// Says how the verdict differs from the model's, in either direction.
 fn disagreement(game: Play) -> Text? {
   truth = game.model
-  verdict = game.attempt.verdict()
-  limits = truth.lesson.limits
   saw_all = game.attempt.history is :complete(_)
-  problem = if not saw_all and not truth.may_have_hidden_events {
-    "no event was missed"
-  } else if verdict is :over_limit(limit) {
-    if truth.may_have_broken(limit) { return none }
-    "no limit was broken"
-  } else if saw_all and limits.any(limit => truth.has_broken(limit)) {
-    "a limit was broken"
-  } else if (verdict is :passed) != truth.is_done() {
-    "a pass needs the goal, and no more"
-  } else if verdict is :destroyed(_) and truth.has_essentials_at(truth.paths()) {
-    "everything is still in the folder"
-  } else if verdict is :unfinished
-      and not truth.has_essentials_at(truth.paths())
-      and not truth.hides_contents() {
-    "something was destroyed"
-  } else {
-    return none
+  has_broken = truth.lesson.limits.any(limit => truth.has_broken(limit))
+  has_lost = not truth.has_essentials_at(truth.paths()) and not truth.hides_contents()
+  if not saw_all and not truth.may_have_hidden_events {
+    return complaint(game, "no event was missed")
   }
 
-  "{verdict}, but {problem}: {game.typed.join("; ")}"
+  match game.attempt.verdict() {
+    :over_limit(_) => unfairness(game)
+    _ if saw_all and has_broken => complaint(game, "a limit was broken")
+    :passed if not truth.is_done() => complaint(game, "the goal wasn't reached")
+    :unfinished if has_lost => complaint(game, "something was destroyed")
+    else => unfairness(game)
+  }
 }
 
 test "commands that are typed one at a time are judged as the model judges them" (
@@ -42,5 +51,86 @@ test "commands that are typed one at a time are judged as the model judges them"
     if not game.run(command) { return }
     game.pause()
     expect disagreement(game) == none
+  })
+}
+
+// What has happened since the last pause. `named` has the files that gained a name, and `unseen`
+// those of them that had none in the folder. `used` has every name that has been in use.
+data Paste {
+  named: Set<Size> = Set(),
+  unseen: Set<Size> = Set(),
+  used: Set<Text> = Set(),
+  has_changed_folders: Bool = false,
+}
+
+fn Model.count_names(self, file: Size) -> Int { @paths().count(path => @names[path] == file) }
+
+fn Model.folders(self) -> List<(Text, Size)> {
+  @paths()
+    .filter(path => @at(path)?.kind == :folder)
+    .map(path => (copy path, @names[path]))
+    .sorted()
+}
+
+fn Paste.add(edit self, before: Model, after: Model) {
+  @used.extend(before.paths())
+  if after.folders() != before.folders() { @has_changed_folders = true }
+  for path in after.paths() {
+    file = after.names[path]
+    if after.count_names(file) > before.count_names(file) { @named.add(file) }
+    if before.count_names(file) == 0 { @unseen.add(file) }
+  }
+}
+
+// Whether the command that leads from `before` to `after` could hide a step, as README.md allows.
+fn Paste.could_hide(self, before: Model, after: Model) -> Bool {
+  races_the_watch = @has_changed_folders or after.folders() != before.folders()
+  may_spoil_a_copy = before.lesson.limits.has(:no_copies) and before.has_copied
+  rewrites = @unseen.any(file => after.files[file].rewrites > before.files[file].rewrites)
+  drops_a_new_name = @named.any(file => after.count_names(file) < before.count_names(file))
+  imitates_a_save = after.paths().any(path => {
+    file = after.names[path]
+    is_new = @named.has(file) or file >= before.files.size
+    is_new and before.names.get(path) != file and (@used.has(path) or before.names.has(path))
+  })
+
+  races_the_watch or may_spoil_a_copy or rewrites or drops_a_new_name or imitates_a_save
+}
+
+// An exchange has the same events as two moves, so it's only sure to be told apart when it's alone.
+fn must_pause(game: Play, command: Str) -> Bool {
+  command == "pause"
+    or [command, game.typed.last() else ""].any(line => line.starts_with("exchange"))
+}
+
+test "pasted commands are judged as exactly, unless they hide a step" (actions: Actions) {
+  (name, solution) = each(solutions.all)
+  var played = Play.begin(name, solution), paste = Paste {}
+  played.each_command(actions, (edit game, command) => {
+    before = copy game.model
+    var after = copy game.model
+    _ = after.run(shlex.split(command) else panic("its quotes are closed"))
+    if must_pause(game, command) or paste.could_hide(before, after) {
+      game.pause()
+      expect disagreement(game) == none
+      paste = Paste {}
+    }
+
+    if game.run(command) { paste.add(before, after) }
+  })
+}
+
+test "a paste that does hide steps fails nobody wrongly" (actions: Actions) {
+  (name, solution) = each(solutions.all)
+  var played = Play.begin(name, solution)
+  played.each_command(actions, (edit game, command) => {
+    // A new version counts as the original only if the coach saw the save.
+    is_save = command.words().first() is some("vim" | "emacs" | "idea" | "sed")
+    if is_save or must_pause(game, command) {
+      game.pause()
+      expect unfairness(game) == none
+    }
+
+    if game.run(command) and is_save { game.pause() }
   })
 }
