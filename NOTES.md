@@ -12,6 +12,7 @@
 4. When the coach missed events, it judges only what the final state shows.
 5. I'm told to reset when something essential is destroyed, and not while it's still in the folder.
 6. Starting or resetting a lesson never deletes or changes my files outside the practice folder.
+7. Doing what a hint says never forces me to reset.
 
 ## Other rules
 - A lesson is passed as soon as the folder is still with every goal met and nothing extra in it. A verdict that a watching coach gave stands until the next start or reset. `check` records nothing.

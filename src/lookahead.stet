@@ -21,7 +21,9 @@ pub fn Lookahead.of(burst: [Event]) -> Lookahead {
     if event.kind is :arrived { arrived.add(entry.identity) }
 
     // A file that was seen to arrive is listed too if its folder is then renamed.
-    if event.kind is :listed and not arrived.has(entry.identity) { ahead.listed_at[entry.identity] = event.path }
+    if event.kind is :listed and not arrived.has(entry.identity) {
+      ahead.listed_at[entry.identity] = event.path
+    }
   }
 
   for event in burst {

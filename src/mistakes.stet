@@ -8,6 +8,7 @@ import ./snapshots { Entry }
 
 pub type Mistake =
   | copy_for_move(path: Text, original: Text)
+  | rewritten(path: Text, seed: Text)
   | link_for_move(path: Text, old_name: Text)
   | copy_for_hard_link(path: Text, other: Text)
   | hard_link_for_copy(path: Text, other: Text)
@@ -28,6 +29,8 @@ pub type Mistake =
   | unreadable_folder
 
 pub fn find(lesson: Lesson, state: State) -> List<Mistake> {
+  claim every mistake in result { is_safe_to_move(state, mistake) }
+
   if state.snapshot.is_partial { return [:unreadable_folder] }
 
   var found = List<Mistake>()
@@ -45,7 +48,25 @@ pub fn find(lesson: Lesson, state: State) -> List<Mistake> {
   found
 }
 
+// A move that a hint asks for lands on a free name, or on a mere copy of the file that's moved.
+spec fn is_safe_to_move(state: State, mistake: Mistake) -> Bool {
+  entries = state.snapshot.entries
+  match mistake {
+    :misplaced(from, to) => entries.has(from) and not entries.has(to)
+    :copy_for_move(to, from) => entries.get(from) is some(moved)
+      and entries.get(to) is some(replaced)
+      and replaced.kind is :file(:text(_))
+      and replaced.kind == moved.kind
+      and every original in state.originals.files {
+        not original.identity.is_same_file(replaced.identity)
+      }
+    else => true
+  }
+}
+
 fn in_goal(lesson: Lesson, state: State, goal: Goal) -> Mistake? {
+  claim if result is some(mistake) { is_safe_to_move(state, mistake) }
+
   path = goal.path
   entry = state.at(path) else return in_missing_file(lesson, state, goal)
   if goal.want is :original(seed) and seed.path != path and state.is_named(entry, seed.path) {
@@ -92,10 +113,16 @@ fn in_kind(path: Str, entry: Entry) -> Mistake? {
 
 fn in_original(lesson: Lesson, state: State, path: Str, entry: Entry, seed: Seed) -> Mistake? {
   if entry.text() != seed.text { return in_contents(lesson, path, entry) }
+  if state.originals.seed_of(entry.identity) is some(own) { return :rewritten(path, own) }
+
+  var spoiled: Text? = none
   for other_path, other in state.snapshot.entries {
-    if state.is_original(other, seed) { return :copy_for_move(path, other_path) }
+    if not state.is_original(other, seed) { continue }
+    if other.text() == seed.text { return :copy_for_move(path, other_path) }
+    spoiled = other_path
   }
 
+  if spoiled is some(original) { return :rewritten(original, seed.path) }
   if state.moved_out.has(seed.path) { :moved_out(seed.path) } else { none }
 }
 
@@ -118,6 +145,8 @@ pub fn Mistake.hint(self) -> Text {
   match self {
     :copy_for_move(path, original) => "{quoted(path)} is only a copy. The original is at "
       + "{quoted(original)}, so don't delete that: move it with mv."
+    :rewritten(path, seed) => "{quoted(path)} is the file that began as {quoted(seed)}, with other "
+      + "contents. Writing or copying into a file changes what it holds, and not which file it is."
     :link_for_move(path, old_name) => "{quoted(path)} and {quoted(old_name)} are two names of one "
       + "file. A move leaves only one."
     :copy_for_hard_link(path, other) => "{quoted(path)} and {quoted(other)} are separate files, as "
@@ -142,8 +171,8 @@ pub fn Mistake.hint(self) -> Text {
     :misplaced(path, wanted) =>
       "The file that belongs at {quoted(wanted)} is now at {quoted(path)}."
     :missing(path) => "{quoted(path)} is gone, but it has to be there at the end."
-    :moved_out(seed) =>
-      "The file that began as {quoted(seed)} is now outside the practice folder. Move it back in."
+    :moved_out(seed) => "The file that began as {quoted(seed)} is now outside the practice folder. "
+      + "Move it back in, under a name that's free."
     :extra(first, 0) => "{quoted(first)} isn't part of the goal, so it can't be there at the end."
     :extra(first, others) => "{quoted(first)} and {others} more aren't part of the goal, so they can't be there at the end."
     :unreadable_file(path) => "I can't read {quoted(path)}. chmod u+r would let me."

@@ -53,6 +53,13 @@ test "the wrong kind of move, copy or link is recognized" {
     == [:hard_link_for_copy("backup/thesis.txt", "thesis.txt")]
 }
 
+test "a move isn't advised if it would destroy an original, or the last good contents" {
+  expect found_after("swap", "cp cats.txt t; cp dogs.txt cats.txt")
+    == [:rewritten("cats.txt", "cats.txt"), :extra("t", 0)]
+  expect found_after("move", "cp report.txt archive/report.txt; write report.txt oops")
+    == [:rewritten("report.txt", "report.txt")]
+}
+
 test "each way to get a symbolic link wrong has its own hint" {
   link = "site/current.txt"
   expect found_after("symlink", "ln releases/v2.txt {link}") == [:not_a_symlink(link)]

@@ -68,7 +68,10 @@ pub fn Model.run(edit self, words: [Text]) -> Bool {
   if not @apply(words) { return false }
 
   if is_adopted { @may_have_copied = true }
-  if @past_folders.any(path => @names.has(path) and @follow("", path) is none) { @may_have_hidden_events = true }
+  if @past_folders.any(path => @names.has(path) and @follow("", path) is none) {
+    @may_have_hidden_events = true
+  }
+
   true
 }
 
