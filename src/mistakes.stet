@@ -1,6 +1,7 @@
 // Recognizes common mistakes, and words a hint for each. Work that simply isn't done yet is no
 // mistake, and nothing here affects the verdict.
 
+import ./essentials
 import ./goals { State }
 import ./lessons { Goal, Lesson, Seed }
 import ./names { quoted }
@@ -24,11 +25,65 @@ pub type Mistake =
   | misplaced(path: Text, wanted: Text)
   | missing(path: Text)
   | moved_out(seed: Text)
-  | extra(first: Text, others: Size)
+  | extra(first: Text, others: Set<Text>)
+  | still_needed(path: Text)  // no mistake, but a warning about a file that another hint faults
   | unreadable_file(path: Text)
   | unreadable_folder
 
 pub fn find(lesson: Lesson, state: State) -> List<Mistake> {
+  claim every mistake in result { is_safe_to_move(state, mistake) }
+
+  // A student who gets rid of all that the hints fault, but heeds the warnings, loses nothing.
+  claim essentials.are_kept(lesson, state, path => {
+    result.has(:still_needed(path)) or every mistake in result { not mistake.dooms(path) }
+  })
+
+  found = recognize(lesson, state)
+  var doomed = Set<Text>()
+  for path, _ in state.snapshot.entries {
+    if found.any(mistake => mistake.dooms(path)) { doomed.add(path) }
+  }
+
+  spared = essentials.among(lesson, state, doomed)
+  all = found + spared.map(path => Mistake.still_needed(path))
+  prove every path in spared { all.has(:still_needed(path)) }
+  prove every path, _ in state.snapshot.entries {
+    doomed.has(path) or every mistake in all { not mistake.dooms(path) }
+  }
+
+  all
+}
+
+// Whether its hint could lead a student to delete or replace `path`, or the folder that it's in.
+fn Mistake.dooms(self, path: Str) -> Bool {
+  folder = names.parent(path)
+  match self {
+    :extra(first, others) =>
+      first == path or first == folder or others.has(path) or others.has(folder)
+    :copy_for_move(at, _)
+      | :link_for_move(_, at)
+      | :copy_for_hard_link(at, _)
+      | :hard_link_for_copy(at, _)
+      | :symlink_for_file(at)
+      | :not_a_file(at)
+      | :not_a_folder(at)
+      | :not_a_symlink(at)
+      | :dangling_symlink(at)
+      | :symlink_leaves(at)
+      | :wrong_target(at, _) => at == path or at == folder
+    :rewritten(_, _)
+      | :wrong_mode(_, _, _)
+      | :wrong_contents(_)
+      | :misplaced(_, _)
+      | :missing(_)
+      | :moved_out(_)
+      | :still_needed(_)
+      | :unreadable_file(_)
+      | :unreadable_folder => false
+  }
+}
+
+fn recognize(lesson: Lesson, state: State) -> List<Mistake> {
   claim every mistake in result { is_safe_to_move(state, mistake) }
 
   if state.snapshot.is_partial { return [:unreadable_folder] }
@@ -44,7 +99,7 @@ pub fn find(lesson: Lesson, state: State) -> List<Mistake> {
     if goals.is_extra(lesson, path, entry) and not is_explained { copy path } else { none }
   })
 
-  if extras.first() is some(first) { found.push(:extra(first, extras.size - 1)) }
+  if extras.first() is some(first) { found.push(:extra(first, Set.of(extras[1..]))) }
   found
 }
 
@@ -173,8 +228,11 @@ pub fn Mistake.hint(self) -> Text {
     :missing(path) => "{quoted(path)} is gone, but it has to be there at the end."
     :moved_out(seed) => "The file that began as {quoted(seed)} is now outside the practice folder. "
       + "Move it back in, under a name that's free."
-    :extra(first, 0) => "{quoted(first)} isn't part of the goal, so it can't be there at the end."
-    :extra(first, others) => "{quoted(first)} and {others} more aren't part of the goal, so they can't be there at the end."
+    :extra(first, others) if others.is_empty() =>
+      "{quoted(first)} isn't part of the goal, so it can't be there at the end."
+    :extra(first, others) => "{quoted(first)} and {others.size} more aren't part of the goal, so "
+      + "they can't be there at the end."
+    :still_needed(path) => "Don't delete or replace {quoted(path)} yet: the task still needs it."
     :unreadable_file(path) => "I can't read {quoted(path)}. chmod u+r would let me."
     :unreadable_folder =>
       "I can't look inside every folder. chmod u+rx on the locked one would let me."

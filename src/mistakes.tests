@@ -1,12 +1,16 @@
 import io
-import system { FakeDisk }
+import shlex
+import system { Disks, FakeDisk }
+import unix { FakeWatch }
 import ./catalog
 import ./pins { Pins }
+import ./plays { Actions, Play }
 import ./practice
+import ./solutions
 import ./student
 import ./survey
 
-with Fs, Disk, FileInfo, FileControl = FakeDisk.new()
+with Fs, Disk, Disks, FileInfo, FileControl = FakeDisk.new(), Watch = FakeWatch.new()
 
 fn found_after(name: Str, commands: Str) -> List<Mistake> {
   lesson = catalog.find(name) else panic("it's in the catalog")
@@ -55,7 +59,7 @@ test "the wrong kind of move, copy or link is recognized" {
 
 test "a move isn't advised if it would destroy an original, or the last good contents" {
   expect found_after("swap", "cp cats.txt t; cp dogs.txt cats.txt")
-    == [:rewritten("cats.txt", "cats.txt"), :extra("t", 0)]
+    == [:rewritten("cats.txt", "cats.txt"), :extra("t", Set()), :still_needed("t")]
   expect found_after("move", "cp report.txt archive/report.txt; write report.txt oops")
     == [:rewritten("report.txt", "report.txt")]
 }
@@ -80,5 +84,55 @@ test "modes are explained as ls shows them" {
 test "side effects are pointed out" {
   expect found_after("move", "append notes.txt oops") == [:wrong_contents("notes.txt")]
   expect found_after("move", "rm archive") == [:missing("archive")]
-  expect found_after("move", "touch x; touch y; mkdir z~") == [:extra("x", 2)]
+  expect found_after("move", "touch x; touch y; mkdir z~")
+    == [:extra("x", Set<Text>.of(["y", "z~"]))]
+}
+
+test "a file that's in the way comes with a warning if the task still needs it" {
+  expect found_after("swap", "mv cats.txt t")
+    == [:missing("cats.txt"), :extra("t", Set()), :still_needed("t")]
+  expect found_after("copy", "mv thesis.txt backup").last() == :still_needed("backup")
+}
+
+// What a student who takes the hint at its word would type.
+fn obedient_commands(mistake: Mistake) -> List<Text> {
+  match mistake {
+    :copy_for_move(to, from) | :misplaced(from, to) => ["mv '{from}' '{to}'"]
+    :moved_out(_) => ["mv-in free"]
+    :copy_for_hard_link(path, other) => ["rm '{path}'", "ln '{other}' '{path}'"]
+    :hard_link_for_copy(path, other) => ["rm '{path}'", "cp '{other}' '{path}'"]
+    :link_for_move(_, path) | :symlink_for_file(path) | :not_a_file(path) | :not_a_folder(path) => [
+      "rm '{path}'",
+    ]
+    :not_a_symlink(path)
+      | :dangling_symlink(path)
+      | :symlink_leaves(path)
+      | :wrong_target(path, _) => ["rm '{path}'"]
+    :extra(first, others) => (others.keys() + [copy first]).map(path => "rm '{path}'")
+    else => []
+  }
+}
+
+test "obeying the hints destroys nothing" (actions: Actions) {
+  (name, solution) = each(solutions.all)
+  var played = Play.begin(name, solution)
+  played.each_command(actions, (edit game, command) => {
+    if not game.run(command) { return }
+    game.pause()
+    var truth = copy game.model
+    if game.attempt.verdict() is not :unfinished or not truth.has_essentials_at(truth.paths()) {
+      return
+    }
+
+    found = find(truth.lesson, game.attempt.state)
+    for line in found.flat_map(mistake => obedient_commands(mistake)) {
+      words = shlex.split(line) else panic("its quotes are closed")
+      is_warned_off = words is ["rm", path]
+        and found.any(
+          mistake => mistake is :still_needed(needed) and "{needed}/".starts_with("{path}/")
+        )
+      if not is_warned_off { _ = truth.run(words) }
+      expect truth.has_essentials_at(truth.paths())
+    }
+  })
 }
