@@ -73,4 +73,5 @@ fn Attempt.locate_originals(edit self, home: io.Folder) {
   @state.moved_out = @held.moved_out(@state.snapshot, @state.originals)
 }
 
+pub fn Attempt.may_move(self) -> Bool { judge.may_move(@lesson, @history) }
 pub fn Attempt.verdict(self) -> Verdict { judge.verdict(@lesson, @state, @history) }

@@ -43,6 +43,14 @@ spec fn is_within_limits(lesson: Lesson, history: History) -> Bool {
   every limit in lesson.limits { not is_broken(limit, taken) }
 }
 
+// Whether one more move would be within the limits on moves.
+pub fn may_move(lesson: Lesson, history: History) -> Bool {
+  :complete(taken) = history else return true
+  not lesson.limits.any(
+    limit => limit is :max_moves(most) and taken.count(step => is_move(step)) >= most
+  )
+}
+
 fn is_broken(limit: Limit, taken: [Step]) -> Bool {
   match limit {
     :no_copies => taken.any(step => is_copy(step))

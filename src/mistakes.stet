@@ -25,12 +25,13 @@ pub type Mistake =
   | misplaced(path: Text, wanted: Text)
   | missing(path: Text)
   | moved_out(seed: Text)
+  | out_of_moves
   | extra(first: Text, others: Set<Text>)
   | still_needed(path: Text)  // no mistake, but a warning about a file that another hint faults
   | unreadable_file(path: Text)
   | unreadable_folder
 
-pub fn find(lesson: Lesson, state: State) -> List<Mistake> {
+pub fn find(lesson: Lesson, state: State, may_move: Bool) -> List<Mistake> {
   claim every mistake in result { is_safe_to_move(state, mistake) }
 
   // A student who gets rid of all that the hints fault, but heeds the warnings, loses nothing.
@@ -38,7 +39,7 @@ pub fn find(lesson: Lesson, state: State) -> List<Mistake> {
     result.has(:still_needed(path)) or every mistake in result { not mistake.dooms(path) }
   })
 
-  found = recognize(lesson, state)
+  found = recognize(lesson, state, may_move)
   var doomed = Set<Text>()
   for path, _ in state.snapshot.entries {
     if found.any(mistake => mistake.dooms(path)) { doomed.add(path) }
@@ -77,13 +78,14 @@ fn Mistake.dooms(self, path: Str) -> Bool {
       | :misplaced(_, _)
       | :missing(_)
       | :moved_out(_)
+      | :out_of_moves
       | :still_needed(_)
       | :unreadable_file(_)
       | :unreadable_folder => false
   }
 }
 
-fn recognize(lesson: Lesson, state: State) -> List<Mistake> {
+fn recognize(lesson: Lesson, state: State, may_move: Bool) -> List<Mistake> {
   claim every mistake in result { is_safe_to_move(state, mistake) }
 
   if state.snapshot.is_partial { return [:unreadable_folder] }
@@ -100,6 +102,12 @@ fn recognize(lesson: Lesson, state: State) -> List<Mistake> {
   })
 
   if extras.first() is some(first) { found.push(:extra(first, Set.of(extras[1..]))) }
+  if not may_move
+      and lesson.goals.any(goal => goal.want is :original(_) and not state.meets(goal)) {
+    found.retain(mistake => mistake is not :copy_for_move(_, _) | :misplaced(_, _) | :moved_out(_))
+    found.push(:out_of_moves)
+  }
+
   found
 }
 
@@ -228,6 +236,8 @@ pub fn Mistake.hint(self) -> Text {
     :missing(path) => "{quoted(path)} is gone, but it has to be there at the end."
     :moved_out(seed) => "The file that began as {quoted(seed)} is now outside the practice folder. "
       + "Move it back in, under a name that's free."
+    :out_of_moves => "You have no moves left. ln gives a file a new name without moving it, and "
+      + "then the old one can be removed."
     :extra(first, others) if others.is_empty() =>
       "{quoted(first)} isn't part of the goal, so it can't be there at the end."
     :extra(first, others) => "{quoted(first)} and {others.size} more aren't part of the goal, so "

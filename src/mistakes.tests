@@ -12,7 +12,7 @@ import ./survey
 
 with Fs, Disk, Disks, FileInfo, FileControl = FakeDisk.new(), Watch = FakeWatch.new()
 
-fn found_after(name: Str, commands: Str) -> List<Mistake> {
+fn found_after(name: Str, commands: Str, may_move: Bool = true) -> List<Mistake> {
   lesson = catalog.find(name) else panic("it's in the catalog")
   home = io.Folder.open_or_create("home")
   known = practice.build(home, lesson)
@@ -20,10 +20,8 @@ fn found_after(name: Str, commands: Str) -> List<Mistake> {
   held.hold(home, survey.take_snapshot(home, practice.folder_name), known)
 
   student.run(commands)
-  find(lesson, State {
-    snapshot: survey.take_snapshot(home, practice.folder_name),
-    originals: known,
-  })
+  snapshot = survey.take_snapshot(home, practice.folder_name)
+  find(lesson, State { snapshot, originals: known }, may_move)
 }
 
 test "a lesson starts with no mistakes, and an editor's files add none" {
@@ -94,6 +92,11 @@ test "a file that's in the way comes with a warning if the task still needs it" 
   expect found_after("copy", "mv thesis.txt backup").last() == :still_needed("backup")
 }
 
+test "no move is advised once they're used up" {
+  commands = "mv cats.txt t; mv t u; mv dogs.txt cats.txt"
+  expect found_after("swap", commands, may_move: false) == [:out_of_moves]
+}
+
 // What a student who takes the hint at its word would type.
 fn obedient_commands(mistake: Mistake) -> List<Text> {
   match mistake {
@@ -113,7 +116,7 @@ fn obedient_commands(mistake: Mistake) -> List<Text> {
   }
 }
 
-test "obeying the hints destroys nothing" (actions: Actions) {
+test "obeying the hints destroys nothing, and the first costs no move too many" (actions: Actions) {
   (name, solution) = each(solutions.all)
   var played = Play.begin(name, solution)
   played.each_command(actions, (edit game, command) => {
@@ -124,8 +127,8 @@ test "obeying the hints destroys nothing" (actions: Actions) {
       return
     }
 
-    found = find(truth.lesson, game.attempt.state)
-    for line in found.flat_map(mistake => obedient_commands(mistake)) {
+    found = find(truth.lesson, game.attempt.state, game.attempt.may_move())
+    for position, line in found.flat_map(mistake => obedient_commands(mistake)) {
       words = shlex.split(line) else panic("its quotes are closed")
       is_warned_off = words is ["rm", path]
         and found.any(
@@ -133,6 +136,11 @@ test "obeying the hints destroys nothing" (actions: Actions) {
         )
       if not is_warned_off { _ = truth.run(words) }
       expect truth.has_essentials_at(truth.paths())
+      if position == 0 and game.attempt.history is :complete(_) {
+        expect not truth.lesson.limits.any(
+          limit => limit is :max_moves(_) and truth.has_broken(limit)
+        )
+      }
     }
   })
 }

@@ -13,6 +13,7 @@ pub const all: List<(Text, Text)> = [
   ("swap", "mv cats.txt t~; mv dogs.txt cats.txt; mv t~ dogs.txt"),
   ("swap", "mv-out cats.txt; mv dogs.txt cats.txt; mv-in dogs.txt"),
   ("swap", "ln cats.txt t; mv dogs.txt cats.txt; mv t dogs.txt"),
+  ("swap", "mv cats.txt t; mv t u; mv dogs.txt cats.txt; ln u dogs.txt; rm u"),
   ("swap", "exchange cats.txt dogs.txt"),
   ("modes", "chmod 0 diary.txt; chmod 755 greet.sh; chmod 600 diary.txt"),
   ("hard-link", "ln song.txt favorites/song.txt"),
