@@ -18,7 +18,16 @@ pub type Attempt {
   pub readonly lesson: Lesson,
   pub readonly state: State,
   pub readonly history: History,
+  pub readonly may_move: Bool = true,
   held: Pins,
+}
+
+// What a coach that's watching has found, which a look at the folder may not show.
+pub data Findings {
+  saw_all: Bool = false,
+  may_move: Bool = true,
+  moved_out: List<Text> = [],
+  has_loss: Bool = false,
 }
 
 // Builds the practice folder afresh.
@@ -62,6 +71,7 @@ pub fn Attempt.advance(edit self, home: io.Folder, take burst: Burst) -> List<St
 
   if not is_explained { @history = :events_missed }
   if edit @history is :complete(earlier) { earlier.extend(taken) }
+  @may_move = judge.may_move(@lesson, @history)
   @state.snapshot = burst.after
   @locate_originals(home)
   taken
@@ -73,5 +83,20 @@ fn Attempt.locate_originals(edit self, home: io.Folder) {
   @state.moved_out = @held.moved_out(@state.snapshot, @state.originals)
 }
 
-pub fn Attempt.may_move(self) -> Bool { judge.may_move(@lesson, @history) }
 pub fn Attempt.verdict(self) -> Verdict { judge.verdict(@lesson, @state, @history) }
+
+pub fn Attempt.findings(self) -> Findings {
+  Findings {
+    saw_all: @history is :complete(_),
+    may_move: @may_move,
+    moved_out: @state.moved_out,
+    has_loss: @verdict() is :destroyed(_),
+  }
+}
+
+// Takes the word of a coach that's still watching, and that has found no limit broken.
+pub fn Attempt.adopt(edit self, found: Findings) {
+  if found.saw_all { @history = :complete([]) }
+  @may_move = found.may_move
+  @state.moved_out = found.moved_out
+}

@@ -84,21 +84,36 @@ pub fn check(path: Path) -> Exit {
   home = Home.open(path)
   if report_if_over(home, home.load().stage) is some(exit) { return exit }
 
-  // A coach that's watching needs a moment to record an editor's save, so the record is read last.
-  if home.try_lock(0s) is none { _ = tasks.sleep(1s) }
+  if is_watched(home) { _ = tasks.sleep(observer.notice_time) }
   var watcher = Observer.start(path)
-  snapshot = watcher.first_snapshot(home.folder) else fail Problem.restless
-  record = home.load()
-  if report_if_over(home, record.stage) is some(exit) { return exit }
+  deadline = Clock.monotonic() + answer_time
+  while Clock.monotonic() < deadline {
+    // The record is read last, so that it has any save or verdict that led to the snapshot.
+    snapshot = watcher.first_snapshot(home.folder) else fail Problem.restless
+    has_coach = is_watched(home)
+    record = home.load()
+    if report_if_over(home, record.stage) is some(exit) { return exit }
 
-  attempt = Attempt.resume(home.folder, record.lesson, snapshot, record.originals)
-  verdict = attempt.verdict()
-  if verdict is :passed and report_if_over(home, stage_after_watcher(home)) is some(exit) {
-    return exit
+    var attempt = Attempt.resume(home.folder, record.lesson, snapshot, record.originals)
+    if not has_coach { return report(home, attempt) }
+
+    // The coach may have seen a limit broken or a file moved out, so a pass or a loss waits for it.
+    attempt.adopt(record.findings)
+    if attempt.verdict() is not :passed and attempt.findings() == record.findings {
+      return report(home, attempt)
+    }
   }
 
+  fail Problem.no_answer
+}
+
+// Another check holds the lock only for a moment.
+fn is_watched(home: Home) -> Bool { home.try_lock(100ms) is none }
+
+fn report(home: Home, attempt: Attempt) -> Exit {
+  verdict = attempt.verdict()
   if verdict is :unfinished {
-    Console.print("{record.lesson.briefing()}\nNot finished yet.")
+    Console.print("{attempt.lesson.briefing()}\nNot finished yet.")
   }
 
   var voice = Narrator.new(home.full_path)
@@ -108,19 +123,6 @@ pub fn check(path: Path) -> Exit {
     :unfinished => :unfinished
     :destroyed(_) | :over_limit(_) => :reset_needed
   }
-}
-
-// Once the goal is reached, a coach that's watching is about to record its verdict. It may have
-// seen a limit broken on the way, so we wait for that.
-fn stage_after_watcher(home: Home) -> Stage {
-  deadline = Clock.monotonic() + answer_time
-  while Clock.monotonic() < deadline {
-    is_unwatched = home.try_lock(100ms) is not none
-    stage = home.load().stage
-    if is_unwatched or stage is not :open { return stage }
-  }
-
-  fail Problem.no_answer
 }
 
 fn report_if_over(home: Home, stage: Stage) -> Exit? {

@@ -5,6 +5,7 @@ import file_trees
 import io
 import json { Json }
 import system
+import ./attempts { Findings }
 import ./catalog
 import ./lessons { Lesson }
 import ./originals { Original, Originals }
@@ -14,9 +15,19 @@ const record_name = "coach-attempt.json"
 
 pub type Stage = building | open | over_limit | passed | passed_on_final_state
 
-pub data Record { lesson: Lesson, stage: Stage, originals: Originals = Originals {} }
+pub data Record {
+  lesson: Lesson,
+  stage: Stage,
+  originals: Originals = Originals {},
+  findings: Findings = Findings {},
+}
 
-data SavedRecord { lesson: Text, stage: Stage, originals: List<SavedOriginal> }
+data SavedRecord {
+  lesson: Text,
+  stage: Stage,
+  originals: List<SavedOriginal>,
+  findings: Findings = Findings {},
+}
 
 // A disk's device number can change at a restart, so it's taken from the record's own file.
 data SavedOriginal { seed: Text, inode: Int, born: Int? }
@@ -81,7 +92,7 @@ pub fn Home.load(self) -> Record {
     identity: Identity { device, inode: original.inode, born: original.born },
   })
 
-  Record { lesson, stage: saved.stage, originals: Originals { files } }
+  Record { lesson, stage: saved.stage, originals: Originals { files }, findings: saved.findings }
 }
 
 pub fn Home.save(self, record: Record) {
@@ -91,6 +102,12 @@ pub fn Home.save(self, record: Record) {
     born: original.identity.born,
   })
 
-  saved = SavedRecord { lesson: record.lesson.name, stage: record.stage, originals: files }
+  saved = SavedRecord {
+    lesson: record.lesson.name,
+    stage: record.stage,
+    originals: files,
+    findings: record.findings,
+  }
+
   @folder.save(record_name, json.pretty(json.encode(saved)) + "\n")
 }

@@ -8,9 +8,15 @@ test "a record reads back as it was saved" {
   expect home.load() fails Problem(:no_lesson)
 
   lesson = each(catalog.all())
-  record = Record { lesson, stage: :open, originals: practice.build(home.folder, lesson) }
+  findings = Findings { saw_all: true, may_move: false, moved_out: ["a"], has_loss: true }
+  record = Record { lesson, stage: :open, originals: practice.build(home.folder, lesson), findings }
   home.save(record)
   expect Home.open_or_create("home").load() == record
+}
+
+test "a record from before findings were saved can still be read" {
+  Fs.files["home/{record_name}"] = copy `{"lesson":"move","stage":"open","originals":[]}`.bytes
+  expect Home.open("home").load().findings == Findings {}
 }
 
 test "someone's own folder is refused, even if it has a practice folder or a file of our name" {

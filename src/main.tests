@@ -187,3 +187,32 @@ test "a check just after an editor's save doesn't call the file destroyed" with 
     expect run_command("check home").exit_code == 1
   })
 }
+
+test "a check knows that a file was moved out for as long as the coach is watching" with scenarios {
+  on_machine(() => {
+    coach = start_coach("start move home")
+    type_commands("mv-out report.txt")
+    checked = run_command("check home")
+    expect checked.exit_code == 1 and checked.stdout.contains("Move it back in")
+    expect not checked.stdout.contains("I didn't see every step")
+
+    // Nothing reports that the file outside is replaced, and a stopped coach can't vouch for it.
+    if each(true, false) { type_commands("touch x~; mv-out x~") } else { coach.signal(:kill) }
+    expect run_command("check home").exit_code == 3
+  })
+}
+
+test "several checks at once agree, and don't take each other for a coach" with scenarios {
+  on_machine(() => {
+    coach = start_coach("start move home")
+    _ = act(coach, "mv-out report.txt")
+    is_stopped = each(true, false)
+    if is_stopped { coach.signal(:kill) }
+
+    checks = List.filled_by(3, _ => start_command("check home"))
+    _ = tasks.sleep(5s)
+    for check in checks {
+      expect check.exit_code() == if is_stopped { 3 } else { 1 }
+    }
+  })
+}

@@ -127,7 +127,7 @@ test "obeying the hints destroys nothing, and the first costs no move too many" 
       return
     }
 
-    found = find(truth.lesson, game.attempt.state, game.attempt.may_move())
+    found = find(truth.lesson, game.attempt.state, game.attempt.may_move)
     for position, line in found.flat_map(mistake => obedient_commands(mistake)) {
       words = shlex.split(line) else panic("its quotes are closed")
       is_warned_off = words is ["rm", path]

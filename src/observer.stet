@@ -24,6 +24,9 @@ const patience = 2s
 // A change can be seen slightly before it's reported, so a snapshot is trusted only after this.
 const report_delay = 50ms
 
+// By this time a coach has seen a change, even one that wasn't reported, unless it's held up.
+pub const notice_time = poll_interval + quiet_time * 2
+
 // Beyond this, a burst's changes are dropped and count as missed, as when the kernel's queue fills.
 const max_burst_changes = 100_000
 

@@ -68,7 +68,13 @@ fn Session.stage(self) -> Stage {
 }
 
 fn Session.save(edit self, home: Home) {
-  record = Record { lesson: @attempt.lesson, stage: @stage(), originals: @attempt.state.originals }
+  record = Record {
+    lesson: @attempt.lesson,
+    stage: @stage(),
+    originals: @attempt.state.originals,
+    findings: @attempt.findings(),
+  }
+
   if @saved == record { return }
   home.save(record)
   @saved = record

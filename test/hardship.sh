@@ -19,6 +19,16 @@ stop_coach
 cp report.txt spare && rm report.txt && cp spare archive/report.txt && rm spare
 if [ "$(stat -c %W notes.txt)" != 0 ]; then check_gives 3; fi
 
+# A check waits for a coach that's behind, and learns of a deletion that no event reports.
+lesson move
+kill -STOP "$coach"
+mv report.txt "$top"
+(sleep 3 && kill -CONT "$coach") &
+check_gives 1
+rm "$top/report.txt"
+hear "A reset is needed"
+check_gives 3
+
 # inotify doesn't report a write through a name that's outside the folder.
 lesson edit
 ln door.txt "$top/outside"

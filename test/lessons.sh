@@ -13,6 +13,7 @@ check_gives 3
 "$PROGRAM" reset "$home" > /dev/null
 mv report.txt "$top"
 hear "Move it back in"
+check_gives 1
 mv "$top/report.txt" archive
 passes
 
