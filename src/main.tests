@@ -1,9 +1,14 @@
 // These tests run the real main on a simulated machine.
+import shlex
 import sim
 import tasks
 import server/scenarios {
   HostProcess, becomes_true, main_host, read_file, run_command, start_command, write_file,
 }
+import ./catalog
+import ./model { Model }
+import ./plays { Action }
+import ./solutions
 import ./student
 
 fn on_machine(scene: fn()) { scenarios.run(main, autostart: false, scene) }
@@ -213,6 +218,40 @@ test "several checks at once agree, and don't take each other for a coach" with 
     _ = tasks.sleep(5s)
     for check in checks {
       expect check.exit_code() == if is_stopped { 3 } else { 1 }
+    }
+  })
+}
+
+type FewActions = List<Action> where it.size <= 8
+
+test "a check right after any command says what the coach does" (choice: u8, actions: FewActions)
+    with scenarios {
+  on_machine(() => {
+    (name, solution) = solutions.all[Int(choice) % solutions.all.size]
+    var truth = Model.new(catalog.find(name) else panic("it's in the catalog"))
+    var remaining = solution.split(';').map(command => copy command).reversed()
+    coach = start_coach("start {name} home")
+    for serial, action in actions + List.filled(remaining.size, Action.proceed) {
+      command = plays.command_for(truth, action, edit remaining, serial)
+      if not truth.run(shlex.split(command) else panic("its quotes are closed")) { continue }
+
+      already_said = coach.stdout().size
+      type_commands(command)
+      checked = run_command("check home")
+      _ = tasks.sleep(2s)
+      said = coach.stdout()
+      expect (checked.exit_code == 0) == (coach.exit_code() == 0)
+      if said.contains("That broke a limit") {
+        expect checked.exit_code == 3
+        return
+      }
+
+      // The coach doesn't repeat a notice that still stands, and a check doesn't number the steps.
+      notices = checked.stdout.trim_prefix("{truth.lesson.briefing()}\nNot finished yet.\n").lines()
+      for line in notices { expect said.contains(line) }
+      for line in said[already_said..].lines() { expect line[0].is_digit() or notices.has(line) }
+      if checked.exit_code == 0 { return }
+      expect checked.exit_code == if checked.stdout.contains("A reset is needed") { 3 } else { 1 }
     }
   })
 }

@@ -47,38 +47,39 @@ pub fn Play.begin(name: Str, solution: Str) -> Play {
   Play { model: Model.new(lesson), attempt, home, watcher: Observer.start("home"), remaining }
 }
 
-fn Play.existing(self, pick: Pick) -> Text {
-  paths = @model.paths()
+fn Model.existing(self, pick: Pick) -> Text {
+  paths = @paths()
   if paths.is_empty() { "x" } else { paths[pick % paths.size] }
 }
 
-fn Play.any_name(self, pick: Pick) -> Text {
+fn Model.any_name(self, pick: Pick) -> Text {
   spare: List<Text> = ["x", "x~", "y", "x/y"]
-  paths = spare + @model.lesson.goals.map(goal => copy goal.path)
+  paths = spare + @lesson.goals.map(goal => copy goal.path)
   paths[pick % paths.size]
 }
 
-pub fn Play.command_for(edit self, action: Action) -> Text {
+// `remaining` has the solution's commands, last first, and `serial` differs for each command.
+pub fn command_for(truth: Model, action: Action, edit remaining: List<Text>, serial: Int) -> Text {
   match action {
-    :proceed => @remaining.pop() else ""
+    :proceed => remaining.pop() else ""
     :pause => "pause"
-    :mv(from, to) => "mv '{@existing(from)}' '{@any_name(to)}'"
-    :mv_out(from) => "mv-out '{@existing(from)}'"
-    :mv_in(to) => "mv-in '{@any_name(to)}'"
-    :exchange(one, other) => "exchange '{@existing(one)}' '{@existing(other)}'"
-    :cp(from, to) => "cp '{@existing(from)}' '{@any_name(to)}'"
-    :ln(from, to) => "ln '{@existing(from)}' '{@any_name(to)}'"
+    :mv(from, to) => "mv '{truth.existing(from)}' '{truth.any_name(to)}'"
+    :mv_out(from) => "mv-out '{truth.existing(from)}'"
+    :mv_in(to) => "mv-in '{truth.any_name(to)}'"
+    :exchange(one, other) => "exchange '{truth.existing(one)}' '{truth.existing(other)}'"
+    :cp(from, to) => "cp '{truth.existing(from)}' '{truth.any_name(to)}'"
+    :ln(from, to) => "ln '{truth.existing(from)}' '{truth.any_name(to)}'"
     :symlink(target, at) => {
-      link = @any_name(at)
-      "ln -s '{"../".repeat(link.count("/"))}{@existing(target)}' '{link}'"
+      link = truth.any_name(at)
+      "ln -s '{"../".repeat(link.count("/"))}{truth.existing(target)}' '{link}'"
     }
-    :rm(path) => "rm '{@existing(path)}'"
-    :mkdir(path) => "mkdir '{@any_name(path)}'"
+    :rm(path) => "rm '{truth.existing(path)}'"
+    :mkdir(path) => "mkdir '{truth.any_name(path)}'"
     // Each line is new, since the coach can't tell a line that's typed twice from a copy.
-    :spoil(path) => "write '{@any_name(path)}' line{@typed.size}"
-    :chmod(mode, path) => "chmod {[600, 644, 755][mode % 3]} '{@existing(path)}'"
-    :save(editor, path, false) => "{editor.name} '{@existing(path)}'"
-    :save(editor, path, true) => "{editor.name} '{@existing(path)}' line{@typed.size}"
+    :spoil(path) => "write '{truth.any_name(path)}' line{serial}"
+    :chmod(mode, path) => "chmod {[600, 644, 755][mode % 3]} '{truth.existing(path)}'"
+    :save(editor, path, false) => "{editor.name} '{truth.existing(path)}'"
+    :save(editor, path, true) => "{editor.name} '{truth.existing(path)}' line{serial}"
   }
 }
 
@@ -100,7 +101,7 @@ pub fn Play.pause(edit self) {
 // Takes the actions and the rest of the solution, and then tidies up.
 pub fn Play.each_command<E>(edit self, actions: [Action], handle: fn(edit Play, Str) fails E) {
   for action in actions + List.filled(@remaining.size, Action.proceed) {
-    command = @command_for(action)
+    command = command_for(@model, action, edit @remaining, @typed.size)
     handle(edit self, command)
   }
 
