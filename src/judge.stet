@@ -38,13 +38,61 @@ pub fn verdict(lesson: Lesson, state: State, history: History) -> Verdict {
   :unfinished
 }
 
+// This states the limits afresh, so that it shares no slip with `is_broken`.
 spec fn is_within_limits(lesson: Lesson, history: History) -> Bool {
   :complete(taken) = history else return true
-  every limit in lesson.limits { not is_broken(limit, taken) }
+  every limit in lesson.limits { is_kept(limit, taken) }
+}
+
+spec fn is_kept(limit: Limit, taken: [Step]) -> Bool {
+  match limit {
+    :no_copies => every step in taken { deed(step) is not :copying }
+    :max_moves(most) => count_moves(taken) <= most
+    :always_whole(path) => every step in taken {
+      name_given_up(step) != path and not names_written(step).has(path)
+    }
+  }
+}
+
+spec fn count_moves(taken: [Step]) -> Int { taken.count(step => deed(step) is :moving) }
+
+spec type Deed = copying | moving | other
+
+spec fn deed(step: Step) -> Deed {
+  match step {
+    :made(_, origin) | :replaced(_, origin) => match origin {
+      :copy_of(_) => :copying
+      :outside => :moving
+      :new_file | :new_folder | :hard_link_to(_) | :hard_link_to_unseen | :symlink_to(_) => :other
+    }
+    :overwrote(_, _, _) => :copying
+    :moved(_, _) | :moved_over(_, _) | :moved_out(_) | :swapped(_, _) => :moving
+    :saved(_) | :edited(_, _) | :changed_mode(_, _, _) => :other
+    :deleted(_) | :deleted_after_copy(_, _) | :unlinked(_, _) => :other
+  }
+}
+
+spec fn name_given_up(step: Step) -> Text? {
+  match step {
+    :moved(path, _) | :moved_over(path, _) | :moved_out(path) => path
+    :deleted(path) | :deleted_after_copy(path, _) | :unlinked(path, _) => path
+    else => none
+  }
+}
+
+spec fn names_written(step: Step) -> [Text] {
+  if step is :edited(path, others) | :overwrote(path, _, others) { others + [path] } else { [] }
 }
 
 // Whether one more move would be within the limits on moves.
 pub fn may_move(lesson: Lesson, history: History) -> Bool {
+  claim result
+    == if history is :complete(done) {
+      every limit in lesson.limits {
+        if limit is :max_moves(most) { count_moves(done) + 1 <= most }
+      }
+    }
+
   :complete(taken) = history else return true
   not lesson.limits.any(
     limit => limit is :max_moves(most) and taken.count(step => is_move(step)) >= most
@@ -52,6 +100,8 @@ pub fn may_move(lesson: Lesson, history: History) -> Bool {
 }
 
 fn is_broken(limit: Limit, taken: [Step]) -> Bool {
+  claim result == not is_kept(limit, taken)
+
   match limit {
     :no_copies => taken.any(step => is_copy(step))
     :max_moves(most) => taken.count(step => is_move(step)) > most
