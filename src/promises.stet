@@ -5,7 +5,7 @@ import ./goals { State }
 import ./judge { History, verdict }
 import ./lessons { Goal, Lesson, Seed }
 import ./names
-import ./snapshots { Entry }
+import ./snapshots { Entry, Identity }
 
 pub proof fn a_copy_never_passes_for_a_hard_link(
   lesson: Lesson,
@@ -41,6 +41,53 @@ pub proof fn only_a_recorded_original_passes_for_a_move(
         and original.identity.inode == moved.identity.inode
     }
   }
+}
+
+spec fn is_reached(state: State, goal: Goal) -> Bool {
+  entries = state.snapshot.entries
+  entry = entries.get(goal.path) else return goal.want is :absent
+  match goal.want {
+    :absent => false
+    :folder => entry.kind is :folder
+    :original(seed) => holds(entry, seed) and is_on_record(state, seed, entry)
+    :contents_of(seed) => holds(entry, seed)
+    :line(line) => entry.kind is :file(:text(text)) and text.trim_end() == line
+    :hard_link_to(path) => entry.kind is :file(_)
+      and entries.get(path) is some(other)
+      and are_one(entry.identity, other.identity)
+    :separate_from(path) => if entries.get(path) is some(other) {
+      not are_one(entry.identity, other.identity)
+    } else {
+      true
+    }
+    :symlink_to(path) => entry.kind is :symlink(_, :inside(destination)) and destination == path
+    :mode(mode) => entry.mode == mode
+  }
+}
+
+spec fn holds(entry: Entry, seed: Seed) -> Bool {
+  entry.kind is :file(:text(text)) and text == seed.text
+}
+
+spec fn are_one(a: Identity, b: Identity) -> Bool {
+  was_reused = a.born is some(first) and b.born is some(second) and first != second
+  a.device == b.device and a.inode == b.inode and not was_reused
+}
+
+spec fn is_on_record(state: State, seed: Seed, entry: Entry) -> Bool {
+  any original in state.originals.files {
+    original.seed == seed.path and are_one(original.identity, entry.identity)
+  }
+}
+
+pub proof fn the_final_state_passes_exactly_when_it_is_the_goal(lesson: Lesson, state: State) {
+  claim (verdict(lesson, state, :events_missed) is :passed)
+    == (not state.snapshot.is_partial
+      and (every goal in lesson.goals { is_reached(state, goal) })
+      and every path, entry in state.snapshot.entries {
+        (names.is_editor_temporary(path) and entry.kind is not :folder)
+          or any goal in lesson.goals { goal.path == path }
+      })
 }
 
 // `littered` is `clean` with one more file, which has an editor's name that no goal mentions.
@@ -97,4 +144,29 @@ pub proof fn nothing_is_called_destroyed_while_it_is_in_the_folder(
   }
 
   claim verdict(lesson, state, history) is not :destroyed(_)
+}
+
+spec fn is_gone(state: State, goal: Goal) -> Bool {
+  entries = state.snapshot.entries
+  :original(seed) | :contents_of(seed) = goal.want else return false
+  has_file = any _, entry in entries { is_on_record(state, seed, entry) }
+  may_have_contents = any _, entry in entries {
+    entry.kind is :file(:unreadable)
+      or (entry.kind is :file(:text(text)) and text.contains(seed.text))
+  }
+
+  not state.snapshot.is_partial
+    and not state.moved_out.has(seed.path)
+    and (not may_have_contents or (goal.want is :original(_) and not has_file))
+}
+
+pub proof fn nobody_is_left_to_work_on_without_something_essential(
+  lesson: Lesson,
+  state: State,
+  history: History,
+  goal: Goal,
+) {
+  require lesson.goals.has(goal) and is_gone(state, goal)
+
+  claim verdict(lesson, state, history) is :destroyed(_) | :over_limit(_)
 }
