@@ -5,7 +5,7 @@
 import system
 import unix { Change }
 import ./names
-import ./snapshots { Entry, Snapshot }
+import ./snapshots { Entry, Identity, Snapshot }
 
 pub type EventKind =
   | created
@@ -20,6 +20,10 @@ pub type EventKind =
 
 // `outcome` is the event's file as it is after the burst, or none if it can't be followed that far.
 pub data Event { path: Text, kind: EventKind, is_folder: Bool = false, outcome: Entry? = none }
+
+pub spec fn Event.introduces(self, identity: Identity) -> Bool {
+  @kind is :created | :listed | :arrived and @outcome is some(entry) and entry.identity == identity
+}
 
 // The changes' names are relative to the practice folder.
 pub fn from_changes(changes: [Change], after: Snapshot) -> List<Event> {

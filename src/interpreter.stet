@@ -29,13 +29,41 @@ pub type Replay {
 type SetAside { path: Text, entry: Entry }
 
 pub fn replay(before: Snapshot, burst: [Event], take known: Originals) -> Replay {
+  // No original is forgotten, and a file that was only renamed or written to never becomes one.
+  claim every original in known.files { result.originals.files.has(original) }
+  claim every original in result.originals.files {
+    known.files.has(original) or is_new(before, burst, original.identity)
+  }
+
   var state = Replay { originals: known, layout: Layout.of(before), ahead: Lookahead.of(burst) }
   for path, entry in before.entries {
     if names.is_editor_draft(path) { state.drafts.add(entry.identity) }
   }
 
-  for event in burst { state.apply(event) }
+  for event in burst {
+    invariant every original in (old known).files { state.originals.files.has(original) }
+    invariant every identity: Identity {
+      if state.may_inherit(identity) { is_new(before, burst, identity) }
+    }
+
+    invariant every original in state.originals.files {
+      (old known).files.has(original) or is_new(before, burst, original.identity)
+    }
+
+    state.apply(event)
+  }
+
   state
+}
+
+spec fn is_new(before: Snapshot, burst: [Event], identity: Identity) -> Bool {
+  (any event in burst { event.introduces(identity) }) or any path, entry in before.entries {
+    names.is_editor_draft(path) and entry.identity == identity
+  }
+}
+
+spec fn Replay.may_inherit(self, identity: Identity) -> Bool {
+  @drafts.has(identity) or @ahead.may_reappear(identity)
 }
 
 // Whether the events account for `after`. If they don't, some were missed.
@@ -53,6 +81,17 @@ fn Replay.explains_entry(self, path: Str, actual: Entry) -> Bool {
 }
 
 fn Replay.apply(edit self, event: Event) {
+  claim every original in old @originals.files { @originals.files.has(original) }
+  claim every original in @originals.files {
+    (old @originals.files).has(original) or @may_inherit(original.identity)
+  }
+
+  claim every identity: Identity {
+    if @may_inherit(identity) {
+      (old self).may_inherit(identity) or event.introduces(identity)
+    }
+  }
+
   if event.kind is :created | :arrived | :swapped(_) { _ = @filling.swap_remove(event.path) }
   if event.kind is :renamed(to) | :swapped(to) { _ = @filling.swap_remove(to) }
 

@@ -13,6 +13,12 @@ pub type Lookahead {
 }
 
 pub fn Lookahead.of(burst: [Event]) -> Lookahead {
+  claim every identity: Identity {
+    if result.may_reappear(identity) {
+      any event in burst { event.introduces(identity) }
+    }
+  }
+
   var ahead = Lookahead {}, written = Set<Identity>(), arrived = Set<Identity>()
   for event in burst {
     if event.kind is :left { ahead.leaving.add(event.path) }
@@ -44,4 +50,8 @@ pub fn Lookahead.of(burst: [Event]) -> Lookahead {
 // or moved there, and not copied.
 pub fn Lookahead.reappearance_of(self, entry: Entry) -> Entry? {
   @unwritten_by_text.get(try entry.text())
+}
+
+pub spec fn Lookahead.may_reappear(self, identity: Identity) -> Bool {
+  any _, entry in @unwritten_by_text { entry.identity == identity }
 }
