@@ -60,6 +60,13 @@ fn Attempt.of(
 
 // Returns the burst's steps, as far as they can be told.
 pub fn Attempt.advance(edit self, home: io.Folder, take burst: Burst) -> List<Step> {
+  // Missed events are never forgotten, and until then nor is any step.
+  claim if succeeds and @history is :complete(all) {
+    old @history is :complete(before)
+      and all == before + result
+      and not (old burst).has_missed_events
+  }
+
   var taken = List<Step>(), is_explained = false
   if not burst.has_missed_events {
     seen = events.from_changes(burst.changes, burst.after)

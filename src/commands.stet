@@ -81,6 +81,8 @@ pub fn resume(path: Path) -> Exit {
 }
 
 pub fn check(path: Path) -> Exit {
+  claim never uses files except [files.read, io.Folder.open_to_edit, io.Folder.lock]
+
   home = Home.open(path)
   if report_if_over(home, home.load().stage) is some(exit) { return exit }
 

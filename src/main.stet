@@ -1,7 +1,24 @@
 import cli
 import io
 import ./commands { Exit }
-import ./homes { Problem }
+import ./homes { Home, Problem }
+import ./practice
+import ./requests
+
+// Nothing is emptied until a folder has been accepted as new, empty or already the coach's.
+claim before practice.build(_, _) { Home.open_or_create returned _ or Home.load returned _ }
+
+// The only other changes on the disk are to make that folder, and to keep the record and requests.
+claim never uses files except [
+  files.read,
+  io.Folder.open_to_edit,
+  io.Folder.lock,
+  io.make_folders,
+  practice.build,
+  Home.save,
+  requests.try_send,
+  requests.clear,
+]
 
 // Sets a file-handling task, and watches you do it with your own tools.
 data Options { command: Command }
