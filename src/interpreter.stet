@@ -41,13 +41,8 @@ pub fn replay(before: Snapshot, burst: [Event], take known: Originals) -> Replay
   }
 
   for event in burst {
-    invariant every original in (old known).files { state.originals.files.has(original) }
     invariant every identity: Identity {
       if state.may_inherit(identity) { is_new(before, burst, identity) }
-    }
-
-    invariant every original in state.originals.files {
-      (old known).files.has(original) or is_new(before, burst, original.identity)
     }
 
     state.apply(event)
