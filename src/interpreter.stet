@@ -20,6 +20,8 @@ pub type Replay {
   written: Set<Identity> = Set(),
   // One command may write many times, so a further write under these names is no new step.
   filling: Set<Text> = Set(),
+  // The old versions that stand in for unseen ones. A new file may reuse their inode numbers.
+  stand_ins: Set<Identity> = Set(),
   // The file that the last step moved out of the way, as an editor does just before it saves.
   set_aside: SetAside? = none,
   // The folders that were moved in from outside. What came in them isn't a further step.
@@ -116,7 +118,9 @@ fn Replay.is_ignored(self, path: Str, entry: Entry) -> Bool {
 }
 
 fn Replay.create(edit self, path: Str, outcome: Entry?) {
-  is_link = outcome is some(entry) and @layout.any_name_of(entry.identity) is not none
+  is_link = outcome is some(entry)
+    and @layout.any_name_of(entry.identity) is not none
+    and not @stand_ins.has(entry.identity)
   if not is_link {
     @filling.add(path)
     if outcome is some(entry) { @drafts.add(entry.identity) }
@@ -174,6 +178,8 @@ fn Replay.try_save(edit self, path: Str, outcome: Entry?) -> Bool {
     if not @is_new_version(entry, previous) { return false }
     @originals.inherit(previous.identity, entry.identity)
     latest = entry
+  } else {
+    @stand_ins.add(previous.identity)
   }
 
   // The move that made room was part of the save.

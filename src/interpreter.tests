@@ -144,6 +144,17 @@ fn holding(inode: Int, text: Str) -> Snapshot {
   Snapshot { entries: Map.of_pairs([("a", entry)]) }
 }
 
+test "filling a new file isn't a write to a replaced one whose inode number it reuses" {
+  reused = holding(1, "two").entries["a"]
+  burst = [
+    Event { path: "draft", kind: :renamed("a") },
+    Event { path: "x", kind: :created, outcome: reused },
+    Event { path: "x", kind: :written, outcome: reused },
+    Event { path: "x", kind: :renamed("a"), outcome: reused },
+  ]
+  expect not replay(holding(1, "one"), burst, Originals {}).steps.any(step => step is :edited(_, _))
+}
+
 test "a change that no event reports is noticed" {
   unchanged = replay(holding(1, "one"), [], Originals {})
   expect unchanged.explains(holding(1, "one"))
