@@ -20,7 +20,7 @@ pub type Replay {
   written: Set<Identity> = Set(),
   // One command may write many times, so a further write under these names is no new step.
   filling: Set<Text> = Set(),
-  // The old versions that stand in for unseen ones. A new file may reuse their inode numbers.
+  // The files that stand in for unseen successors. A new file may reuse their inode numbers.
   stand_ins: Set<Identity> = Set(),
   // The file that the last step moved out of the way, as an editor does just before it saves.
   set_aside: SetAside? = none,
@@ -147,14 +147,23 @@ fn Replay.discover(edit self, path: Str, entry: Entry) {
 fn Replay.appear(edit self, path: Str, outcome: Entry?, is_from_outside: Bool) {
   is_returning = is_from_outside and outcome is some(arrival) and @is_original(arrival)
   if outcome?.kind != :folder and is_editor_temporary(path) and not is_returning {
-    if outcome is some(temporary) { @layout.add_name(path, temporary) }
+    if outcome is some(temporary) {
+      @layout.add_name(path, temporary)
+    } else {
+      _ = @layout.remove(path)
+    }
+
     return
   }
 
   if not is_from_outside and @try_save(path, outcome) { return }
 
   // A file that came and went within the burst is some tool's scratch file, and not a step.
-  entry = outcome else return
+  entry = outcome else {
+    if @layout.entries.get(path) is some(replaced) { @stand_ins.add(replaced.identity) }
+    return
+  }
+
   if is_from_outside and entry.kind is :folder { @imported.add(path) }
   origin: Origin = if is_from_outside { :outside } else { @origin_of(entry) }
   @tell(if @layout.entries.has(path) { :replaced(path, origin) } else { :made(path, origin) })

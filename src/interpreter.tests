@@ -147,12 +147,18 @@ fn holding(inode: Int, text: Str) -> Snapshot {
 test "filling a new file isn't a write to a replaced one whose inode number it reuses" {
   reused = holding(1, "two").entries["a"]
   burst = [
-    Event { path: "draft", kind: :renamed("a") },
+    each(Event { path: "draft", kind: :renamed("a") }, Event { path: "a", kind: :arrived }),
     Event { path: "x", kind: :created, outcome: reused },
     Event { path: "x", kind: :written, outcome: reused },
     Event { path: "x", kind: :renamed("a"), outcome: reused },
   ]
   expect not replay(holding(1, "one"), burst, Originals {}).steps.any(step => step is :edited(_, _))
+}
+
+test "a backup that a scratch file replaced isn't followed any further" {
+  before = Snapshot { entries: Map.of_pairs([("a~", holding(1, "one").entries["a"])]) }
+  burst = [Event { path: "x", kind: :renamed("a~") }, Event { path: "a~", kind: :renamed("b") }]
+  expect replay(before, burst, Originals {}).steps == []
 }
 
 test "a change that no event reports is noticed" {
