@@ -299,8 +299,15 @@ fn Replay.remove(edit self, path: Str) {
 fn Replay.write(edit self, path: Str, outcome: Entry?) {
   entry = @layout.entries.get(path) else return
   if not @filling.add(path) { return }
-  others =
-    @layout.names_of(entry.identity).filter(name => name != path and not entry.is_editors(name))
+
+  // A stand-in's names may belong to different files.
+  linked: List<Text> = if @stand_ins.has(entry.identity) {
+    []
+  } else {
+    @layout.names_of(entry.identity)
+  }
+
+  others = linked.filter(name => name != path and not entry.is_editors(name))
   if entry.is_editors(path) and others.is_empty() {
     // It's no step, but the file may yet be given an ordinary name.
     if outcome is some(draft) { @layout.update(Entry { ..entry, kind: draft.kind }) }
@@ -308,7 +315,7 @@ fn Replay.write(edit self, path: Str, outcome: Entry?) {
   }
 
   @written.add(entry.identity)
-  @filling.extend(@layout.names_of(entry.identity))
+  @filling.extend(linked)
 
   // Even if the contents end up as they were, a reader could have found them half written.
   latest = outcome else return @tell(:edited(path, others))

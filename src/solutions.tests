@@ -27,6 +27,10 @@ pub const all: List<(Text, Text)> = [
   ("edit", "sed door.txt open; rm window.txt; ln door.txt window.txt"),
   ("replace", "mv update.conf server.conf"),
   ("replace", "cp update.conf x; mv x server.conf; rm update.conf"),
+  (
+    "replace",
+    "ln server.conf x; sed server.conf; cp update.conf x; mv x server.conf; rm update.conf",
+  ),
   ("replace", "exchange server.conf update.conf; rm update.conf"),
   ("replace", "exchange update.conf server.conf; rm update.conf"),
 ]
