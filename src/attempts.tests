@@ -95,7 +95,10 @@ test "what's essential is destroyed only when it's gone for good" {
 }
 
 test "saving a file first doesn't let a copy pass for a move" {
-  commands = "vim report.txt; cp report.txt archive/report.txt; rm report.txt"
+  commands = each(
+    "vim report.txt; cp report.txt archive/report.txt; rm report.txt",
+    "cp report.txt x~; vim report.txt; ln x~ archive/report.txt; rm report.txt",
+  )
   expect play("move", commands, each(Pace.all)).verdict() == :destroyed(:file("report.txt"))
 }
 

@@ -183,7 +183,7 @@ fn Replay.try_save(edit self, path: Str, outcome: Entry?) -> Bool {
 
   // If this version was gone before we looked, the previous one stands in for it.
   var latest = previous
-  if (outcome else @ahead.reappearance_of(previous)) is some(entry) {
+  if (outcome else @later_sight_of_successor(previous)) is some(entry) {
     if not @is_new_version(entry, previous) { return false }
     @originals.inherit(previous.identity, entry.identity)
     latest = entry
@@ -197,6 +197,12 @@ fn Replay.try_save(edit self, path: Str, outcome: Entry?) -> Bool {
   @written.add(latest.identity)
   @layout.put(path, latest)
   true
+}
+
+// A file that's here already can't be the new version, even if it has the same contents.
+fn Replay.later_sight_of_successor(self, previous: Entry) -> Entry? {
+  entry = try @ahead.reappearance_of(previous)
+  if @layout.any_name_of(entry.identity) is none { entry } else { none }
 }
 
 fn Replay.is_new_version(self, entry: Entry, previous: Entry) -> Bool {

@@ -161,6 +161,18 @@ test "a backup that a scratch file replaced isn't followed any further" {
   expect replay(before, burst, Originals {}).steps == []
 }
 
+test "an old backup that's linked after a save isn't taken for the saved file" {
+  (original, backup) = (holding(1, "one").entries["a"], holding(2, "one").entries["a"])
+  before = Snapshot { entries: Map.of_pairs([("a", original), ("x~", backup)]) }
+  known = Originals { files: [originals.Original { seed: "a", identity: original.identity }] }
+  burst = [
+    Event { path: "draft", kind: :renamed("a") },
+    Event { path: "b", kind: :created, outcome: backup },
+    Event { path: "a", kind: :removed },
+  ]
+  expect replay(before, burst, known).originals == known
+}
+
 test "a change that no event reports is noticed" {
   unchanged = replay(holding(1, "one"), [], Originals {})
   expect unchanged.explains(holding(1, "one"))
