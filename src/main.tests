@@ -231,7 +231,7 @@ test "a check right after any command says what the coach does" (choice: u8, act
     var truth = Model.new(catalog.find(name) else panic("it's in the catalog"))
     var remaining = solution.split(';').map(command => copy command).reversed()
     coach = start_coach("start {name} home")
-    for serial, action in actions + List.filled(remaining.size, Action.proceed) {
+    for serial, action in plays.with_ending(actions, remaining.size) {
       command = plays.command_for(truth, action, edit remaining, serial)
       if not truth.run(shlex.split(command) else panic("its quotes are closed")) { continue }
 

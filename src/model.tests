@@ -13,6 +13,7 @@ pub data Model {
   names: Map<Text, Size> = Map(),
   files: List<File> = [],
   moves: Int = 0,
+  moves_of_temporaries: Int = 0,
   has_copied: Bool = false,
   // A copy may go unnoticed if it's to or from an editor's file, or changes nothing.
   may_have_copied: Bool = false,
@@ -26,7 +27,7 @@ pub data Model {
 
 const away = "../away"
 
-fn is_temporary(path: Str) -> Bool { path.ends_with("~") or path.ends_with("#") }
+pub fn is_temporary(path: Str) -> Bool { path.ends_with("~") or path.ends_with("#") }
 fn is_within(path: Str, top: Str) -> Bool { path == top or path.starts_with("{top}/") }
 fn parent(path: Str) -> Str { path[..(path.find_last('/') else 0)] }
 
@@ -63,7 +64,7 @@ fn Model.is_students(self, path: Str) -> Bool {
 // Returns false, and changes nothing, if the command doesn't suit the files that it names.
 pub fn Model.run(edit self, words: [Text]) -> Bool {
   // An editor's file may be a copy, which is the student's own once they give it another name.
-  is_adopted = words is ["mv" | "ln", from, _] and not @is_students(from)
+  is_adopted = words is ["mv" | "ln", from, _] | ["mv-out", from] and not @is_students(from)
   @past_folders.extend(@paths().filter(path => @at(path)?.kind == :folder))
   if not @apply(words) { return false }
 
@@ -136,7 +137,12 @@ fn Model.move(edit self, from: Str, to: Str) -> Bool {
   was_students = @is_students(from)
   @rename(from, to)
   @disturbed.add(from)
-  if was_students and (from != away or @is_students(to)) { @moves += 1 }
+  if was_students and (from != away or @is_students(to)) {
+    @moves += 1
+  } else {
+    @moves_of_temporaries += 1
+  }
+
   true
 }
 

@@ -27,6 +27,9 @@ pub type Action =
   | spoil(Pick)
   | chmod(Pick, Pick)
   | save(Editor, Pick, is_changed: Bool)
+  // Chance seldom makes these pairs. Each takes a backup now, and adds a command to the solution.
+  | put_back(Pick, Pick)
+  | overwrite(Pick, Pick)
 
 pub type Actions = List<Action> where it.size <= 24
 
@@ -78,9 +81,21 @@ pub fn command_for(truth: Model, action: Action, edit remaining: List<Text>, ser
     // Each line is new, since the coach can't tell a line that's typed twice from a copy.
     :spoil(path) => "write '{truth.any_name(path)}' line{serial}"
     :chmod(mode, path) => "chmod {[600, 644, 755][mode % 3]} '{truth.existing(path)}'"
+    :put_back(path, backup) => {
+      remaining.push("mv '{truth.any_name(backup)}' '{truth.existing(path)}'")
+      "cp '{truth.existing(path)}' '{truth.any_name(backup)}'"
+    }
+    :overwrite(path, source) => {
+      remaining.push("cp '{truth.existing(source)}' '{truth.existing(path)}'")
+      "cp '{truth.existing(path)}' y"
+    }
     :save(editor, path, false) => "{editor.name} '{truth.existing(path)}'"
     :save(editor, path, true) => "{editor.name} '{truth.existing(path)}' line{serial}"
   }
+}
+
+pub fn with_ending(actions: [Action], solution_size: Size) -> List<Action> {
+  actions + List.filled(solution_size + actions.size, Action.proceed)
 }
 
 // Returns false if the command was refused, or the attempt is over.
@@ -100,7 +115,7 @@ pub fn Play.pause(edit self) {
 
 // Takes the actions and the rest of the solution, and then tidies up.
 pub fn Play.each_command<E>(edit self, actions: [Action], handle: fn(edit Play, Str) fails E) {
-  for action in actions + List.filled(@remaining.size, Action.proceed) {
+  for action in with_ending(actions, @remaining.size) {
     command = command_for(@model, action, edit @remaining, @typed.size)
     handle(edit self, command)
   }

@@ -13,8 +13,8 @@ fn complaint(game: Play, problem: Str) -> Text {
 }
 
 // Says how the verdict is harsher than the model's.
-fn unfairness(game: Play) -> Text? {
-  truth = game.model
+fn unfairness(game: Play, further_moves: Int = 0) -> Text? {
+  truth = Model { ..game.model, moves: game.model.moves + further_moves }
   match game.attempt.verdict() {
     :over_limit(limit) if not truth.may_have_broken(limit) => complaint(game, "it was kept")
     :unfinished | :destroyed(_) if truth.is_done() => complaint(game, "the goal was reached")
@@ -78,6 +78,8 @@ fn Paste.add(edit self, before: Model, after: Model) {
   for path in after.paths() {
     file = after.names[path]
     if after.count_names(file) > before.count_names(file) { @named.add(file) }
+    was_temporary = before.names.any((name, other) => other == file and model.is_temporary(name))
+    if was_temporary and before.names.get(path) != file { @named.add(file) }
     if before.count_names(file) == 0 { @unseen.add(file) }
   }
 }
@@ -128,7 +130,9 @@ test "a paste that does hide steps fails nobody wrongly" (actions: Actions) {
     is_save = command.words().first() is some("vim" | "emacs" | "idea" | "sed")
     if is_save or must_pause(game, command) {
       game.pause()
-      expect unfairness(game) == none
+
+      // A copy that imitated a save is an original, so its moves count under any name.
+      expect unfairness(game, game.model.moves_of_temporaries) == none
     }
 
     if game.run(command) and is_save { game.pause() }
