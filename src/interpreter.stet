@@ -18,8 +18,10 @@ pub type Replay {
   drafts: Set<Identity> = Set(),
   // The files whose new contents a step already accounts for.
   written: Set<Identity> = Set(),
-  // One command may write many times, so a further write under these names is no new step.
+  // One command may write many times. So until it's renamed, a further write is no step if it's to
+  // a name that was just created, or to a file that was just written in place.
   filling: Set<Text> = Set(),
+  rewriting: Set<Identity> = Set(),
   // The files that stand in for unseen successors. A new file may reuse their inode numbers.
   stand_ins: Set<Identity> = Set(),
   // The file that the last step moved out of the way, as an editor does just before it saves.
@@ -89,9 +91,6 @@ fn Replay.apply(edit self, event: Event) {
     }
   }
 
-  if event.kind is :created | :arrived | :swapped(_) { _ = @filling.swap_remove(event.path) }
-  if event.kind is :renamed(to) | :swapped(to) { _ = @filling.swap_remove(to) }
-
   match event.kind {
     :created => @create(event.path, event.outcome)
     :listed => if event.outcome is some(entry) { @discover(event.path, entry) }
@@ -103,6 +102,14 @@ fn Replay.apply(edit self, event: Event) {
     :written => @write(event.path, event.outcome)
     :metadata_changed => @change_mode(event.path, event.outcome)
   }
+
+  if event.kind is :arrived | :swapped(_) { @end_writing(event.path) }
+  if event.kind is :renamed(to) | :swapped(to) { @end_writing(to) }
+}
+
+fn Replay.end_writing(edit self, path: Str) {
+  _ = @filling.swap_remove(path)
+  if @layout.entries.get(path) is some(entry) { _ = @rewriting.swap_remove(entry.identity) }
 }
 
 fn Replay.tell(edit self, take step: Step) {
@@ -121,7 +128,9 @@ fn Replay.create(edit self, path: Str, outcome: Entry?) {
   is_link = outcome is some(entry)
     and @layout.any_name_of(entry.identity) is not none
     and not @stand_ins.has(entry.identity)
-  if not is_link {
+  if is_link {
+    _ = @filling.swap_remove(path)
+  } else {
     @filling.add(path)
     if outcome is some(entry) { @drafts.add(entry.identity) }
   }
@@ -307,7 +316,7 @@ fn Replay.remove(edit self, path: Str) {
 
 fn Replay.write(edit self, path: Str, outcome: Entry?) {
   entry = @layout.entries.get(path) else return
-  if not @filling.add(path) { return }
+  if @filling.has(path) or @rewriting.has(entry.identity) { return }
 
   // A stand-in's names may belong to different files.
   linked: List<Text> = if @stand_ins.has(entry.identity) {
@@ -324,7 +333,7 @@ fn Replay.write(edit self, path: Str, outcome: Entry?) {
   }
 
   @written.add(entry.identity)
-  @filling.extend(linked)
+  if not linked.is_empty() { @rewriting.add(entry.identity) } else { @filling.add(path) }
 
   // Even if the contents end up as they were, a reader could have found them half written.
   latest = outcome else return @tell(:edited(path, others))

@@ -65,6 +65,10 @@ test "a change to a file is one step, however many writes and names it has" {
   expect steps_of("chmod 600 a; chmod 644 b") == [:changed_mode("a", 0o644, 0o600)]
 }
 
+test "a write after a rename is a further step, under any of the file's names" {
+  expect steps_of("ln a x; write a one; mv x y; write a two")?.last() == :edited("a", ["y"])
+}
+
 test "a write is a step even if it leaves the contents as they were" {
   expect steps_of("cp a x; cp x a") == [:made("x", :copy_of("a")), :edited("a", [])]
 }

@@ -36,7 +36,16 @@ pub fn Layout.add_name(edit self, path: Str, outcome: Entry) {
 
 // Records a change to a file under each of its names.
 pub fn Layout.update(edit self, entry: Entry) {
-  for path in @names_of(entry.identity) { @put(path, entry) }
+  paths = @names_of(entry.identity)
+
+  // Without this, each write would make the next one slower.
+  if edit @paths_by_inode.get(entry.identity.inode) is some(indexed) {
+    indexed.retain(
+      path => @entries.get(path) is some(other) and not other.identity.is_same_file(entry.identity)
+    )
+  }
+
+  for path in paths { @put(path, entry) }
 }
 
 pub fn Layout.remove(edit self, path: Str) -> Entry? { @entries.swap_remove(path) }
