@@ -217,7 +217,7 @@ fn Replay.later_sight_of_successor(self, previous: Entry) -> Entry? {
 fn Replay.is_new_version(self, entry: Entry, previous: Entry) -> Bool {
   entry.kind is :file(_) and match @origin_of(entry) {
     :new_file => true
-    :copy_of(_) => entry.text() == previous.text() or @duplicate_of(entry) is none
+    :copy_of(_) => entry.text() == previous.text() or @layout.path_with_text_of(entry) is none
     :new_folder | :hard_link_to(_) | :hard_link_to_unseen | :symlink_to(_) | :outside => false
   }
 }
@@ -237,14 +237,16 @@ fn Replay.origin_of(self, entry: Entry) -> Origin {
   }
 }
 
-// A file that these contents could have been copied from.
+// A file that these contents could have been copied from. An original counts under any name.
 fn Replay.source_of(self, entry: Entry) -> Text? {
-  @layout.path_with_text_of(entry, (path, other) => not @is_ignored(path, other))
-}
+  if @layout.path_with_text_of(entry) is some(source) { return source }
+  text = try entry.text()
+  for original in @originals.files {
+    path = @layout.any_name_of(original.identity) else continue
+    if @layout.entries[path].text() == text and not text.is_empty() { return path }
+  }
 
-// A file with these contents and an ordinary name.
-fn Replay.duplicate_of(self, entry: Entry) -> Text? {
-  @layout.path_with_text_of(entry, (path, other) => not other.is_editors(path))
+  none
 }
 
 fn Replay.leave(edit self, path: Str, is_folder: Bool) {
@@ -307,7 +309,7 @@ fn Replay.remove(edit self, path: Str) {
   if entry.is_editors(path) { return }
   if @layout.name_of(entry.identity) is some(remaining) {
     @tell(:unlinked(path, remaining))
-  } else if @is_original(entry) and @duplicate_of(entry) is some(duplicate) {
+  } else if @is_original(entry) and @layout.path_with_text_of(entry) is some(duplicate) {
     @tell(:deleted_after_copy(path, duplicate))
   } else {
     @tell(:deleted(path))

@@ -21,7 +21,7 @@ pub fn Layout.put(edit self, path: Str, take entry: Entry) {
   @paths_by_inode.get_or_insert(entry.identity.inode, []).push(path)
 
   // An empty file is no sign of a copy.
-  if entry.text() is some(text) and not text.is_empty() {
+  if entry.text() is some(text) and not text.is_empty() and not entry.is_editors(path) {
     @paths_by_text.get_or_insert(text, []).push(path)
   }
 
@@ -71,15 +71,13 @@ pub fn Layout.any_name_of(self, identity: Identity) -> Text? {
   (try @paths_by_inode.get(identity.inode)).first_where(path => @is_name_of(path, identity))
 }
 
-// This leaves out editors' temporary files.
+// This and `path_with_text_of` leave out editors' temporary files.
 pub fn Layout.name_of(self, identity: Identity) -> Text? {
   indexed = try @paths_by_inode.get(identity.inode)
   indexed.first_where(path => @is_name_of(path, identity) and not @entries[path].is_editors(path))
 }
 
-pub fn Layout.path_with_text_of(self, entry: Entry, counts: fn(Str, Entry) -> Bool) -> Text? {
+pub fn Layout.path_with_text_of(self, entry: Entry) -> Text? {
   text = try entry.text()
-  (try @paths_by_text.get(text)).first_where(path => {
-    @entries.get(path) is some(other) and other.text() == text and counts(path, other)
-  })
+  (try @paths_by_text.get(text)).first_where(path => @entries.get(path)?.text() == text)
 }
