@@ -22,6 +22,7 @@ pub data Model {
   // Unlike Linux, the fake disk may report a write only under a name that's outside the folder. And
   // the watch may report lost events when a symbolic link that loops takes a folder's name.
   may_have_hidden_events: Bool = false,
+  disturbed_unseen: Set<Text> = Set(),
   past_folders: Set<Text> = Set(),
 }
 
@@ -155,10 +156,12 @@ fn Model.write(edit self, path: Str, text: Str) -> Bool {
   if @text_at(path) is none { return false }
   @files[@names[path]].kind = :file(text)
   @files[@names[path]].rewrites += 1
-  for name, file in @names {
-    if file != @names[path] { continue }
-    @disturbed.add(name)
-    if is_within(name, away) { @may_have_hidden_events = true }
+  linked = @names.keys().filter(name => @names[name] == @names[path])
+  if linked.any(name => is_within(name, away)) {
+    @may_have_hidden_events = true
+    @disturbed_unseen.extend(linked)
+  } else {
+    @disturbed.extend(linked)
   }
 
   true
@@ -200,7 +203,7 @@ pub fn Model.has_broken(self, limit: Limit) -> Bool {
 }
 
 pub fn Model.may_have_broken(self, limit: Limit) -> Bool {
-  @has_broken(limit) or (limit is :no_copies and @may_have_copied)
+  @has_broken(limit) or (limit is :no_copies and @may_have_copied) or (limit is :always_whole(path) and @disturbed_unseen.has(path))
 }
 
 pub fn Model.extras(self) -> List<Text> {
