@@ -203,7 +203,9 @@ pub fn Model.has_broken(self, limit: Limit) -> Bool {
 }
 
 pub fn Model.may_have_broken(self, limit: Limit) -> Bool {
-  @has_broken(limit) or (limit is :no_copies and @may_have_copied) or (limit is :always_whole(path) and @disturbed_unseen.has(path))
+  @has_broken(limit)
+    or (limit is :no_copies and @may_have_copied)
+    or (limit is :always_whole(path) and @disturbed_unseen.has(path))
 }
 
 pub fn Model.extras(self) -> List<Text> {
