@@ -7,14 +7,26 @@ import ./snapshots { Entry }
 type Need = file(Seed) | contents(Seed)
 
 fn supplies(state: State, entry: Entry, need: Need) -> Bool {
+  // The claims below rest on this function, so it's held to the snapshot's own fields.
+  claim if need is :file(seed) {
+    result
+      == (entry.kind is :file(_) and any original in state.originals.files {
+        original.seed == seed.path and original.identity.is_same_file(entry.identity)
+      })
+  }
+
+  claim if need is :contents(seed) {
+    result == (entry.kind is :file(:text(held)) and held.contains(seed.text))
+  }
+
   match need {
     :file(seed) => state.is_original(entry, seed)
     :contents(seed) => entry.text() is some(text) and text.contains(seed.text)
   }
 }
 
-// Whether the names in `kept` have every original and all the contents that the goals need, as far
-// as the folder has them.
+// Whether the names that are kept have every original and all the contents that the goals need, as
+// far as the folder has them.
 pub spec fn are_kept(lesson: Lesson, state: State, is_kept: fn(Str) -> Bool) -> Bool {
   every goal in lesson.goals {
     (if goal.want is :original(seed) { is_met(state, :file(seed), is_kept) })
