@@ -116,6 +116,24 @@ test "a save is seen even if the new file gets the inode number of an old backup
   expect play("move", commands, :typed).verdict() == :passed
 }
 
+test "mending a typo isn't a copy from the editor's backup" {
+  path = "'New Folder/.route'"
+  commands = "emacs {path} typo; write {path} 'North along the coast.'; mv 'New Folder' holiday"
+  expect play("rename", commands, :typed).verdict() == :passed
+}
+
+test "putting an editor's backup away costs no move" {
+  tidying = each("mv-out cats.txt~", "mv cats.txt~ old~", "mv-out cats.txt~; mv-in old~")
+  commands = "emacs cats.txt; {tidying}; mv cats.txt t; mv dogs.txt cats.txt; mv t dogs.txt"
+  expect play("swap", commands, each(Pace.all)).verdict() == :passed
+}
+
+test "a file that's moved out isn't destroyed because its backup stays behind" {
+  saves = "emacs report.txt typo; emacs report.txt 'The bridge survey found no cracks.'"
+  commands = "{saves}; rm '#report.txt#'; mv-out report.txt"
+  expect play("move", commands, :typed).verdict() == :unfinished
+}
+
 test "an editor may take its time over a draft" {
   draft = each(".goutputstream-X1Y2Z3", "report.txt___jb_tmp___", "report.txt.vsctmp")
   commands = "cp report.txt {draft}; mv {draft} report.txt; mv report.txt archive/report.txt"
