@@ -5,7 +5,13 @@ import ./lessons { Goal, Lesson, Limit, Seed }
 pub type Kind = file(Text) | folder | symlink(target: Text)
 
 // `seed` is the lesson's file that this is, or that an editor saved it over.
-pub data File { kind: Kind, mode: Int = 0o644, seed: Text? = none, rewrites: Int = 0 }
+pub data File {
+  kind: Kind,
+  mode: Int = 0o644,
+  seed: Text? = none,
+  is_saved_over: Bool = false,
+  rewrites: Int = 0,
+}
 
 // A name has the position of its file in `files`. What's moved out is named from `away`.
 pub data Model {
@@ -58,8 +64,13 @@ fn Model.is_free(self, path: Str) -> Bool {
 
 // Whether this is more than an editor's temporary file.
 fn Model.is_students(self, path: Str) -> Bool {
-  not is_temporary(path)
-    or (@at(path) is some(file) and (file.kind is :folder or file.seed is not none))
+  if not is_temporary(path) { return true }
+  file = @at(path) else return false
+  file.kind is :folder or (file.seed is not none and not file.is_saved_over)
+}
+
+fn Model.students_have(self, text: Str) -> Bool {
+  @paths().any(path => @is_students(path) and @text_at(path) == text)
 }
 
 // Returns false, and changes nothing, if the command doesn't suit the files that it names.
@@ -106,7 +117,8 @@ fn Model.apply(edit self, words: [Text]) -> Bool {
       @disturbed.add(path)
     }
     ["mkdir", path] if @is_free(path) => @make(path, File { kind: :folder })
-    ["write", path, line] => return @write(path, "{line}\n")
+    // The coach can't tell a line that's typed from a copy, if one of the student's files has it.
+    ["write", path, line] if not @students_have("{line}\n") => return @write(path, "{line}\n")
     ["chmod", digits, path] if @at(path)?.kind is some(:file(_)) => {
       @files[@names[path]].mode = Int(digits.parse_digits(8) else panic("a mode"))
     }
@@ -184,7 +196,7 @@ fn Model.save(edit self, editor: Str, path: Str, line: Text?) -> Bool {
   // NOTES.md says that it's no save if the new file is a copy of some other one.
   is_copy =
     text != before and @paths().any(name => not is_temporary(name) and @text_at(name) == text)
-  if is_copy { @has_copied = true }
+  if is_copy { @has_copied = true } else { @files[@names[path]].is_saved_over = true }
   if is_copy and editor != "sed" {
     @moves += 1
     @disturbed.add(path)
@@ -247,6 +259,12 @@ fn Model.follow(self, from: Str, path: Str, depth: Int = 0) -> Text? {
   }
 
   reached
+}
+
+// Adds the names outside of each original that has left nothing but editors' files behind.
+pub fn Model.recoverable_paths(self) -> List<Text> {
+  inside = @paths().filter(path => not is_temporary(path)).filter_map(path => @at(path)?.seed)
+  @paths() + @names.keys().filter(path => @at(path)?.seed is some(seed) and not inside.has(seed))
 }
 
 // Whether all that the goals need is in these names' files.

@@ -30,6 +30,8 @@ pub type Action =
   // Chance seldom makes these pairs. Each takes a backup now, and adds a command to the solution.
   | put_back(Pick, Pick)
   | overwrite(Pick, Pick)
+  | mend_typo(Editor, Pick)
+  | put_backup_away(Pick)
 
 pub type Actions = List<Action> where it.size <= 24
 
@@ -88,6 +90,18 @@ pub fn command_for(truth: Model, action: Action, edit remaining: List<Text>, ser
     :overwrite(path, source) => {
       remaining.push("cp '{truth.existing(source)}' '{truth.existing(path)}'")
       "cp '{truth.existing(path)}' y"
+    }
+    :mend_typo(editor, pick) => {
+      path = truth.existing(pick)
+      if truth.at(path)?.kind is some(:file(text)) {
+        remaining.push("write '{path}' '{text.trim_end()}'")
+      }
+
+      "{editor.name} '{path}' line{serial}"
+    }
+    :put_backup_away(path) => {
+      remaining.push("mv-out '{truth.existing(path)}~'")
+      "emacs '{truth.existing(path)}'"
     }
     :save(editor, path, false) => "{editor.name} '{truth.existing(path)}'"
     :save(editor, path, true) => "{editor.name} '{truth.existing(path)}' line{serial}"

@@ -18,7 +18,8 @@ fn unfairness(game: Play, further_moves: Int = 0) -> Text? {
   match game.attempt.verdict() {
     :over_limit(limit) if not truth.may_have_broken(limit) => complaint(game, "it was kept")
     :unfinished | :destroyed(_) if truth.is_done() => complaint(game, "the goal was reached")
-    :destroyed(_) if truth.has_essentials_at(truth.paths()) => complaint(game, "it's still there")
+    :destroyed(_) if truth.has_essentials_at(truth.recoverable_paths()) =>
+      complaint(game, "it's still there")
     else => none
   }
 }
