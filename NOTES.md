@@ -22,7 +22,7 @@
 - Before `check` reports a pass or a loss, it waits up to 10 seconds for a running coach to agree, and otherwise exits with 2.
 - Contents aren't destroyed while any text file still includes them, even an editor's backup, or while some file or folder can't be read.
 - Contents are compared only for UTF-8 files of up to 4,096 bytes, which covers every lesson's. A copy of any other file, or of an empty one, is told as a new file.
-- Editors' files are known by name (src/names.stet). A folder is never one, and nor is a name that just ends in .tmp or .bak. Moves and copies of an original count under any name.
+- Editors' files are known by name (src/names.stet). A folder is never one, and nor is a name that just ends in .tmp or .bak. Moves and copies of an original count under any name, until an editor saves over it and keeps it as a backup.
 - A move out or in is one move, and so is an atomic exchange. A hard link is none, even from outside.
 - Making a file and putting it in an old one's place within one burst is an editor's save, whoever does it, unless the new one is a copy of some other file. Only a file with a draft's name, such as `a.vsctmp`, may have been made earlier. A backup that's put back later, or a file that's moved in from outside, is no save. A save breaks no limit, but it does break a hard link.
 - A write in place counts under every name of its file, even if the contents end up the same. Writing to a name that was created in the same burst is part of making its file. `touch -m` is reported as a write, though a plain `touch` isn't.

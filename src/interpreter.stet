@@ -119,9 +119,9 @@ fn Replay.tell(edit self, take step: Step) {
 
 fn Replay.is_original(self, entry: Entry) -> Bool { @originals.seed_of(entry.identity) is not none }
 
-// An original is the student's own file, even under a name like an editor's.
+// Until it's saved over, an original is the student's own file even under a name like an editor's.
 fn Replay.is_ignored(self, path: Str, entry: Entry) -> Bool {
-  entry.is_editors(path) and not @is_original(entry)
+  entry.is_editors(path) and not @originals.is_current(entry.identity)
 }
 
 fn Replay.create(edit self, path: Str, outcome: Entry?) {
@@ -154,7 +154,7 @@ fn Replay.discover(edit self, path: Str, entry: Entry) {
 }
 
 fn Replay.appear(edit self, path: Str, outcome: Entry?, is_from_outside: Bool) {
-  is_returning = is_from_outside and outcome is some(arrival) and @is_original(arrival)
+  is_returning = is_from_outside and outcome is some(arrival) and not @is_ignored(path, arrival)
   if outcome?.kind != :folder and is_editor_temporary(path) and not is_returning {
     if outcome is some(temporary) {
       @layout.add_name(path, temporary)
@@ -237,11 +237,12 @@ fn Replay.origin_of(self, entry: Entry) -> Origin {
   }
 }
 
-// A file that these contents could have been copied from. An original counts under any name.
+// One of the student's files that these contents could have been copied from.
 fn Replay.source_of(self, entry: Entry) -> Text? {
   if @layout.path_with_text_of(entry) is some(source) { return source }
   text = try entry.text()
   for original in @originals.files {
+    if not @originals.is_current(original.identity) { continue }
     path = @layout.any_name_of(original.identity) else continue
     if @layout.entries[path].text() == text and not text.is_empty() { return path }
   }
@@ -263,7 +264,7 @@ fn Replay.leave(edit self, path: Str, is_folder: Bool) {
 fn Replay.rename(edit self, from: Str, to: Str, is_folder: Bool) {
   if not is_folder and @try_finish_draft(from, to) { return }
   moving = @layout.entries.get(from)
-  if moving is some(entry) {
+  if moving is some(entry) and not (@is_ignored(from, entry) and @is_ignored(to, entry)) {
     is_backup = entry.is_editors(to)
     @tell(
       if @layout.entries.has(to) and not is_backup {

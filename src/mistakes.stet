@@ -185,8 +185,9 @@ fn in_original(lesson: Lesson, state: State, path: Str, entry: Entry, seed: Seed
     spoiled = other_path
   }
 
-  if spoiled is some(original) { return :rewritten(original, seed.path) }
-  if state.moved_out.has(seed.path) { :moved_out(seed.path) } else { none }
+  // If it was moved out, any version that's still here is only an editor's backup.
+  if state.moved_out.has(seed.path) { return :moved_out(seed.path) }
+  :rewritten(try spoiled, seed.path)
 }
 
 fn in_contents(lesson: Lesson, path: Str, entry: Entry) -> Mistake? {

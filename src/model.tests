@@ -147,7 +147,8 @@ fn Model.move(edit self, from: Str, to: Str) -> Bool {
   if not may_replace and not @is_free(to) { return false }
   if is_within(to, from) or @names.get(to) == @names[from] { return false }
 
-  was_students = @is_students(from)
+  is_restored = file.seed is not none and to != away and not is_temporary(to)
+  was_students = @is_students(from) or is_restored
   @rename(from, to)
   @disturbed.add(from)
   if was_students and (from != away or @is_students(to)) {
@@ -261,10 +262,12 @@ fn Model.follow(self, from: Str, path: Str, depth: Int = 0) -> Text? {
   reached
 }
 
-// Adds the names outside of each original that has left nothing but editors' files behind.
+// Adds the names outside of each intact original that has left nothing but editors' files behind.
 pub fn Model.recoverable_paths(self) -> List<Text> {
   inside = @paths().filter(path => not is_temporary(path)).filter_map(path => @at(path)?.seed)
-  @paths() + @names.keys().filter(path => @at(path)?.seed is some(seed) and not inside.has(seed))
+  @paths() + @names.keys().filter(path => @lesson.files.any(seed => {
+    @at(path)?.seed == seed.path and @text_at(path) == seed.text and not inside.has(seed.path)
+  }))
 }
 
 // Whether all that the goals need is in these names' files.

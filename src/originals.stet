@@ -5,7 +5,8 @@ import ./snapshots { Identity }
 // `seed` is the path that the file started at.
 pub data Original { seed: Text, identity: Identity }
 
-pub data Originals { files: List<Original> = [] }
+// `saved_over` isn't kept in the record. It only matters to limits, which end when a coach stops.
+pub data Originals { files: List<Original> = [], saved_over: List<Identity> = [] }
 
 pub fn Originals.is_file_of(self, seed: Str, identity: Identity) -> Bool {
   @files.any(file => file.seed == seed and file.identity.is_same_file(identity))
@@ -15,12 +16,20 @@ pub fn Originals.seed_of(self, identity: Identity) -> Text? {
   @files.first_where(file => file.identity.is_same_file(identity))?.seed
 }
 
+// Whether this is an original, and not the old version that an editor keeps as its backup.
+pub fn Originals.is_current(self, identity: Identity) -> Bool {
+  @seed_of(identity) is not none and not @saved_over.any(earlier => earlier.is_same_file(identity))
+}
+
 // Many editors save by putting a new file in the old one's place. To the student it's still the
 // same document, so it counts as the original too.
-pub fn Originals.inherit(edit self, saved_over: Identity, successor: Identity) {
-  if @seed_of(saved_over) is some(seed) { @files.push(Original { seed, identity: successor }) }
+pub fn Originals.inherit(edit self, previous: Identity, successor: Identity) {
+  seed = @seed_of(previous) else return
+  @files.push(Original { seed, identity: successor })
+  @saved_over.push(previous)
 }
 
 pub fn Originals.forget(edit self, identity: Identity) {
   @files.retain(file => not file.identity.is_same_file(identity))
+  @saved_over.retain(earlier => not earlier.is_same_file(identity))
 }

@@ -34,14 +34,18 @@ pub fn Pins.release_deleted(edit self, snapshot: Snapshot, edit known: Originals
     if file_details.metadata_of(@files[identity]).links > 0 { continue }
 
     // If it was deleted after the snapshot, the next burst has yet to say how.
-    if snapshot.entries.any((_, entry) => entry.identity.is_same_file(identity)) { continue }
+    if snapshot.has_file(identity) { continue }
     _ = @files.swap_remove(identity)
     known.forget(identity)
   }
 }
 
-// The seeds that have an original among the held files, but none in the snapshot.
+// The seeds that have an original outside the folder, and nothing but editors' backups inside it.
 pub fn Pins.moved_out(self, snapshot: Snapshot, known: Originals) -> List<Text> {
-  inside = Set.of(snapshot.entries.filter_map((_, entry) => known.seed_of(entry.identity)))
-  @files.filter_map((identity, _) => known.seed_of(identity)).filter(seed => not inside.has(seed))
+  inside = Set.of(snapshot.entries.filter_map((path, entry) => {
+    if entry.is_editors(path) { none } else { known.seed_of(entry.identity) }
+  }))
+
+  outside = @files.keys().filter(identity => not snapshot.has_file(identity))
+  outside.filter_map(identity => known.seed_of(identity)).filter(seed => not inside.has(seed))
 }

@@ -34,6 +34,10 @@ pub fn Entry.is_editors(self, path: Str) -> Bool {
 // `is_partial` means that some folder couldn't be read, so there may be more entries.
 pub data Snapshot { entries: Map<Text, Entry> = Map(), is_partial: Bool = false }
 
+pub fn Snapshot.has_file(self, identity: Identity) -> Bool {
+  @entries.any((_, entry) => entry.identity.is_same_file(identity))
+}
+
 // The names like an editor's whose file has an ordinary name too.
 pub fn Snapshot.disguised_names(self) -> Set<Text> {
   var temporaries = Map<Identity, List<Text>>(), disguised = Set<Text>()

@@ -18,8 +18,7 @@ fn unfairness(game: Play, further_moves: Int = 0) -> Text? {
   match game.attempt.verdict() {
     :over_limit(limit) if not truth.may_have_broken(limit) => complaint(game, "it was kept")
     :unfinished | :destroyed(_) if truth.is_done() => complaint(game, "the goal was reached")
-    :destroyed(_) if truth.has_essentials_at(truth.recoverable_paths()) =>
-      complaint(game, "it's still there")
+    :destroyed(_) if truth.has_essentials_at(truth.paths()) => complaint(game, "it's still there")
     else => none
   }
 }
@@ -39,6 +38,8 @@ fn disagreement(game: Play) -> Text? {
     _ if saw_all and has_broken => complaint(game, "a limit was broken")
     :passed if not truth.is_done() => complaint(game, "the goal wasn't reached")
     :unfinished if has_lost => complaint(game, "something was destroyed")
+    :destroyed(_) if truth.has_essentials_at(truth.recoverable_paths()) =>
+      complaint(game, "it can be moved back")
     else => unfairness(game)
   }
 }
