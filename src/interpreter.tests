@@ -73,6 +73,11 @@ test "a write is a step even if it leaves the contents as they were" {
   expect steps_of("cp a x; cp x a") == [:made("x", :copy_of("a")), :edited("a", [])]
 }
 
+test "what a file held before it was written to isn't the source of a copy" {
+  expect steps_of("write a new; write b 'This is a.'; rm a")
+    == [:edited("a", []), :edited("b", []), :deleted("a")]
+}
+
 test "a write through one name is told with the file's other names" {
   expect steps_of("ln a x; cp b a")?.last()?.describe()
     == "copied 'b' into 'a', writing it in place, and so to 'x', which is the same file"
