@@ -339,7 +339,7 @@ fn Replay.write(edit self, path: Str, outcome: Entry?) {
   if not linked.is_empty() { @rewriting.add(entry.identity) } else { @filling.add(path) }
 
   // Even if the contents end up as they were, a reader could have found them half written.
-  latest = outcome else return @tell(:edited(path, others))
+  latest = outcome else Entry { ..entry, kind: :file(:unreadable) }
   @tell(match @source_of(latest) {
     some(source) if latest.text() != entry.text() => :overwrote(path, source, others)
     else => :edited(path, others)
