@@ -116,6 +116,16 @@ test "a save is seen even if the new file gets the inode number of an old backup
   expect play("move", commands, :typed).verdict() == :passed
 }
 
+test "a copy doesn't pass by reusing the inode number of a saved file that couldn't be read" {
+  saved = "vim report.txt && cp report.txt x && chmod 0 report.txt"
+  copies = "cp x archive/report.txt; rm x"
+  expect play("move", "{saved}; rm report.txt; {copies}", :typed).verdict()
+    == :destroyed(:file("report.txt"))
+
+  moves = "rm x; mv-out report.txt; mv-in archive/report.txt; chmod 644 archive/report.txt"
+  expect play("move", "{saved}; {moves}", :typed).verdict() == :passed
+}
+
 test "mending a typo isn't a copy from the editor's backup" {
   path = "'New Folder/.route'"
   commands = "emacs {path} typo; write {path} 'North along the coast.'; mv 'New Folder' holiday"

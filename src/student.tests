@@ -5,10 +5,10 @@ import shlex
 import unix { FileControl }
 import ./names
 
-// Runs commands such as "cp a b; rm a" in home/practice.
+// Runs commands such as "cp a b; rm a" or "cp a b && rm a" in home/practice.
 pub fn run(commands: Str) {
   folder = io.Folder.open_to_edit("home/practice")
-  for command in commands.split(';') {
+  for command in commands.replace("&&", ";").split(';') {
     run_one(folder, shlex.split(command) else panic("a quote is left open"))
   }
 }
