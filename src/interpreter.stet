@@ -79,6 +79,10 @@ fn Replay.explains_entry(self, path: Str, actual: Entry) -> Bool {
     and (not has_changed or @written.has(expected.identity))
 }
 
+pub fn Replay.has_deleted(self, identity: Identity) -> Bool {
+  @layout.deleted.any(deleted => deleted.is_same_file(identity))
+}
+
 fn Replay.apply(edit self, event: Event) {
   claim every original in old @originals.files { @originals.files.has(original) }
   claim every original in @originals.files {

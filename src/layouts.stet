@@ -7,6 +7,8 @@ import ./snapshots { Entry, Identity, Snapshot }
 // during the burst, so what they give is checked against `entries`.
 pub type Layout {
   pub readonly entries: Map<Text, Entry> = Map(),
+  // The files whose last name in the folder was removed, or given to another file.
+  pub readonly deleted: List<Identity> = [],
   paths_by_inode: Map<Int, List<Text>> = Map(),
   paths_by_text: Map<Text, List<Text>> = Map(),
 }
@@ -25,7 +27,13 @@ pub fn Layout.put(edit self, path: Str, take entry: Entry) {
     @paths_by_text.get_or_insert(text, []).push(path)
   }
 
+  replaced = @entries.get(path)?.identity
   @entries[path] = entry
+  if replaced is some(identity) { @note_lost_name(identity) }
+}
+
+fn Layout.note_lost_name(edit self, identity: Identity) {
+  if @any_name_of(identity) is none { @deleted.push(identity) }
 }
 
 // If the file has a name already, it's kept as it is so far, since later events may change it.
@@ -48,7 +56,11 @@ pub fn Layout.update(edit self, entry: Entry) {
   for path in paths { @put(path, entry) }
 }
 
-pub fn Layout.remove(edit self, path: Str) -> Entry? { @entries.swap_remove(path) }
+pub fn Layout.remove(edit self, path: Str) -> Entry? {
+  entry = try @entries.swap_remove(path)
+  @note_lost_name(entry.identity)
+  entry
+}
 
 pub fn Layout.take_tree(edit self, path: Str, may_be_folder: Bool) -> List<(Text, Entry)> {
   names.take_tree(edit @entries, path, may_be_folder)

@@ -28,6 +28,12 @@ pub fn Pins.hold(edit self, home: io.Folder, snapshot: Snapshot, known: Original
   }
 }
 
+// The originals that couldn't be opened. Only events can tell that one of these was deleted.
+pub fn Pins.unheld(self, known: Originals) -> List<Identity> {
+  identities = known.files.map(original => original.identity)
+  identities.filter(identity => not @files.any((held, _) => held.is_same_file(identity)))
+}
+
 // Closes the files that have no name left. Their numbers may now be reused, so they're forgotten.
 pub fn Pins.release_deleted(edit self, snapshot: Snapshot, edit known: Originals) {
   for identity in @files.keys() {
