@@ -195,8 +195,8 @@ fn Model.save(edit self, editor: Str, path: Str, line: Text?) -> Bool {
   }
 
   // NOTES.md says that it's no save if the new file is a copy of some other one.
-  is_copy =
-    text != before and @paths().any(name => not is_temporary(name) and @text_at(name) == text)
+  is_copy = @text_at(path) != text
+    and @paths().any(name => not is_temporary(name) and @text_at(name) == text)
   if is_copy { @has_copied = true } else { @files[@names[path]].is_saved_over = true }
   if is_copy and editor != "sed" {
     @moves += 1
