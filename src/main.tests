@@ -128,6 +128,16 @@ test "an editor's save is remembered after the coach is stopped" with scenarios 
   })
 }
 
+test "an editor that stalls while it saves destroys nothing" with scenarios {
+  on_machine(() => {
+    coach = start_coach("start move home")
+    type_commands("mv report.txt report.txt~")
+    _ = tasks.sleep(500ms)
+    expect act(coach, "cp report.txt~ report.txt; rm report.txt~")
+      == "1. You saved 'report.txt' as a new file, which took the old one's place.\n"
+  })
+}
+
 test "a reset reaches the coach that's watching, and clears a broken limit" with scenarios {
   on_machine(() => {
     coach = start_coach("start replace home")
