@@ -18,6 +18,9 @@ const poll_interval = 1s
 // A pause this long ends a burst.
 const quiet_time = 200ms
 
+// It takes this long if a save seems to be halfway done, since a busy disk can hold an editor up.
+const stall_time = 1s
+
 // If the folder has no such pause for this long, we try for a snapshot between two changes.
 const patience = 2s
 
@@ -25,7 +28,7 @@ const patience = 2s
 const report_delay = 50ms
 
 // By this time a coach has seen a change, even one that wasn't reported, unless it's held up.
-pub const notice_time = poll_interval + quiet_time * 2
+pub const notice_time = max(poll_interval, stall_time) + quiet_time * 2
 
 // Beyond this, a burst's changes are dropped and count as missed, as when the kernel's queue fills.
 const max_burst_changes = 100_000
@@ -39,6 +42,8 @@ pub type Observer {
   has_missed_events: Bool = false,
   // The names like an editor's that were hard links to the student's files at the last look.
   disguised: Set<Text> = Set(),
+  // The names in this burst that were written and not yet closed, or were moved aside as a backup.
+  half_saved: Set<Text> = Set(),
 }
 
 // It watches the folder above the practice folder, and so outlives an `rm -r` of that.
@@ -55,10 +60,14 @@ pub fn Observer.start(home: Path) -> Observer {
 pub fn Observer.next(edit self, home: io.Folder) -> Burst? {
   if not @pending.is_empty() or @wait_for_activity(poll_interval) {
     deadline = Clock.monotonic() + patience
-    while Clock.monotonic() < deadline and @wait_for_activity(quiet_time) {}
+    while Clock.monotonic() < deadline and @wait_for_activity(@final_pause()) {}
   }
 
   @look(home)
+}
+
+fn Observer.final_pause(self) -> Duration {
+  if @half_saved.is_empty() { quiet_time } else { stall_time }
 }
 
 // For a caller that has no earlier snapshot. Returns none if the folder keeps changing.
@@ -67,6 +76,7 @@ pub fn Observer.first_snapshot(edit self, home: io.Folder) -> Snapshot? {
 }
 
 fn Observer.look(edit self, home: io.Folder) -> Burst? {
+  @half_saved.clear()  // It's no longer waited for, and a late close changes no snapshot.
   after = survey.take_snapshot(home, practice.folder_name)
   @disguised = after.disguised_names()
   if @wait_for_activity(report_delay) { return none }
@@ -110,18 +120,32 @@ fn Observer.record(edit self, take change: Change) -> Bool {
   if change.kind is :events_lost or @pending.size == max_burst_changes {
     @has_missed_events = true
     @pending.clear()
+    @half_saved.clear()
     return true
   }
 
   name = change.name.strip_prefix("{practice.folder_name}/") else return false
   if change.kind is :unreadable { @has_missed_events = true }
-  if change.kind is :closed_after_write { return false }
+  path = system.decode_file_name(name)
+  if change.kind is :closed_after_write { return @half_saved.swap_remove(path) }
 
   // An editor may write to its swap file at every keystroke, so that doesn't hold up a burst.
-  path = system.decode_file_name(name)
   is_busywork =
     change.kind is :written and names.is_editor_temporary(path) and not @disguised.has(path)
   relative = Change { ..change, name }
+  if not is_busywork { @follow_save(path, change) }
   if not is_busywork or @pending.last() != relative { @pending.push(relative) }
   not is_busywork
+}
+
+fn Observer.follow_save(edit self, path: Str, change: Change) {
+  if change.kind is :written { @half_saved.add(path) }
+  if change.kind is not :moved_here { return }
+
+  _ = @half_saved.swap_remove(path)
+  if names.is_editor_temporary(path)
+      and @pending.last() is some(departure)
+      and departure.move_id == change.move_id {
+    @half_saved.add(system.decode_file_name(departure.name))
+  }
 }
