@@ -138,6 +138,15 @@ test "an editor that stalls while it saves destroys nothing" with scenarios {
   })
 }
 
+test "two moves aren't advised when only one is left" with scenarios {
+  on_machine(() => {
+    coach = start_coach("start swap home")
+    for said in [act(coach, "mv cats.txt a; mv dogs.txt b"), run_command("check home").stdout] {
+      expect not said.contains("belongs at") and said.contains("ln gives a file a new name")
+    }
+  })
+}
+
 test "a reset reaches the coach that's watching, and clears a broken limit" with scenarios {
   on_machine(() => {
     coach = start_coach("start replace home")
