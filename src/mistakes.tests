@@ -116,7 +116,7 @@ fn obedient_commands(mistake: Mistake) -> List<Text> {
   }
 }
 
-test "obeying the hints destroys nothing, and the first costs no move too many" (actions: Actions) {
+test "obeying the hints destroys nothing, and costs no move too many" (actions: Actions) {
   (name, solution) = each(solutions.all)
   var played = Play.begin(name, solution)
   played.each_command(actions, (edit game, command) => {
@@ -128,7 +128,7 @@ test "obeying the hints destroys nothing, and the first costs no move too many" 
     }
 
     found = find(truth.lesson, game.attempt.state, game.attempt.may_move)
-    for position, line in found.flat_map(mistake => obedient_commands(mistake)) {
+    for line in found.flat_map(mistake => obedient_commands(mistake)) {
       words = shlex.split(line) else panic("its quotes are closed")
       is_warned_off = words is ["rm", path]
         and found.any(
@@ -136,7 +136,7 @@ test "obeying the hints destroys nothing, and the first costs no move too many" 
         )
       if not is_warned_off { _ = truth.run(words) }
       expect truth.has_essentials_at(truth.paths())
-      if position == 0 and game.attempt.history is :complete(_) {
+      if game.attempt.history is :complete(_) {
         expect not truth.lesson.limits.any(
           limit => limit is :max_moves(_) and truth.has_broken(limit)
         )
