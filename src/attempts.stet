@@ -1,6 +1,7 @@
 // One try at a lesson, kept up to date from the observer's bursts.
 
 import io
+import json { Json }
 import ./events
 import ./goals { State }
 import ./interpreter
@@ -18,17 +19,19 @@ pub type Attempt {
   pub readonly lesson: Lesson,
   pub readonly state: State,
   pub readonly history: History,
-  pub readonly may_move: Bool = true,
+  pub readonly moves_left: Int? = none,
   held: Pins,
 }
 
 // What a coach that's watching has found, which a look at the folder may not show.
 pub data Findings {
   saw_all: Bool = false,
-  may_move: Bool = true,
+  moves_left: Int? = none,
   moved_out: List<Text> = [],
   has_loss: Bool = false,
 }
+
+pub Findings is Json { removed = ["may_move"] }
 
 // Builds the practice folder afresh.
 pub fn Attempt.begin(home: io.Folder, take lesson: Lesson) -> Attempt {
@@ -80,7 +83,7 @@ pub fn Attempt.advance(edit self, home: io.Folder, take burst: Burst) -> List<St
 
   if not is_explained { @history = :events_missed }
   if edit @history is :complete(earlier) { earlier.extend(taken) }
-  @may_move = judge.may_move(@lesson, @history)
+  @moves_left = judge.moves_left(@lesson, @history)
   @state.snapshot = burst.after
   @locate_originals(home)
   taken
@@ -97,7 +100,7 @@ pub fn Attempt.verdict(self) -> Verdict { judge.verdict(@lesson, @state, @histor
 pub fn Attempt.findings(self) -> Findings {
   Findings {
     saw_all: @history is :complete(_),
-    may_move: @may_move,
+    moves_left: @moves_left,
     moved_out: @state.moved_out,
     has_loss: @verdict() is :destroyed(_),
   }
@@ -106,6 +109,6 @@ pub fn Attempt.findings(self) -> Findings {
 // Takes the word of a coach that's still watching, and that has found no limit broken.
 pub fn Attempt.adopt(edit self, found: Findings) {
   if found.saw_all { @history = :complete([]) }
-  @may_move = found.may_move
+  @moves_left = found.moves_left
   @state.moved_out = found.moved_out
 }

@@ -8,7 +8,7 @@ test "a record reads back as it was saved" {
   expect home.load() fails Problem(:no_lesson)
 
   lesson = each(catalog.all())
-  findings = Findings { saw_all: true, may_move: false, moved_out: ["a"], has_loss: true }
+  findings = Findings { saw_all: true, moves_left: 0, moved_out: ["a"], has_loss: true }
   record = Record { lesson, stage: :open, originals: practice.build(home.folder, lesson), findings }
   home.save(record)
   expect Home.open_or_create("home").load() == record
@@ -17,6 +17,13 @@ test "a record reads back as it was saved" {
 test "a record from before findings were saved can still be read" {
   Fs.files["home/{record_name}"] = copy `{"lesson":"move","stage":"open","originals":[]}`.bytes
   expect Home.open("home").load().findings == Findings {}
+}
+
+test "a record from before moves were counted can still be read" {
+  findings = `{"saw_all":true,"may_move":false,"moved_out":[],"has_loss":false}`
+  Fs.files["home/{record_name}"] =
+    concat([`{"lesson":"swap","stage":"open","originals":[],"findings":`, findings, "}"])
+  expect Home.open("home").load().findings == Findings { saw_all: true }
 }
 
 test "someone's own folder is refused, even if it has a practice folder or a file of our name" {

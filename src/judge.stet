@@ -84,19 +84,27 @@ spec fn names_written(step: Step) -> [Text] {
   if step is :edited(path, others) | :overwrote(path, _, others) { others + [path] } else { [] }
 }
 
-// Whether one more move would be within the limits on moves.
-pub fn may_move(lesson: Lesson, history: History) -> Bool {
-  claim result
-    == if history is :complete(done) {
-      every limit in lesson.limits {
-        if limit is :max_moves(most) { count_moves(done) + 1 <= most }
-      }
+// How many more moves the limits allow, or none if no limit applies.
+pub fn moves_left(lesson: Lesson, history: History) -> Int? {
+  claim if history is :complete(done) {
+    every limit in lesson.limits {
+      if limit is :max_moves(most) { result is some(left) and count_moves(done) + left <= most }
     }
+  }
 
-  :complete(taken) = history else return true
-  not lesson.limits.any(
-    limit => limit is :max_moves(most) and taken.count(step => is_move(step)) >= most
-  )
+  claim if result is some(left) {
+    history is :complete(done) and any limit in lesson.limits {
+      limit is :max_moves(most) and count_moves(done) + left == most
+    }
+  }
+
+  :complete(taken) = history else return none
+  var fewest: Size? = none
+  for limit in lesson.limits {
+    if limit is :max_moves(most) { fewest = min(fewest else most, most) }
+  }
+
+  (try fewest) - taken.count(step => is_move(step))
 }
 
 fn is_broken(limit: Limit, taken: [Step]) -> Bool {

@@ -31,15 +31,16 @@ pub type Mistake =
   | unreadable_file(path: Text)
   | unreadable_folder
 
-pub fn find(lesson: Lesson, state: State, may_move: Bool) -> List<Mistake> {
+pub fn find(lesson: Lesson, state: State, moves_left: Int?) -> List<Mistake> {
   claim every mistake in result { is_safe_to_move(state, mistake) }
+  claim if moves_left is some(left) and left >= 0 { count_moves(result) <= left }
 
   // A student who gets rid of all that the hints fault, but heeds the warnings, loses nothing.
   claim essentials.are_kept(lesson, state, path => {
     result.has(:still_needed(path)) or every mistake in result { not mistake.dooms(path) }
   })
 
-  found = recognize(lesson, state, may_move)
+  found = recognize(lesson, state, moves_left)
   var doomed = Set<Text>()
   for path, _ in state.snapshot.entries {
     if found.any(mistake => mistake.dooms(path)) { doomed.add(path) }
@@ -85,8 +86,9 @@ fn Mistake.dooms(self, path: Str) -> Bool {
   }
 }
 
-fn recognize(lesson: Lesson, state: State, may_move: Bool) -> List<Mistake> {
+fn recognize(lesson: Lesson, state: State, moves_left: Int?) -> List<Mistake> {
   claim every mistake in result { is_safe_to_move(state, mistake) }
+  claim if moves_left is some(left) and left >= 0 { count_moves(result) <= left }
 
   if state.snapshot.is_partial { return [:unreadable_folder] }
 
@@ -102,13 +104,22 @@ fn recognize(lesson: Lesson, state: State, may_move: Bool) -> List<Mistake> {
   })
 
   if extras.first() is some(first) { found.push(:extra(first, Set.of(extras[1..]))) }
-  if not may_move
-      and lesson.goals.any(goal => goal.want is :original(_) and not state.meets(goal)) {
-    found.retain(mistake => mistake is not :copy_for_move(_, _) | :misplaced(_, _) | :moved_out(_))
+  advised = found.count(mistake => mistake.advises_a_move())
+  needs_one = lesson.goals.any(goal => goal.want is :original(_) and not state.meets(goal))
+  if moves_left is some(left) and (advised > left or (needs_one and left == 0)) {
+    found.retain(mistake => not mistake.advises_a_move())
     found.push(:out_of_moves)
   }
 
   found
+}
+
+fn Mistake.advises_a_move(self) -> Bool {
+  self is :copy_for_move(_, _) | :misplaced(_, _) | :moved_out(_)
+}
+
+spec fn count_moves(found: [Mistake]) -> Int {
+  found.count(mistake => mistake is :copy_for_move(_, _) | :misplaced(_, _) | :moved_out(_))
 }
 
 // A move that a hint asks for lands on a free name, or on a mere copy of the file that's moved.
@@ -237,8 +248,8 @@ pub fn Mistake.hint(self) -> Text {
     :missing(path) => "{quoted(path)} is gone, but it has to be there at the end."
     :moved_out(seed) => "The file that began as {quoted(seed)} is now outside the practice folder. "
       + "Move it back in, under a name that's free."
-    :out_of_moves => "You have no moves left. ln gives a file a new name without moving it, and "
-      + "then the old one can be removed."
+    :out_of_moves => "You have too few moves left. ln gives a file a new name without moving it, "
+      + "and then the old one can be removed."
     :extra(first, others) if others.is_empty() =>
       "{quoted(first)} isn't part of the goal, so it can't be there at the end."
     :extra(first, others) => "{quoted(first)} and {others.size} more aren't part of the goal, so "

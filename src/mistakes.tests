@@ -12,7 +12,7 @@ import ./survey
 
 with Fs, Disk, Disks, FileInfo, FileControl = FakeDisk.new(), Watch = FakeWatch.new()
 
-fn found_after(name: Str, commands: Str, may_move: Bool = true) -> List<Mistake> {
+fn found_after(name: Str, commands: Str, moves_left: Int? = none) -> List<Mistake> {
   lesson = catalog.find(name) else panic("it's in the catalog")
   home = io.Folder.open_or_create("home")
   known = practice.build(home, lesson)
@@ -21,7 +21,7 @@ fn found_after(name: Str, commands: Str, may_move: Bool = true) -> List<Mistake>
 
   student.run(commands)
   snapshot = survey.take_snapshot(home, practice.folder_name)
-  find(lesson, State { snapshot, originals: known }, may_move)
+  find(lesson, State { snapshot, originals: known }, moves_left)
 }
 
 test "a lesson starts with no mistakes, and an editor's files add none" {
@@ -94,7 +94,7 @@ test "a file that's in the way comes with a warning if the task still needs it" 
 
 test "no move is advised once they're used up" {
   commands = "mv cats.txt t; mv t u; mv dogs.txt cats.txt"
-  expect found_after("swap", commands, may_move: false) == [:out_of_moves]
+  expect found_after("swap", commands, moves_left: 0) == [:out_of_moves]
 }
 
 // What a student who takes the hint at its word would type.
@@ -127,7 +127,7 @@ test "obeying the hints destroys nothing, and costs no move too many" (actions: 
       return
     }
 
-    found = find(truth.lesson, game.attempt.state, game.attempt.may_move)
+    found = find(truth.lesson, game.attempt.state, game.attempt.moves_left)
     for line in found.flat_map(mistake => obedient_commands(mistake)) {
       words = shlex.split(line) else panic("its quotes are closed")
       is_warned_off = words is ["rm", path]

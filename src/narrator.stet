@@ -52,7 +52,7 @@ fn Narrator.notices(self, attempt: Attempt) -> List<Text> {
     :passed => lines.push(if saw_all { passed } else { passed_on_final_state })
     :over_limit(limit) => lines.push(@reset_needed("That broke a limit: {limit.statement()}"))
     :destroyed(loss) => lines.push(@reset_needed(explain(loss, saw_all)))
-    :unfinished => for mistake in mistakes.find(attempt.lesson, attempt.state, attempt.may_move) {
+    :unfinished => for mistake in mistakes.find(attempt.lesson, attempt.state, attempt.moves_left) {
       lines.push("Hint: {mistake.hint()}")
     }
   }
