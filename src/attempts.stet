@@ -76,7 +76,7 @@ pub fn Attempt.advance(edit self, home: io.Folder, take burst: Burst) -> List<St
     replay = interpreter.replay(@state.snapshot, seen, @state.originals)
     is_explained = replay.explains(burst.after) and not burst.after.is_partial
     taken = replay.steps
-    deleted = @held.unheld(@state.originals).filter(identity => replay.has_deleted(identity))
+    deleted = @held.unheld(@state.originals).filter(identity => replay.deleted_unread(identity))
     @state.originals = replay.originals
     for identity in deleted { @state.originals.forget(identity) }
   }

@@ -79,7 +79,7 @@ fn Replay.explains_entry(self, path: Str, actual: Entry) -> Bool {
     and (not has_changed or @written.has(expected.identity))
 }
 
-pub fn Replay.has_deleted(self, identity: Identity) -> Bool {
+pub fn Replay.deleted_unread(self, identity: Identity) -> Bool {
   @layout.deleted.any(deleted => deleted.is_same_file(identity))
 }
 

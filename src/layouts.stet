@@ -7,7 +7,7 @@ import ./snapshots { Entry, Identity, Snapshot }
 // during the burst, so what they give is checked against `entries`.
 pub type Layout {
   pub readonly entries: Map<Text, Entry> = Map(),
-  // The files whose last name in the folder was removed, or given to another file.
+  // The unreadable files whose last name in the folder was removed, or given to another file.
   pub readonly deleted: List<Identity> = [],
   paths_by_inode: Map<Int, List<Text>> = Map(),
   paths_by_text: Map<Text, List<Text>> = Map(),
@@ -27,13 +27,15 @@ pub fn Layout.put(edit self, path: Str, take entry: Entry) {
     @paths_by_text.get_or_insert(text, []).push(path)
   }
 
-  replaced = @entries.get(path)?.identity
+  replaced = copy @entries.get(path)
   @entries[path] = entry
-  if replaced is some(identity) { @note_lost_name(identity) }
+  if replaced is some(previous) { @note_lost_name(previous) }
 }
 
-fn Layout.note_lost_name(edit self, identity: Identity) {
-  if @any_name_of(identity) is none { @deleted.push(identity) }
+fn Layout.note_lost_name(edit self, entry: Entry) {
+  if entry.kind is :file(:unreadable) and @any_name_of(entry.identity) is none {
+    @deleted.push(entry.identity)
+  }
 }
 
 // If the file has a name already, it's kept as it is so far, since later events may change it.
@@ -58,7 +60,7 @@ pub fn Layout.update(edit self, entry: Entry) {
 
 pub fn Layout.remove(edit self, path: Str) -> Entry? {
   entry = try @entries.swap_remove(path)
-  @note_lost_name(entry.identity)
+  @note_lost_name(entry)
   entry
 }
 
