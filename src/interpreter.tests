@@ -50,6 +50,11 @@ test "the ways to replace a file are told apart" {
   expect steps_of("mv-out a; mv-in b") == [:moved_out("a"), :replaced("b", :outside)]
 }
 
+test "a file that's moved in and then onto another was moved twice" {
+  expect steps_of("mv-out a; mv-in x; mv x b")
+    == [:moved_out("a"), :made("x", :outside), :moved_over("x", "b")]
+}
+
 test "quick moves are each a step" {
   expect steps_of("mv a t; mv b a; mv t b")
     == [:moved("a", "t"), :moved("b", "a"), :moved("t", "b")]
