@@ -27,11 +27,12 @@ pub type Action =
   | spoil(Pick)
   | chmod(Pick, Pick)
   | save(Editor, Pick, is_changed: Bool)
-  // Chance seldom makes these pairs. Each takes a backup now, and adds a command to the solution.
+  // Chance seldom makes these series. Each runs one command now, and adds more to the solution.
   | put_back(Pick, Pick)
   | overwrite(Pick, Pick)
   | mend_typo(Editor, Pick)
   | put_backup_away(Pick)
+  | detour(Pick, Pick)
 
 pub type Actions = List<Action> where it.size <= 24
 
@@ -102,6 +103,11 @@ pub fn command_for(truth: Model, action: Action, edit remaining: List<Text>, ser
     :put_backup_away(path) => {
       remaining.push("mv-out '{truth.existing(path)}~'")
       "emacs '{truth.existing(path)}'"
+    }
+    :detour(from, to) => {
+      remaining.push("mv y '{truth.any_name(to)}'")
+      remaining.push("mv-in y")
+      "mv-out '{truth.existing(from)}'"
     }
     :save(editor, path, false) => "{editor.name} '{truth.existing(path)}'"
     :save(editor, path, true) => "{editor.name} '{truth.existing(path)}' line{serial}"

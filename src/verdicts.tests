@@ -57,11 +57,13 @@ test "commands that are typed one at a time are judged as the model judges them"
 }
 
 // What has happened since the last pause. `named` has the files that gained a name, and `unseen`
-// those of them that had none in the folder. `used` has every name that has been in use.
+// those of them that had none in the folder. `used` has every name that has been in use, and
+// `arrivals` the ordinary names that a file was moved in under.
 data Paste {
   named: Set<Size> = Set(),
   unseen: Set<Size> = Set(),
   used: Set<Text> = Set(),
+  arrivals: Set<(Text, Size)> = Set(),
   has_changed_folders: Bool = false,
 }
 
@@ -83,6 +85,9 @@ fn Paste.add(edit self, before: Model, after: Model) {
     was_temporary = before.names.any((name, other) => other == file and model.is_temporary(name))
     if was_temporary and before.names.get(path) != file { @named.add(file) }
     if before.count_names(file) == 0 { @unseen.add(file) }
+    if before.count_names(file) == 0 and file < before.files.size and not model.is_temporary(path) {
+      @arrivals.add((path, file))
+    }
   }
 }
 
@@ -94,7 +99,11 @@ fn Paste.could_hide(self, before: Model, after: Model) -> Bool {
   drops_a_new_name = @named.any(file => after.count_names(file) < before.count_names(file))
   imitates_a_save = after.paths().any(path => {
     file = after.names[path]
-    is_new = @named.has(file) or file >= before.files.size
+    moves_on = @arrivals.any(((name, other)) => {
+      other == file and before.names.get(name) == file and not after.names.has(name)
+    })
+
+    is_new = (@named.has(file) and not moves_on) or file >= before.files.size
     is_new and before.names.get(path) != file and (@used.has(path) or before.names.has(path))
   })
 
