@@ -288,7 +288,8 @@ fn Replay.rename(edit self, from: Str, to: Str, is_folder: Bool) {
 // That's told as if it had been made at its final name.
 fn Replay.try_finish_draft(edit self, from: Str, to: Str) -> Bool {
   if @layout.entries.get(from) is some(entry) {
-    was_just_made = @steps.last() is some(:made(path, _)) and path == from
+    was_just_made =
+      @steps.last() is some(:made(path, origin)) and path == from and origin is not :outside
     if was_just_made and @layout.entries.has(to) {
       _ = @steps.pop()
     } else if @is_original(entry) or not entry.is_editors(from) {
