@@ -165,6 +165,34 @@ test "a reset reaches the coach that's watching, and clears a broken limit" with
   })
 }
 
+test "a reset that was interrupted doesn't wipe later work" with scenarios {
+  on_machine(() => {
+    coach = start_coach("start move home")
+    coach.signal(:stop)
+    reset = start_command("reset home")
+    _ = tasks.sleep(1s)
+    reset.signal(:int)
+    _ = act(coach, "write mine work")
+    coach.signal(:cont)
+    _ = tasks.sleep(3s)
+    expect read_file("home/practice/mine") == "work\n"
+  })
+}
+
+test "a start that gives up doesn't make another think that its lesson is ready" with scenarios {
+  on_machine(() => {
+    start_coach("start move home").signal(:stop)
+    var starts = List<HostProcess>()
+    gap = 37ms * each(1..=12)
+    for _ in 0..5 {
+      starts.push(start_command("start swap home"))
+      _ = tasks.sleep(gap)
+    }
+
+    for start in starts { expect start.wait_for_exit(15s) == 2 }
+  })
+}
+
 test "of several starts at once, one watches and the others hand their lessons to it"
     with scenarios {
   on_machine(() => {
