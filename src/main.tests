@@ -193,6 +193,33 @@ test "a start that gives up doesn't make another think that its lesson is ready"
   })
 }
 
+data Caller { waits_ms: u8, is_interrupted: Bool }
+type Callers = List<Caller> where it.size <= 5
+
+test "a lesson is begun exactly if its start says so" (callers: Callers, wakes_in_time: Bool)
+    with scenarios {
+  on_machine(() => {
+    coach = start_coach("start replace home")
+    coach.signal(:stop)
+    var starts = List<HostProcess>()
+    for position, caller in callers {
+      start = start_command("start {catalog.all()[position].name} home")
+      _ = tasks.sleep(Duration.from_ms(caller.waits_ms))
+      if caller.is_interrupted { start.signal(:int) }
+      starts.push(start)
+    }
+
+    _ = tasks.sleep(if wakes_in_time { 500ms } else { 15s })
+    coach.signal(:cont)
+    _ = tasks.sleep(15s)
+    for position, caller in callers {
+      is_served = wakes_in_time and not caller.is_interrupted
+      expect (starts[position].exit_code() == 0) == is_served
+      expect coach.stdout().count(catalog.all()[position].title) == if is_served { 1 } else { 0 }
+    }
+  })
+}
+
 test "of several starts at once, one watches and the others hand their lessons to it"
     with scenarios {
   on_machine(() => {
