@@ -19,6 +19,7 @@
 - A lesson is passed as soon as the folder is still with every goal met and nothing extra in it. A verdict that a watching coach gave stands until the next start or reset. `check` records nothing.
 - After a broken limit, the coach only waits for a reset. After something is destroyed it goes on judging, so a student who restores the contents can still pass.
 - A file that's moved out of the practice folder, on the same disk, isn't destroyed. Only a coach that was watching can tell, and only until it's stopped.
+- A `start` or `reset` that's interrupted, or gives up after 10 seconds, before a running coach has seen it does nothing.
 - Before `check` reports a pass or a loss, it waits up to 10 seconds for a running coach to agree, and otherwise exits with 2.
 - Contents aren't destroyed while any text file still includes them, even an editor's backup, or while some file or folder can't be read.
 - Contents are compared only for UTF-8 files of up to 4,096 bytes, which covers every lesson's. A copy of any other file, or of an empty one, is told as a new file.

@@ -54,14 +54,14 @@ fn begin(home: Home, lesson: Lesson) -> Exit {
 // before it sees the request, so we keep trying for the lock.
 fn lock_or_hand_over(home: Home, lesson: Lesson) -> io.Lock? {
   deadline = Clock.monotonic() + answer_time
-  var is_sent = false
+  var sent: requests.Request? = none
   while Clock.monotonic() < deadline {
     if home.try_lock(100ms) is some(lock) { return lock }
-    if not is_sent {
-      is_sent = requests.try_send(home, lesson)
-    } else if requests.pending(home) is none {
-      return none
-    }
+
+    // In this order, a request that's answered just now isn't sent again.
+    is_free = requests.pending(home) is none
+    if sent is some(request) and request.is_answered() { return none }
+    if is_free { sent = requests.try_send(home, lesson) }
   }
 
   requests.clear(home)
@@ -71,7 +71,6 @@ fn lock_or_hand_over(home: Home, lesson: Lesson) -> io.Lock? {
 pub fn resume(path: Path) -> Exit {
   home = Home.open(path)
   _lock = home.try_lock(1s) else fail Problem.watched  // A check holds it for a moment.
-  requests.clear(home)  // One that a killed reset left behind mustn't wipe later work.
   record = home.load()
   if report_if_over(home, record.stage) is some(exit) { return exit }
 

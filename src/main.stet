@@ -17,6 +17,8 @@ claim never uses files except [
   practice.build,
   Home.save,
   requests.try_send,
+  requests.pending,
+  requests.Request.answer,
   requests.clear,
 ]
 

@@ -43,10 +43,10 @@ pub fn Session.follow(edit self, home: Home) {
 
     home.check_present()
 
-    if requests.pending(home) is some(lesson) {
+    if requests.pending(home) is some(request) {
       Console.print("")
-      self = Session.begin(home, lesson)
-      requests.clear(home)
+      self = Session.begin(home, request.lesson)
+      request.answer(home)
       continue
     }
 
