@@ -259,6 +259,28 @@ test "a half-built folder isn't judged, and can be started again" with scenarios
   })
 }
 
+test "a check doesn't ask for a reset while a coach is building the folder" with scenarios {
+  on_machine(() => {
+    operation = each(1..=300)
+    (_, paused) = sim.pause_at_file_operation(
+      operation,
+      500ms,
+      () => { _ = start_command("start tidy home").wait_for_exit(900ms) },
+      _ => {
+        has_begun = read_file("home/coach-attempt.json") is not none
+        check = start_command("check home")
+        _ = check.wait_for_exit(300ms)
+        (check, has_begun)
+      },
+    )
+    if operation == 300 { expect paused is none }  // So no operation was left out.
+
+    (check, has_begun) = paused else return
+    expect check.wait_for_exit(15s) == if has_begun { 1 } else { 2 }
+    expect not check.stdout().contains("Hint")
+  })
+}
+
 test "a check just after an editor's save doesn't call the file destroyed" with scenarios {
   on_machine(() => {
     _ = start_coach("start move home")
