@@ -2,7 +2,7 @@ import io
 import tasks
 import ./attempts { Attempt }
 import ./catalog
-import ./homes { Home, Problem, Stage }
+import ./homes { Home, Problem, Record, Stage }
 import ./lessons { Lesson }
 import ./narrator { Narrator }
 import ./observer { Observer }
@@ -83,7 +83,7 @@ pub fn check(path: Path) -> Exit {
   claim never uses files except [files.read, io.Folder.open_to_edit, io.Folder.lock]
 
   home = Home.open(path)
-  if report_if_over(home, home.load().stage) is some(exit) { return exit }
+  if report_if_over(home, load_once_built(home).stage) is some(exit) { return exit }
 
   if is_watched(home) { _ = tasks.sleep(observer.notice_time) }
   var watcher = Observer.start(path)
@@ -93,6 +93,7 @@ pub fn check(path: Path) -> Exit {
     snapshot = watcher.first_snapshot(home.folder) else fail Problem.restless
     has_coach = is_watched(home)
     record = home.load()
+    if is_being_built(home, record) { continue }
     if report_if_over(home, record.stage) is some(exit) { return exit }
 
     var attempt = Attempt.resume(home.folder, record.lesson, snapshot, record.originals)
@@ -110,6 +111,20 @@ pub fn check(path: Path) -> Exit {
 
 // Another check holds the lock only for a moment.
 fn is_watched(home: Home) -> Bool { home.try_lock(100ms) is none }
+
+fn is_being_built(home: Home, record: Record) -> Bool {
+  record.stage is :building and is_watched(home)
+}
+
+fn load_once_built(home: Home) -> Record {
+  deadline = Clock.monotonic() + answer_time
+  while Clock.monotonic() < deadline {
+    record = home.load()
+    if not is_being_built(home, record) { return record }
+  }
+
+  fail Problem.no_answer
+}
 
 fn report(home: Home, attempt: Attempt) -> Exit {
   verdict = attempt.verdict()
