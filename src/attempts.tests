@@ -94,6 +94,11 @@ test "what's essential is destroyed only when it's gone for good" {
   expect play("tidy", "rm cache/thumbnails.db", pace).verdict() == :unfinished
 }
 
+test "contents aren't destroyed by adding a lot to them" {
+  attempt = play("move", "append notes.txt {"x".repeat(5000)}", :typed)
+  expect attempt.verdict() == :unfinished
+}
+
 test "saving a file first doesn't let a copy pass for a move" {
   commands = each(
     "vim report.txt; cp report.txt archive/report.txt; rm report.txt",
