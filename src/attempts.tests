@@ -99,6 +99,19 @@ test "contents aren't destroyed by adding a lot to them" {
   expect attempt.verdict() == :unfinished
 }
 
+test "any bytes destroy contents by replacing them, and never by following them" (bytes: List<u8>) {
+  home = io.Folder.open_or_create("home")
+  var attempt = play("move", "", :typed), watcher = Observer.start("home")
+  is_appended = each(true, false)
+  file = home.open_to_write("practice/notes.txt")
+  if not is_appended { file.resize(0) }
+  file.add(concat([bytes, "x".repeat(each(1, 5000))]))
+  student.run("mv report.txt archive/report.txt")
+  _ = attempt.advance(home, watcher.next(home) else panic("the folder is still"))
+  expect attempt.verdict()
+    == if is_appended { Verdict.unfinished } else { :destroyed(:contents("notes.txt")) }
+}
+
 test "saving a file first doesn't let a copy pass for a move" {
   commands = each(
     "vim report.txt; cp report.txt archive/report.txt; rm report.txt",
