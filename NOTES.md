@@ -21,7 +21,7 @@
 - A file that's moved out of the practice folder, on the same disk, isn't destroyed. Only a coach that was watching can tell, and only until it's stopped.
 - A `start` or `reset` that's interrupted, or gives up after 10 seconds, before a running coach has seen it does nothing.
 - Before `check` reports a pass or a loss, it waits up to 10 seconds for a running coach to agree, and otherwise exits with 2. It waits as long for one that's building the folder.
-- Contents aren't destroyed while any text file still includes them, even an editor's backup, or while some file or folder can't be read.
+- Contents aren't destroyed while any file still includes them, even an editor's backup, or while some file or folder can't be read. Of a long or binary file, only the first 256 bytes are searched.
 - Contents are compared only for UTF-8 files of up to 4,096 bytes, which covers every lesson's. A copy of any other file, or of an empty one, is told as a new file.
 - Editors' files are known by name (src/names.stet). A folder is never one, and nor is a name that just ends in .tmp or .bak. Moves and copies of an original count under any name, until an editor saves over it and keeps it as a backup.
 - A move out or in is one move, and so is an atomic exchange. A hard link is none, even from outside.

@@ -99,7 +99,9 @@ test "contents aren't destroyed by adding a lot to them" {
   expect attempt.verdict() == :unfinished
 }
 
-test "any bytes destroy contents by replacing them, and never by following them" (bytes: List<u8>) {
+type FewBytes = List<u8> where it.size <= 256
+
+test "written bytes destroy contents only by taking their place" (bytes: FewBytes) {
   home = io.Folder.open_or_create("home")
   var attempt = play("move", "", :typed), watcher = Observer.start("home")
   is_appended = each(true, false)
@@ -108,8 +110,9 @@ test "any bytes destroy contents by replacing them, and never by following them"
   file.add(concat([bytes, "x".repeat(each(1, 5000))]))
   student.run("mv report.txt archive/report.txt")
   _ = attempt.advance(home, watcher.next(home) else panic("the folder is still"))
+  is_kept = is_appended or bytes.contains("Send the report by Friday.\n")
   expect attempt.verdict()
-    == if is_appended { Verdict.unfinished } else { :destroyed(:contents("notes.txt")) }
+    == if is_kept { Verdict.unfinished } else { :destroyed(:contents("notes.txt")) }
 }
 
 test "saving a file first doesn't let a copy pass for a move" {

@@ -1,4 +1,5 @@
 import ./names
+import ./survey
 
 expect find("swap")?.title == "Swap two names" and find("nothing") is none
 expect Set.of(all().map(lesson => copy lesson.name)).size == all().size
@@ -23,4 +24,8 @@ test "a lesson's files can be told apart by their contents" {
 test "the briefing states every limit" {
   lesson = each(all())
   for limit in lesson.limits { expect lesson.briefing().contains(limit.statement()) }
+}
+
+test "a lesson's files are short enough to be found at the start of a long one" {
+  for seed in each(all()).files { expect seed.text.size <= survey.start_bytes }
 }

@@ -16,12 +16,12 @@ fn supplies(state: State, entry: Entry, need: Need) -> Bool {
   }
 
   claim if need is :contents(seed) {
-    result == (entry.kind is :file(:text(held)) and held.contains(seed.text))
+    result == (entry.kind is :file(:text(held) | :other(held)) and held.contains(seed.text))
   }
 
   match need {
     :file(seed) => state.is_original(entry, seed)
-    :contents(seed) => entry.text() is some(text) and text.contains(seed.text)
+    :contents(seed) => entry.includes(seed.text)
   }
 }
 

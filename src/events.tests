@@ -11,7 +11,7 @@ fn told(changes: [Change], paths: [Str]) -> Text {
   var after = Snapshot {}
   for inode, path in paths {
     identity = snapshots.Identity { device: 1, inode }
-    after.entries[path] = Entry { identity, mode: 0o644, kind: :file(:other) }
+    after.entries[path] = Entry { identity, mode: 0o644, kind: :file(:other("")) }
   }
 
   from_changes(changes, after)

@@ -73,5 +73,5 @@ fn State.has_lost_contents(self, seed: Seed) -> Bool {
 }
 
 fn may_hold(entry: Entry, seed: Seed) -> Bool {
-  entry.kind is :file(:unreadable) or (entry.text() is some(text) and text.contains(seed.text))
+  entry.kind is :file(:unreadable) or entry.includes(seed.text)
 }

@@ -152,7 +152,7 @@ spec fn is_gone(state: State, goal: Goal) -> Bool {
   has_file = any _, entry in entries { is_on_record(state, seed, entry) }
   may_have_contents = any _, entry in entries {
     entry.kind is :file(:unreadable)
-      or (entry.kind is :file(:text(text)) and text.contains(seed.text))
+      or (entry.kind is :file(:text(text) | :other(text)) and text.contains(seed.text))
   }
 
   not state.snapshot.is_partial

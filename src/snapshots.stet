@@ -13,7 +13,7 @@ pub fn Identity.is_same_file(self, other: Identity) -> Bool {
 }
 
 // `other` is for a file that's binary, or far longer than any lesson's.
-pub type Contents = text(Text) | other | unreadable
+pub type Contents = text(Text) | other(start: Text) | unreadable
 
 // Where a symbolic link ends up, once every link on the way has been followed.
 pub type Destination = inside(Text) | outside | nowhere
@@ -24,6 +24,11 @@ pub data Entry { identity: Identity, mode: Int, kind: Kind }
 
 pub fn Entry.text(self) -> Str? {
   if @kind is :file(:text(text)) { text[..] } else { none }
+}
+
+// Whether what's known of the file's contents includes `wanted`.
+pub fn Entry.includes(self, wanted: Str) -> Bool {
+  @kind is :file(:text(known) | :other(known)) and known.contains(wanted)
 }
 
 // Whether this, at `path`, is an editor's temporary file. A folder never is.

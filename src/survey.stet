@@ -10,6 +10,9 @@ import ./snapshots { Contents, Entry, Identity, Kind, Snapshot }
 // Every lesson's files are much shorter than this, so a longer one can't match a goal.
 pub const max_text_bytes = 4096
 
+// Of a longer or binary file we keep this much, to see if it's a lesson's that was added to.
+pub const start_bytes = 256
+
 // Surveys the folder `name` in `parent`. If that's no longer a folder, it counts as empty.
 pub fn take_snapshot(parent: io.Folder, name: Str) -> Snapshot {
   var snapshot = Snapshot {}
@@ -74,8 +77,17 @@ fn read_entry(folder: io.Folder, path: Str, item: file_trees.WalkEntry) -> Entry
 }
 
 fn read_contents(file: io.File) -> Contents {
-  bytes = file.read_all(max_text_bytes) catch io.Error { reason: :too_large, .. } { return :other }
-  if bytes.utf8() is some(text) { :text(text) } else { :other }
+  bytes = file.read_all(max_text_bytes) catch io.Error { reason: :too_large, .. } {
+    return read_start(file)
+  }
+
+  if bytes.utf8() is some(text) { :text(text) } else { read_start(file) }
+}
+
+fn read_start(file: io.File) -> Contents {
+  var start = List.filled(start_bytes, u8(0))
+  size = file.read_at(0, edit start)
+  :other(start[..size].utf8_lossy())
 }
 
 pub fn identity_of(file: io.File) -> Identity {

@@ -46,7 +46,7 @@ test "a symbolic link is resolved from its own folder" {
   for target in ["../../a", "/etc/passwd"] { expect destination_of(target) == :outside }
 }
 
-test "pipes, large files and binary files are listed without their contents" {
+test "pipes, large files and binary files are listed with no more than their start" {
   folder = practice()
   file_details.make_pipe("home/practice/pipe", 0o600)
   folder.save("longest", "x".repeat(max_text_bytes))
@@ -55,7 +55,8 @@ test "pipes, large files and binary files are listed without their contents" {
 
   entries = look().entries
   expect entries["pipe"].kind == :special and entries["longest"].text() is not none
-  expect entries["large"].kind == :file(:other) and entries["binary"].kind == :file(:other)
+  expect entries["large"].kind == :file(:other("x".repeat(start_bytes)))
+  expect entries["binary"].kind == :file(:other("\u{FFFD}"))
 }
 
 test "what can't be read isn't taken to be missing" {
