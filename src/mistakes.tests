@@ -92,6 +92,25 @@ test "a file that's in the way comes with a warning if the task still needs it" 
   expect found_after("copy", "mv thesis.txt backup").last() == :still_needed("backup")
 }
 
+test "that warning is given however deep the file is in what's faulted" {
+  seed = Seed { path: "a/b/c", text: "Keep me.\n" }
+  gone = ["a/b", "a/b/c"].map(path => Goal { path, want: :absent })
+  wanted = gone + [Goal { path: "a", want: :contents_of(seed) }]
+  lesson = Lesson {
+    name: "",
+    title: "",
+    task: "",
+    folders: ["a", "a/b"],
+    files: [seed],
+    goals: wanted,
+  }
+
+  home = io.Folder.open_or_create("home")
+  known = practice.build(home, lesson)
+  state = State { snapshot: survey.take_snapshot(home, practice.folder_name), originals: known }
+  expect find(lesson, state, none) == [:not_a_file("a"), :still_needed("a/b/c")]
+}
+
 test "no move is advised once they're used up" {
   commands = "mv cats.txt t; mv t u; mv dogs.txt cats.txt"
   expect found_after("swap", commands, moves_left: 0) == [:out_of_moves]
