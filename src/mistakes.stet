@@ -86,6 +86,13 @@ fn Mistake.dooms(self, path: Str) -> Bool {
   }
 }
 
+// Deleting a folder deletes all that's in it. The claims of `find` take that on trust from `dooms`.
+proof fn a_doomed_folder_dooms_what_it_holds(mistake: Mistake, path: Str) {
+  require names.parent(path) != ""
+
+  claim if mistake.dooms(names.parent(path)) { mistake.dooms(path) }
+}
+
 fn recognize(lesson: Lesson, state: State, moves_left: Int?) -> List<Mistake> {
   claim every mistake in result { is_safe_to_move(state, mistake) }
   claim if moves_left is some(left) and left >= 0 { count_moves(result) <= left }
