@@ -43,6 +43,10 @@ pub fn find(lesson: Lesson, state: State, moves_left: Int?) -> List<Mistake> {
   found = recognize(lesson, state, moves_left)
   var doomed = Set<Text>()
   for path, _ in state.snapshot.entries {
+    invariant every done, _ in state.snapshot.entries {
+      _rest.has(done) or doomed.has(done) or every mistake in found { not mistake.dooms(done) }
+    }
+
     if found.any(mistake => mistake.dooms(path)) { doomed.add(path) }
   }
 
@@ -56,12 +60,18 @@ pub fn find(lesson: Lesson, state: State, moves_left: Int?) -> List<Mistake> {
   all
 }
 
-// Whether its hint could lead a student to delete or replace `path`, or the folder that it's in.
+// Whether its hint could lead a student to delete or replace `path`, or any folder above it.
 fn Mistake.dooms(self, path: Str) -> Bool {
+  claim if self is :still_needed(_) { not result }
+  decreases path.size
+
   folder = names.parent(path)
+  @faults(path) or (folder != "" and @dooms(folder))
+}
+
+fn Mistake.faults(self, path: Str) -> Bool {
   match self {
-    :extra(first, others) =>
-      first == path or first == folder or others.has(path) or others.has(folder)
+    :extra(first, others) => first == path or others.has(path)
     :copy_for_move(at, _)
       | :link_for_move(_, at)
       | :copy_for_hard_link(at, _)
@@ -72,7 +82,7 @@ fn Mistake.dooms(self, path: Str) -> Bool {
       | :not_a_symlink(at)
       | :dangling_symlink(at)
       | :symlink_leaves(at)
-      | :wrong_target(at, _) => at == path or at == folder
+      | :wrong_target(at, _) => at == path
     :rewritten(_, _)
       | :wrong_mode(_, _, _)
       | :wrong_contents(_)
@@ -87,7 +97,7 @@ fn Mistake.dooms(self, path: Str) -> Bool {
 }
 
 // Deleting a folder deletes all that's in it. The claims of `find` take that on trust from `dooms`.
-proof fn a_doomed_folder_dooms_what_it_holds(mistake: Mistake, path: Str) {
+pub proof fn a_doomed_folder_dooms_what_it_holds(mistake: Mistake, path: Str) {
   require names.parent(path) != ""
 
   claim if mistake.dooms(names.parent(path)) { mistake.dooms(path) }
