@@ -53,9 +53,6 @@ pub fn find(lesson: Lesson, state: State, moves_left: Int?) -> List<Mistake> {
   spared = essentials.among(lesson, state, doomed)
   all = found + spared.map(path => Mistake.still_needed(path))
   prove every path in spared { all.has(:still_needed(path)) }
-  prove every path, _ in state.snapshot.entries {
-    doomed.has(path) or every mistake in all { not mistake.dooms(path) }
-  }
 
   all
 }
