@@ -3,7 +3,11 @@
 ## Open questions
 - **Should a pass on the final state alone earn the same credit?** The spec says to judge only the final state when events were missed, so a student who stops the coach escapes a limit such as "make no copies". For now that's a pass, and both the message and the saved attempt say which kind it was.
 - **Does a broken limit still count if events are missed later?** For now it does. The coach gives that verdict while it has seen everything, and the verdict ends the attempt.
-- **Is a file still "the original" after an editor saves it as a new file?** For now it is, if the coach saw the save. Otherwise `:wq` in Vim would force a reset. The price is that `cp a x && mv x a` counts as a save too, since its events are those of `sed -i`.
+- **Is a file still "the original" after an editor saves it as a new file?** For now it is, if the coach saw the save. Otherwise `:wq` in Vim would force a reset. The price is that `cp a x && mv x a` counts as a save too, since its events are those of `sed -i`. A save while the coach is stopped leaves what looks like a copy, and calls for a reset.
+- **Should "never missing" be stricter?** For now a save is let off although the name is briefly gone. So is `mv server.conf ../old && cp ../new server.conf`, which looks the same, unless another file in the folder has those contents. A symbolic link that leads nowhere counts as present. The alternative fails anyone who saves the file in Vim.
+- **Who gets the benefit of the doubt when events can be read two ways?** For now the coach picks one reading, which can wrongly pass or fail a paste or an atomic exchange (README.md, "How it works"), and fails `touch -m` as a write. Counting such events as missed would fail fewer students, but would pass the very mistakes that look the same.
+- **Should the edit lesson refuse a file that was replaced?** Its title says "without replacing it", but its task doesn't. For now a new file with the right line and both names passes.
+- **Is a file gone once it has an editor's name?** For now it is, so `mv ./-f f~` passes for deleting it. A snapshot can't tell that from a backup.
 
 ## Rules that must always hold
 1. If I reach the goal within the lesson's stated limits I pass, whichever tools and order I chose. Otherwise I don't.
