@@ -343,8 +343,10 @@ fn Replay.write(edit self, path: Str, outcome: Entry?) {
   @written.add(entry.identity)
   if not linked.is_empty() { @rewriting.add(entry.identity) } else { @filling.add(path) }
 
-  // Even if the contents end up as they were, a reader could have found them half written.
+  // If the file was gone before we looked, what it now holds is unknown.
   latest = outcome else Entry { ..entry, kind: :file(:unreadable) }
+
+  // Even if the contents end up as they were, a reader could have found them half written.
   @tell(match @source_of(latest) {
     some(source) if latest.text() != entry.text() => :overwrote(path, source, others)
     else => :edited(path, others)
