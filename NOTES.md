@@ -1,15 +1,13 @@
 # Notes
 
 ## Open questions
-- **Should a pass on the final state alone earn the same credit?** The spec says to judge only the final state when events were missed, so a student who stops the coach escapes a limit such as "make no copies". For now that's a pass, and both the message and the saved attempt say which kind it was.
-- **Does a broken limit still count if events are missed later?** For now it does. The coach gives that verdict while it has seen everything, and the verdict ends the attempt.
-- **Is a file still "the original" after an editor saves it as a new file?** For now it is, if the coach saw the save. Otherwise `:wq` in Vim would force a reset. The price is that `cp a x && mv x a` counts as a save too, since its events are those of `sed -i`. A save while the coach is stopped leaves what looks like a copy, and calls for a reset.
-- **Should "never missing" be stricter?** For now a save is let off although the name is briefly gone. So is `mv server.conf ../old && cp ../new server.conf`, which looks the same, unless another file in the folder has those contents. A symbolic link that leads nowhere counts as present. The alternative fails anyone who saves the file in Vim.
-- **Who gets the benefit of the doubt when events can be read two ways?** For now the coach picks one reading, which can wrongly pass or fail a paste or an atomic exchange (README.md, "How it works"), and fails `touch -m` as a write. Counting such events as missed would fail fewer students, but would pass the very mistakes that look the same.
-- **Should the edit lesson refuse a file that was replaced?** Its title says "without replacing it", but its task doesn't. For now a new file with the right line and both names passes.
-- **Is a file gone once it has an editor's name?** For now it is, so `mv ./-f f~` passes for deleting it. A snapshot can't tell that from a backup.
+- **Should a link's target be implied?** For now `goal a hard-link b` and `goal a symlink b` are refused if b neither stays nor has a goal. It would be extra, as in a built-in lesson, and it's more likely a typo.
+- **Is an implied folder a goal of a path's own?** For now only a stated goal is. So `file a` with `goal a/b original a` is refused, since a has to go, until the teacher adds `goal a folder`.
+- **Does an atomic exchange of a folder above a `whole` file break the limit?** For now it does only if that leaves the path missing. Otherwise the student kept the limit as the briefing states it, and rule 1 applies.
 
 ## Rules that must always hold
+They hold for a teacher's lessons as for the built-in ones.
+
 1. If I reach the goal within the lesson's stated limits I pass, whichever tools and order I chose. Otherwise I don't.
 2. A copy never passes for a hard link, or for a move.
 3. My editor's temporary files never count as mistakes.
@@ -18,6 +16,8 @@
 6. Starting or resetting a lesson never deletes or changes my files outside the practice folder.
 7. Doing what a hint says never forces me to reset.
 8. While a coach is watching, `check` gives its verdict and its hints.
+9. A lesson file that's accepted can be built, and has a final state that passes.
+10. No lesson file makes the coach change anything but the practice folder and its own records.
 
 ## Other rules
 - A lesson is passed as soon as the folder is still with every goal met and nothing extra in it. A verdict that a watching coach gave stands until the next start or reset. `check` records nothing.
@@ -34,3 +34,16 @@
 - Events count as missed after the coach was stopped, a queue overflows, watches run out or a folder can't be read, and whenever a name or contents change with no event to explain it. That lasts until the next start or reset.
 - A line that the student types may end in any whitespace, or none.
 - At most 20 steps are printed for one burst. All of them are judged.
+- A pass on the final state alone is a pass, even if it escaped a limit. The message and the saved attempt say which kind it was.
+- A broken limit ends the attempt, so it still counts if events are missed later.
+- A file is still the original after an editor saves it as a new file, if the coach saw the save. `cp a x && mv x a` counts as one. A save while the coach is stopped looks like a copy, and calls for a reset.
+- "Never missing" lets off a save, and `mv a ../old && cp ../new a`, which looks the same, unless another file in the folder has those contents. A symbolic link that leads nowhere counts as present.
+- When events can be read two ways, the coach picks one reading, and doesn't count them as missed.
+- The edit lesson passes a new file that has the right line and both names.
+- A file is gone once it has an editor's name, so `mv ./-f f~` passes for deleting it.
+
+### Lesson files
+- A byte-order mark is skipped, and a statement or a comment may be indented by spaces.
+- Repeating a `folder`, a `goal` or a `limit` is harmless. Repeating a `file` or a `link` is a clash.
+- The control characters are U+0000 to U+001F and U+007F to U+009F.
+- A lesson starts with no hint about work that simply isn't done yet.
