@@ -37,8 +37,9 @@ test "any way to the goal passes, at any pace" {
 
 test "saving a file in an editor first spoils no solution" {
   (name, commands) = each(solutions.all)
-  seed = (catalog.find(name) else panic("it's in the catalog")).files[0]
-  if not seed.also_at.is_empty() { return }  // Such a save really does break a hard link.
+  lesson = catalog.find(name) else panic("it's in the catalog")
+  seed = lesson.files[0]
+  if lesson.links.values().has(seed) { return }  // Such a save really does break a hard link.
 
   editor = each("vim", "emacs", "idea", "sed")
   attempt = play(name, "{editor} '{seed.path}'; {commands}", each(Pace.all))

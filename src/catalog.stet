@@ -175,7 +175,7 @@ fn symlink() -> Lesson {
 }
 
 fn edit_shared() -> Lesson {
-  sign = Seed { path: "door.txt", text: "closed\n", also_at: ["window.txt"] }
+  sign = Seed { path: "door.txt", text: "closed\n" }
   Lesson {
     name: "edit",
     title: "Change a file without replacing it",
@@ -184,6 +184,7 @@ fn edit_shared() -> Lesson {
       and leave the two names linked.
       """,
     files: [sign],
+    links: Map.of_pairs([("window.txt", sign)]),
     goals: [goal("door.txt", :line("open")), goal("window.txt", :hard_link_to("door.txt"))],
   }
 }

@@ -6,7 +6,7 @@ expect Set.of(all().map(lesson => copy lesson.name)).size == all().size
 
 test "a lesson says what becomes of everything that it starts with" {
   lesson = each(all())
-  starting = lesson.folders + lesson.files.flat_map(seed => seed.also_at + [copy seed.path])
+  starting = lesson.folders + lesson.files.map(seed => copy seed.path) + lesson.links.keys()
   for path in starting { expect lesson.goals.any(wanted => wanted.path == path) }
 }
 

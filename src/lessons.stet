@@ -2,8 +2,8 @@
 
 import ./names { quoted }
 
-// A file that the practice folder starts with. `also_at` lists its other hard links.
-pub data Seed { path: Text, text: Text, mode: Int = 0o644, also_at: List<Text> = [] }
+// A file that the practice folder starts with.
+pub data Seed { path: Text, text: Text, mode: Int = file_mode }
 
 // What a goal asks of its path.
 pub type Want =
@@ -28,15 +28,17 @@ pub data Lesson {
   task: Text,
   folders: List<Text> = [],
   files: List<Seed>,
+  links: Map<Text, Seed> = Map(),  // the other names that those files start with
   goals: List<Goal>,
   limits: List<Limit> = [],
 }
 
+pub const file_mode = 0o644
 pub const folder_mode = 0o755
 
 // The file that starts at `path`.
 pub fn Lesson.seed_at(self, path: Str) -> read Seed? {
-  @files.first_where(seed => seed.path == path or seed.also_at.has(path))
+  @links.get(path) else @files.first_where(seed => seed.path == path)
 }
 
 pub fn Limit.statement(self) -> Text {

@@ -43,9 +43,9 @@ pub fn Model.new(lesson: Lesson) -> Model {
   for path in lesson.folders { model.make(path, File { kind: :folder }) }
   for seed in lesson.files {
     model.make(seed.path, File { kind: :file(seed.text), seed: seed.path })
-    for path in seed.also_at { model.names[path] = model.names[seed.path] }
   }
 
+  for path, seed in lesson.links { model.names[path] = model.names[seed.path] }
   model
 }
 

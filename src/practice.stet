@@ -23,13 +23,13 @@ pub fn build(home: io.Folder, lesson: Lesson) -> Originals {
   for seed in lesson.files {
     folder.save_new(seed.path, seed.text)
     set_mode(folder, seed.path, seed.mode)
-    for path in seed.also_at { file_details.make_hard_link_in(folder, seed.path, path) }
     made.files.push(Original {
       seed: seed.path,
       identity: survey.identity_of(folder.open(seed.path)),
     })
   }
 
+  for path, seed in lesson.links { file_details.make_hard_link_in(folder, seed.path, path) }
   folder.sync_tree()
   made
 }

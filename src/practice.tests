@@ -17,9 +17,9 @@ test "each lesson is built as it's described, whatever the umask" {
   made = build_lesson(lesson.name)
 
   entries = survey.take_snapshot(io.Folder.open_to_read("home"), folder_name).entries
-  expect entries.size == lesson.folders.size + lesson.files.sum(seed => 1 + seed.also_at.size)
+  expect entries.size == lesson.folders.size + lesson.files.size + lesson.links.size
   for seed in lesson.files {
-    for path in seed.also_at + [copy seed.path] {
+    for path in lesson.links.keys().filter(link => lesson.links[link] == seed) + [copy seed.path] {
       expect entries[path].text() == seed.text and entries[path].mode == seed.mode
       expect made.seed_of(entries[path].identity) == seed.path
     }
