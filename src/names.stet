@@ -16,6 +16,17 @@ pub fn join(folder: Str, name: Str) -> Text {
   if folder.is_empty() { name } else { "{folder}/{name}" }
 }
 
+// The shortest target that leads from a symbolic link at `link` to `path`.
+pub fn relative_target(link: Str, path: Str) -> Text {
+  from = link.split('/').list()
+  to = path.split('/').list()
+  var common = 0
+  while common < from.size - 1 and to.get(common) == from[common] { common += 1 }
+
+  target = "../".repeat(from.size - 1 - common) + to[common..].join("/")
+  if target.is_empty() { "." } else { target.trim_suffix("/") }
+}
+
 // Removes `path` and all that's below it from a map. Each value is returned with the rest of its
 // path, which is "" for `path` itself and otherwise starts with a slash.
 pub fn take_tree<T: Owned>(

@@ -3,6 +3,13 @@ expect parent("a/b/c") == "a/b" and parent("c") == ""
 expect join("", "c") == "c" and join("a", "c") == "a/c"
 expect quoted("a\nb") == "'a\u{FFFD}b'"
 
+test relative_target {
+  "link", "a/b"       => "a/b"
+  "a/b/link", "a/c/d" => "../c/d"
+  "a/b/link", "a"     => ".."
+  "a/link", "a"       => "."
+}
+
 test "editors' temporary files are recognized in any folder" {
   name = each(
     "a.txt~",
