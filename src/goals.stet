@@ -37,7 +37,7 @@ pub fn State.is_named(self, entry: Entry, path: Str) -> Bool {
 
 // Whether the lesson has no place for this entry.
 pub fn is_extra(lesson: Lesson, path: Str, entry: Entry) -> Bool {
-  not entry.is_editors(path) and not lesson.goals.any(goal => goal.path == path)
+  not entry.is_editors(path) and not lesson.has_goal_at(path)
 }
 
 pub fn State.completes(self, lesson: Lesson) -> Bool {

@@ -1,4 +1,5 @@
-// What a lesson is made of. The lessons themselves are in catalog.stet.
+// What a lesson is made of. The built-in ones are in catalog.stet, and lesson_files.stet reads a
+// teacher's.
 
 import ./names { quoted }
 
@@ -39,6 +40,26 @@ pub const folder_mode = 0o755
 // The file that starts at `path`.
 pub fn Lesson.seed_at(self, path: Str) -> read Seed? {
   @links.get(path) else @files.first_where(seed => seed.path == path)
+}
+
+pub fn Lesson.seeds_by_path(self) -> Map<Text, Seed> {
+  var seeds = Map.of(@files, seed => (copy seed.path, copy seed))
+  for path, seed in @links { seeds[path] = seed }
+  seeds
+}
+
+pub fn Lesson.has_goal_at(self, path: Str) -> Bool { @goals.any(goal => goal.path == path) }
+
+pub fn Lesson.wants(self, path: Str, want: Want) -> Bool {
+  @goals.any(goal => goal.path == path and goal.want == want)
+}
+
+pub fn Lesson.wants_file_at(self, path: Str) -> Bool {
+  @goals.any(goal => goal.path == path and goal.want.is_for_a_file())
+}
+
+pub fn Want.is_for_a_file(self) -> Bool {
+  self is :original(_) | :contents_of(_) | :line(_) | :hard_link_to(_)
 }
 
 pub fn Limit.statement(self) -> Text {

@@ -16,6 +16,25 @@ pub fn join(folder: Str, name: Str) -> Text {
   if folder.is_empty() { name } else { "{folder}/{name}" }
 }
 
+// Whether `path` is `top` or is below it.
+pub fn is_within(path: Str, top: Str) -> Bool {
+  path.starts_with(top) and (path.size == top.size or path[top.size] == '/')
+}
+
+// Each folder that holds any of the paths, at any depth, apart from the practice folder.
+pub fn folders_above(paths: [Text]) -> List<Text> {
+  var folders = Set<Text>()
+  for path in paths {
+    var folder = parent(path)
+    while folder != "" and not folders.has(folder) {
+      folders.add(folder)
+      folder = parent(folder)
+    }
+  }
+
+  folders.keys()
+}
+
 // The shortest target that leads from a symbolic link at `link` to `path`.
 pub fn relative_target(link: Str, path: Str) -> Text {
   from = link.split('/').list()

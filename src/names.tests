@@ -1,6 +1,8 @@
 expect last_name("a/b/c") == "c" and last_name("c") == "c"
 expect parent("a/b/c") == "a/b" and parent("c") == ""
 expect join("", "c") == "c" and join("a", "c") == "a/c"
+expect is_within("a/b/c", "a") and is_within("a", "a") and not is_within("ab", "a")
+expect folders_above(["a/b/c", "a/d/e", "f"]) == ["a/b", "a", "a/d"]
 expect quoted("a\nb") == "'a\u{FFFD}b'"
 
 test relative_target {
