@@ -2,6 +2,7 @@
 
 import ./default_texts { DefaultTexts }
 import ./endings
+import ./examples
 import ./lessons { Goal, Lesson, Seed }
 import ./names { quoted }
 import ./statements { Malformed, Statement }
@@ -21,6 +22,11 @@ type Reader {
 }
 
 pub fn parse(file: [u8]) -> Lesson {
+  // There's something to do, and some folder passes.
+  claim if succeeds {
+    not examples.start(result).completes(result) and examples.ending(result).completes(result)
+  }
+
   var reader = Reader {}
   lines = reader.read_lines(file.strip_prefix("\u{FEFF}") else file)
   var lesson = Lesson {
@@ -40,7 +46,21 @@ pub fn parse(file: [u8]) -> Lesson {
     fail Refusal { flaws: reader.flaws.sorted_by(flaw => flaw.line else Int.max_value()) }
   }
 
+  // These wait for a whole lesson, since a line that was dropped changes what's implied.
+  if examples.start(lesson).completes(lesson) {
+    fail Refusal { flaws: [Flaw { reason: "the starting folder already meets every goal" }] }
+  }
+
+  if not examples.ending(lesson).completes(lesson) {
+    fail Refusal { flaws: examples.conflicts(lesson).map(goals => conflict_flaw(goals)) }
+  }
+
   lesson
+}
+
+fn conflict_flaw(goals: [Goal]) -> Flaw {
+  asked = goals.map(goal => "{quoted(goal.path)} {endings.describe(goal)}")
+  Flaw { reason: "no folder can meet these goals together: {asked.join("; ")}" }
 }
 
 fn Reader.refuse(edit self, line: Int?, reason: Str) { @flaws.push(Flaw { line, reason }) }

@@ -64,3 +64,49 @@ test faulted {
   "file d/a; goal d absent; limit whole d/a"                          => [3]
   "file a; link d/b a; goal a line x; limit whole a; limit whole d/b" => []
 }
+
+fn reasons(statements: Str) -> List<Text> {
+  flaws(teacher.file(statements)).map(flaw => copy flaw.reason)
+}
+
+test "a lesson with nothing to do is refused" {
+  goals = each("", "goal a mode 644", "goal c absent", "goal a original a", "goal d mode 755")
+  expect reasons("file a; link b a; folder d; {goals}")
+    == ["the starting folder already meets every goal"]
+}
+
+test "goals that conflict are refused, and their paths are named" {
+  (goals, paths) = each(
+    ("goal c hard-link a; goal c hard-link b", "a b c"),
+    ("goal c original a; goal d original a; goal c separate d", "c d"),
+    ("goal d absent; goal d/x contents a", "d d/x"),
+    ("goal a/x/y folder", "a a/x/y"),
+    ("goal a/x original a", "a a/x"),
+    ("file d/x; goal d line x", "d d/x"),
+    ("file d/e/x; goal d absent; goal d/e/x mode 600", "d d/e/x"),
+    ("goal c hard-link a; goal d hard-link c; goal d mode 600; goal a mode 640", "a c d"),
+    ("goal c original a; goal d hard-link a", "a d"),
+    ("goal c hard-link d; goal d folder", "c d"),
+    ("goal c symlink d; goal d symlink a", "c d"),
+    ("goal c symlink a; goal a absent", "a c"),
+    ("goal c symlink a; goal c mode 644", "c"),
+    ("goal c contents a; goal c line x", "c"),
+  )
+  [reason] = reasons("file a; file b; {goals}") else panic("there's one conflict")
+  expect reason.starts_with("no folder can meet")
+  for path in paths.words() { expect reason.contains("'{path}' ") }
+}
+
+expect reasons("goal a folder; goal a absent; goal b line x; goal b line y").size == 2
+
+test "goals that only seem to conflict are accepted" {
+  goals = each(
+    "goal c contents a; goal c line x",
+    "goal c original a; goal d original a",
+    "goal c contents a; goal c separate a; goal c mode 600; goal a mode 640",
+    "goal a/x original a; goal a folder",
+    "goal d/link symlink d; goal d/link mode 777",
+    "goal c hard-link d; goal d hard-link c",
+  )
+  expect reasons(`file a "x\n"; ` + goals) == []
+}

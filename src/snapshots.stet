@@ -59,6 +59,16 @@ pub fn Snapshot.disguised_names(self) -> Set<Text> {
   disguised
 }
 
+// Sets each symbolic link's destination, once all the entries are in.
+pub fn Snapshot.resolve_links(edit self) {
+  for path in @entries.keys() {
+    if @entries[path].kind is :symlink(target, _) {
+      kind = Kind.symlink(target, @resolve(path))
+      @entries[path].kind = kind
+    }
+  }
+}
+
 const max_links_followed = 40  // as in Linux
 
 // Follows `path` as the system would. An absolute target counts as outside, wherever it points.

@@ -17,14 +17,7 @@ pub const start_bytes = 256
 pub fn take_snapshot(parent: io.Folder, name: Str) -> Snapshot {
   var snapshot = Snapshot {}
   add_entries(edit snapshot, parent.subfolder(name)) catch e { note_failure(edit snapshot, e) }
-
-  for path in snapshot.entries.keys() {
-    if snapshot.entries[path].kind is :symlink(target, _) {
-      kind = Kind.symlink(target, snapshot.resolve(path))
-      snapshot.entries[path].kind = kind
-    }
-  }
-
+  snapshot.resolve_links()
   snapshot
 }
 
