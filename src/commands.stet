@@ -2,12 +2,15 @@ import io
 import tasks
 import ./attempts { Attempt }
 import ./catalog
+import ./endings
 import ./homes { Home, Problem, Record, Stage }
+import ./lesson_files
 import ./lessons { Lesson }
 import ./narrator { Narrator }
 import ./observer { Observer }
 import ./requests
 import ./sessions { Session }
+import ./statements
 
 // How long a coach that's already watching gets to respond.
 const answer_time = 10s
@@ -24,12 +27,42 @@ pub fn list_lessons() -> Exit {
   :success
 }
 
-pub fn start(name: Str, path: Path) -> Exit {
-  lesson = catalog.find(name) else {
-    Log.line("coach: there's no lesson named {name}. `coach lessons` lists them")
-    return :trouble
-  }
+pub fn verify(file: Path, file_name: Str) -> Exit {
+  claim never uses files except [files.read]
 
+  lesson = read_or_report(file, file_name) else return :trouble
+  Console.print("{lesson.briefing()}\nAt the end:")
+  for line in endings.summary(lesson) { Console.print(line) }
+  :success
+}
+
+pub fn show(name: Str) -> Exit {
+  claim never uses files
+
+  lesson = find_or_report(name) else return :trouble
+  for line in statements.lines_for(lesson) { Console.print(line) }
+  :success
+}
+
+fn find_or_report(name: Str) -> Lesson? {
+  if catalog.find(name) is some(lesson) { return lesson }
+  Log.line("coach: there's no lesson named {name}. `coach lessons` lists them")
+  none
+}
+
+fn read_or_report(file: Path, file_name: Str) -> Lesson? {
+  lesson_files.read(file) catch e {
+    for flaw in e.flaws {
+      place = if flaw.line is some(line) { "{file_name}:{line}" } else { "{file_name}" }
+      io.print_error("{place}: {flaw.reason}")
+    }
+
+    return none
+  }
+}
+
+pub fn start(name: Str, path: Path) -> Exit {
+  lesson = find_or_report(name) else return :trouble
   begin(Home.open_or_create(path), lesson)
 }
 

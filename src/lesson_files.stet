@@ -1,11 +1,14 @@
 // Makes a Lesson from a teacher's file, or says what's wrong with it. README.md has the format.
 
+import io
 import ./default_texts { DefaultTexts }
 import ./endings
 import ./examples
 import ./lessons { Goal, Lesson, Seed }
 import ./names { quoted }
 import ./statements { Malformed, Statement }
+
+const max_file_bytes = 64 * 1024
 
 // `line` is none if no one line is at fault.
 pub data Flaw { line: Int? = none, reason: Text }
@@ -19,6 +22,15 @@ type Reader {
   flaws: List<Flaw> = [],
   refused: List<List<Text>> = [],  // their words, as far as they could be read
   doubtful: List<Text> = [],       // the paths that they were about
+}
+
+pub fn read(path: Path) -> Lesson {
+  file = io.read(path, max_file_bytes) catch e {
+    reason = if e.reason is :too_large { "it's over 64 KiB" } else { "{e.reason}" }
+    fail Refusal { flaws: [Flaw { reason }] }
+  }
+
+  parse(file)
 }
 
 pub fn parse(file: [u8]) -> Lesson {

@@ -31,6 +31,8 @@ type Command =
   | reset(folder: cli.File)                // empty FOLDER/practice, and start its lesson again
   | resume(folder: cli.File)               // go on watching, after the coach was stopped
   | check(folder: cli.File)                // judge the folder once, as it is now
+  | verify(file: cli.File)                 // check a lesson file, and print all that it asks
+  | show(name: Text)                       // print a built-in lesson as a lesson file
 
 Options is cli.Cli { command as "COMMAND" }
 
@@ -53,6 +55,8 @@ fn main() -> u8 {
     :reset(folder) => in_folder(folder, path => commands.reset(path))
     :resume(folder) => in_folder(folder, path => commands.resume(path))
     :check(folder) => in_folder(folder, path => commands.check(path))
+    :verify(file) => commands.verify(file.path(), file.text())
+    :show(name) => commands.show(name)
   }
 
   exit.code

@@ -6,10 +6,13 @@ import server/scenarios {
   HostProcess, becomes_true, main_host, read_file, run_command, start_command, write_file,
 }
 import ./catalog
+import ./lesson_files
+import ./lessons { Lesson }
 import ./model { Model }
 import ./plays { Action }
 import ./solutions
 import ./student
+import ./teacher
 
 fn on_machine(scene: fn()) { scenarios.run(main, autostart: false, scene) }
 
@@ -349,5 +352,70 @@ test "a check right after any command says what the coach does" (choice: u8, act
       if checked.exit_code == 0 { return }
       expect checked.exit_code == if checked.stdout.contains("A reset is needed") { 3 } else { 1 }
     }
+  })
+}
+
+test "verify prints the briefing, and all that's asked of each path" with scenarios {
+  on_machine(() => {
+    write_file("sort.lesson", teacher.sort_lesson)
+    verified = run_command("verify sort.lesson")
+    expect verified.exit_code == 0 and verified.stdout == """
+      Sort the inbox
+
+      Move the bill into papers/2026.
+
+      Limits:
+      - Don't copy any file.
+      - Keep the other files' names and contents, and leave nothing extra behind.
+
+      At the end:
+      inbox is a folder
+      inbox/gas bill.txt is gone
+      inbox/todo.txt keeps its contents
+      papers is a folder
+      papers/2026 is a folder
+      papers/2026/gas bill.txt is the original 'inbox/gas bill.txt'
+
+      """
+  })
+}
+
+test "verify reports a problem with its line, if one is at fault" with scenarios {
+  on_machine(() => {
+    expect run_command("verify x").stderr == "x: no such file or folder\n"
+
+    (goals, report) = each(
+      ("goal a mode 200", "x:3: mode 200 stops the owner from reading 'a'\n"),
+      ("goal a mode 644", "x: the starting folder already meets every goal\n"),
+      (
+        "goal c hard-link a; goal c hard-link b",
+        "x: no folder can meet these goals together: 'c' is a hard link to 'a'; 'c' is a hard link "
+          + "to 'b'; 'a' keeps its contents; 'b' keeps its contents\n",
+      ),
+    )
+    write_file("x", teacher.file("file a; file b; {goals}"))
+    refused = run_command("verify x")
+    expect refused.exit_code == 2 and refused.stdout == "" and refused.stderr == report
+  })
+}
+
+test "a lesson file may be 64 KiB and no more" with scenarios {
+  on_machine(() => {
+    write_file("x", teacher.sort_lesson.pad_end(65536, '#'))
+    expect run_command("verify x").exit_code == 0
+    write_file("x", teacher.sort_lesson.pad_end(65537, '#'))
+    expect run_command("verify x").stderr == "x: it's over 64 KiB\n"
+  })
+}
+
+test "what show prints is the same lesson" with scenarios {
+  on_machine(() => {
+    expect run_command("show nothing").exit_code == 2
+
+    lesson = each(catalog.all())
+    shown = run_command("show {lesson.name}").stdout
+    expect Lesson { ..lesson_files.parse(shown), name: lesson.name } == lesson
+    write_file("shown", shown)
+    expect run_command("verify shown").exit_code == 0
   })
 }

@@ -1,7 +1,7 @@
-// Reads one line of a teacher's lesson file, and refuses it if it's wrong in itself.
+// Reads and writes the lines of a lesson file, and refuses one that's wrong in itself.
 
 import system
-import ./lessons { Goal, Limit, Want }
+import ./lessons { Goal, Lesson, Limit, Want }
 import ./names { quoted }
 import ./survey
 
@@ -68,11 +68,6 @@ fn pop_quoted_word(edit rest: List<Char>) -> Text {
   }
 
   fail malformed("a double quote isn't closed")
-}
-
-// The word in double quotes that stands for `text`.
-pub fn quote(text: Str) -> Text {
-  "\"" + text.replace("\\", "\\\\").replace("\"", "\\\"").replace("\n", "\\n") + "\""
 }
 
 pub fn parse(words: [Text]) -> Statement {
@@ -191,4 +186,53 @@ fn parse_mode(digits: Str, path: Str) -> Int {
 fn parse_count(digits: Str) -> Size {
   if digits.parse_digits(10) is some(number) and Size.of(number) is some(count) { return count }
   fail malformed("{quoted(digits)} isn't a number of moves")
+}
+
+// It states every goal, even one that would be implied, since their order is that of the hints.
+pub fn lines_for(lesson: Lesson) -> List<Text> {
+  var lines: List<Text> = ["title {word_for(lesson.title)}"]
+  for line in lesson.task.split('\n') { lines.push("task {word_for(line)}") }
+
+  lines.push("")
+  for path in lesson.folders { lines.push("folder {word_for(path)}") }
+  for seed in lesson.files {
+    lines.push("file {word_for(seed.path)} {word_for(seed.text)} {seed.mode.to_radix(8, 3)}")
+  }
+
+  for path, seed in lesson.links { lines.push("link {word_for(path)} {word_for(seed.path)}") }
+
+  lines.push("")
+  for goal in lesson.goals {
+    lines.push("goal {word_for(goal.path)} {words_for_want(goal.want)}")
+  }
+
+  for limit in lesson.limits { lines.push("limit {words_for_limit(limit)}") }
+  lines
+}
+
+fn words_for_want(want: Want) -> Text {
+  match want {
+    :folder => "folder"
+    :absent => "absent"
+    :original(seed) => "original {word_for(seed.path)}"
+    :contents_of(seed) => "contents {word_for(seed.path)}"
+    :line(line) => "line {word_for(line)}"
+    :hard_link_to(other) => "hard-link {word_for(other)}"
+    :separate_from(other) => "separate {word_for(other)}"
+    :symlink_to(other) => "symlink {word_for(other)}"
+    :mode(mode) => "mode {mode.to_radix(8, 3)}"
+  }
+}
+
+fn words_for_limit(limit: Limit) -> Text {
+  match limit {
+    :no_copies => "no-copies"
+    :max_moves(most) => "max-moves {most}"
+    :always_whole(path) => "whole {word_for(path)}"
+  }
+}
+
+fn word_for(text: Str) -> Text {
+  escaped = text.replace("\\", "\\\\").replace("\"", "\\\"").replace("\n", "\\n")
+  if escaped == text and not text.is_empty() and not text.has(' ') { text } else { "\"{escaped}\"" }
 }

@@ -13,8 +13,8 @@ fn complaint(line: Str) -> Text {
 
 expect words_of(`  a "b c"  "" "\n\"\\" d\n #e `) == ["a", "b c", "", "\n\"\\", "d\\n", "#e"]
 
-test "quoted words read back as they were" (texts: List<Text>) {
-  expect words_of(texts.map(text => quote(text)).join(" ")) == texts
+test "words read back as they were written" (texts: List<Text>) {
+  expect words_of(texts.map(text => word_for(text)).join(" ")) == texts
 }
 
 test "each kind of statement is read" {
