@@ -4,6 +4,7 @@ import ./catalog
 import ./observer { Observer }
 import ./solutions
 import ./student
+import ./teacher
 
 with Fs, Disk, Disks, FileInfo, FileControl = FakeDisk.new(), Watch = FakeWatch.new()
 
@@ -12,7 +13,7 @@ type Pace = typed | pasted
 
 fn play(name: Str, commands: Str, pace: Pace) -> Attempt {
   home = io.Folder.open_or_create("home")
-  var attempt = Attempt.begin(home, catalog.find(name) else panic("it's in the catalog"))
+  var attempt = Attempt.begin(home, teacher.any_lesson(name))
   var watcher = Observer.start("home")
   bursts: List<Str> = if pace is :typed { commands.split(';').list() } else { [commands] }
   for burst in bursts {
@@ -37,7 +38,7 @@ test "any way to the goal passes, at any pace" {
 
 test "saving a file in an editor first spoils no solution" {
   (name, commands) = each(solutions.all)
-  lesson = catalog.find(name) else panic("it's in the catalog")
+  lesson = teacher.any_lesson(name)
   seed = lesson.files[0]
   if lesson.links.values().has(seed) { return }  // Such a save really does break a hard link.
 
@@ -67,6 +68,27 @@ test "reaching the goal outside the limits doesn't pass" {
   )
   attempt = play(name, commands, each(Pace.all))
   expect attempt.state.completes(attempt.lesson) and attempt.verdict() is :over_limit(_)
+}
+
+test "a file in a folder stays whole only if its path is never missing" {
+  lesson = "file etc/app.conf; file new.conf; goal etc/app.conf original new.conf; "
+    + "limit whole etc/app.conf"
+  broken = Verdict.over_limit(:always_whole("etc/app.conf"))
+  (commands, expected) = each(
+    ("mv new.conf etc/app.conf", Verdict.passed),
+    ("mv new.conf et; mv et etc/app.conf", Verdict.passed),
+    ("mv etc old", broken),
+    ("mv etc old; mv old etc; mv new.conf etc/app.conf", broken),
+    ("mv etc old && mv old etc", broken),
+    ("mkdir x && mv etc x/etc", broken),
+    ("mv etc etc~", broken),
+    ("mv-out etc", broken),
+    ("rm etc", broken),
+    ("mkdir x; exchange x etc", broken),
+    ("exchange etc new.conf", broken),
+    ("mkdir x; mv new.conf x/app.conf; exchange x etc; rm x", Verdict.passed),
+  )
+  expect play(lesson, commands, :typed).verdict() == expected
 }
 
 test "a hard link from outside isn't a move" {
@@ -231,7 +253,7 @@ fn Model.write(edit self, slot: Slot, take text: Text) {
 
 fn play_model(name: Str, take model: Model, commands: List<Command>, compare: fn(Model, Attempt)) {
   home = io.Folder.open_or_create("home")
-  var attempt = Attempt.begin(home, catalog.find(name) else panic("it's in the catalog"))
+  var attempt = Attempt.begin(home, teacher.any_lesson(name))
   var watcher = Observer.start("home")
   for command in commands + [Command.pause] {
     if model.apply(command) is some(line) { student.run(line) }

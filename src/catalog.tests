@@ -29,10 +29,3 @@ test "the briefing states every limit" {
 test "a lesson's files are short enough to be found at the start of a long one" {
   for seed in each(all()).files { expect seed.text.size <= survey.start_bytes }
 }
-
-// The limit goes by the steps that name its path, so it wouldn't notice a folder's move.
-test "a file that has to stay whole is in no folder" {
-  for limit in each(all()).limits {
-    if limit is :always_whole(path) { expect names.parent(path) == "" }
-  }
-}

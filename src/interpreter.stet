@@ -305,9 +305,10 @@ fn Replay.try_finish_draft(edit self, from: Str, to: Str) -> Bool {
 fn Replay.exchange(edit self, path: Str, other: Str) {
   here = @layout.take_tree(path, true)
   there = @layout.take_tree(other, true)
+  used = here.map(((suffix, _)) => path + suffix) + there.map(((suffix, _)) => other + suffix)
   @layout.put_tree(path, there)
   @layout.put_tree(other, here)
-  @tell(:swapped(path, other))
+  @tell(:swapped(path, other, used.filter(name => not @layout.entries.has(name))))
 }
 
 fn Replay.remove(edit self, path: Str) {

@@ -59,7 +59,7 @@ test "quick moves are each a step" {
   expect steps_of("mv a t; mv b a; mv t b")
     == [:moved("a", "t"), :moved("b", "a"), :moved("t", "b")]
   expect steps_of("mv a t; mv t a") == [:moved("a", "t"), :moved("t", "a")]
-  expect steps_of("exchange a b") == [:swapped("b", "a")]
+  expect steps_of("exchange a b") == [:swapped("b", "a", [])]
 }
 
 test "a change to a file is one step, however many writes and names it has" {
@@ -136,8 +136,8 @@ test "a folder's move is one step, whatever it holds" {
 }
 
 test "an exchange is one step for folders too" {
-  expect steps_of("exchange d a") == [:swapped("a", "d")]
-  expect steps_of("exchange a d") == [:swapped("d", "a")]
+  expect steps_of("exchange d a") == [:swapped("a", "d", ["d/c"])]
+  expect steps_of("exchange a d") == [:swapped("d", "a", ["d/c"])]
 }
 
 test "what's put in a folder that's too new to be watched is known by its identity" {

@@ -2,6 +2,7 @@
 
 import ./goals { Loss, State }
 import ./lessons { Lesson, Limit }
+import ./names
 import ./steps { Step }
 
 // Once an event has been missed no steps are kept, so no verdict can depend on them.
@@ -49,7 +50,8 @@ spec fn is_kept(limit: Limit, taken: [Step]) -> Bool {
     :no_copies => every step in taken { deed(step) is not :copying }
     :max_moves(most) => count_moves(taken) <= most
     :always_whole(path) => every step in taken {
-      name_given_up(step) != path and not names_written(step).has(path)
+      (every name in names_given_up(step) { not is_at_or_above(name, path) })
+        and not names_written(step).has(path)
     }
   }
 }
@@ -66,18 +68,23 @@ spec fn deed(step: Step) -> Deed {
       :new_file | :new_folder | :hard_link_to(_) | :hard_link_to_unseen | :symlink_to(_) => :other
     }
     :overwrote(_, _, _) => :copying
-    :moved(_, _) | :moved_over(_, _) | :moved_out(_) | :swapped(_, _) => :moving
+    :moved(_, _) | :moved_over(_, _) | :moved_out(_) | :swapped(_, _, _) => :moving
     :saved(_) | :edited(_, _) | :changed_mode(_, _, _) => :other
     :deleted(_) | :deleted_after_copy(_, _) | :unlinked(_, _) => :other
   }
 }
 
-spec fn name_given_up(step: Step) -> Text? {
+spec fn names_given_up(step: Step) -> [Text] {
   match step {
-    :moved(path, _) | :moved_over(path, _) | :moved_out(path) => path
-    :deleted(path) | :deleted_after_copy(path, _) | :unlinked(path, _) => path
-    else => none
+    :moved(path, _) | :moved_over(path, _) | :moved_out(path) => [path]
+    :deleted(path) | :deleted_after_copy(path, _) | :unlinked(path, _) => [path]
+    :swapped(_, _, vacated) => vacated
+    else => []
   }
+}
+
+spec fn is_at_or_above(name: Str, path: Str) -> Bool {
+  name == path or path.bytes.starts_with(name.bytes + ['/'])
 }
 
 spec fn names_written(step: Step) -> [Text] {
@@ -122,16 +129,18 @@ fn is_copy(step: Step) -> Bool {
 }
 
 fn is_move(step: Step) -> Bool {
-  step is :moved(_, _) | :moved_over(_, _) | :moved_out(_) | :swapped(_, _)
+  step is :moved(_, _) | :moved_over(_, _) | :moved_out(_) | :swapped(_, _, _)
     or step is :made(_, :outside) | :replaced(_, :outside)
 }
 
 // Whether a reader could have found `path` missing or half written.
 fn disturbs(step: Step, path: Str) -> Bool {
   match step {
-    :moved(from, _) | :moved_over(from, _) | :moved_out(from) => from == path
-    :deleted(gone) | :deleted_after_copy(gone, _) | :unlinked(gone, _) => gone == path
+    :moved(from, _) | :moved_over(from, _) | :moved_out(from) => names.is_within(path, from)
+    :deleted(gone) | :deleted_after_copy(gone, _) | :unlinked(gone, _) =>
+      names.is_within(path, gone)
+    :swapped(_, _, vacated) => vacated.any(gone => names.is_within(path, gone))
     :edited(written, others) | :overwrote(written, _, others) => written == path or others.has(path)
-    :made(_, _) | :replaced(_, _) | :swapped(_, _) | :saved(_) | :changed_mode(_, _, _) => false
+    :made(_, _) | :replaced(_, _) | :saved(_) | :changed_mode(_, _, _) => false
   }
 }

@@ -9,11 +9,12 @@ import ./practice
 import ./solutions
 import ./student
 import ./survey
+import ./teacher
 
 with Fs, Disk, Disks, FileInfo, FileControl = FakeDisk.new(), Watch = FakeWatch.new()
 
 fn found_after(name: Str, commands: Str, moves_left: Int? = none) -> List<Mistake> {
-  lesson = catalog.find(name) else panic("it's in the catalog")
+  lesson = teacher.any_lesson(name)
   home = io.Folder.open_or_create("home")
   known = practice.build(home, lesson)
   var held = Pins.new()

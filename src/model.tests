@@ -40,9 +40,9 @@ fn parent(path: Str) -> Str { path[..(path.find_last('/') else 0)] }
 
 pub fn Model.new(lesson: Lesson) -> Model {
   var model = Model { lesson }
-  for path in lesson.folders { model.make(path, File { kind: :folder }) }
+  for path in lesson.folders { model.make(path, File { kind: :folder, mode: 0o755 }) }
   for seed in lesson.files {
-    model.make(seed.path, File { kind: :file(seed.text), seed: seed.path })
+    model.make(seed.path, File { kind: :file(seed.text), mode: seed.mode, seed: seed.path })
   }
 
   for path, seed in lesson.links { model.names[path] = model.names[seed.path] }
@@ -78,8 +78,10 @@ pub fn Model.run(edit self, words: [Text]) -> Bool {
   // An editor's file may be a copy, which is the student's own once they give it another name.
   is_adopted = words is ["mv" | "ln", from, _] | ["mv-out", from] and not @is_students(from)
   @past_folders.extend(@paths().filter(path => @at(path)?.kind == :folder))
+  before = @paths()
   if not @apply(words) { return false }
 
+  @disturbed.extend(before.filter(path => not @names.has(path)))
   if is_adopted { @may_have_copied = true }
   if @past_folders.any(path => @names.has(path) and @follow("", path) is none) {
     @may_have_hidden_events = true
@@ -112,11 +114,8 @@ fn Model.apply(edit self, words: [Text]) -> Bool {
     ["ln", from, to] if @text_at(from) is not none and @is_free(to) => @names[to] = @names[from]
     ["ln", "-s", target, at] if @is_free(at) =>
       @make(at, File { kind: :symlink(target), mode: 0o777 })
-    ["rm", path] if @names.has(path) => {
-      @names.retain((name, _) => not is_within(name, path))
-      @disturbed.add(path)
-    }
-    ["mkdir", path] if @is_free(path) => @make(path, File { kind: :folder })
+    ["rm", path] if @names.has(path) => @names.retain((name, _) => not is_within(name, path))
+    ["mkdir", path] if @is_free(path) => @make(path, File { kind: :folder, mode: 0o755 })
     // The coach can't tell a line that's typed from a copy, if one of the student's files has it.
     ["write", path, line] if not @students_have("{line}\n") => return @write(path, "{line}\n")
     ["chmod", digits, path] if @at(path)?.kind is some(:file(_)) => {
@@ -150,7 +149,6 @@ fn Model.move(edit self, from: Str, to: Str) -> Bool {
   is_restored = file.seed is not none and to != away and not is_temporary(to)
   was_students = @is_students(from) or is_restored
   @rename(from, to)
-  @disturbed.add(from)
   if was_students and (from != away or @is_students(to)) {
     @moves += 1
   } else {

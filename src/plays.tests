@@ -2,10 +2,10 @@
 import io
 import shlex
 import ./attempts { Attempt }
-import ./catalog
 import ./model { Model }
 import ./observer { Observer }
 import ./student
+import ./teacher
 
 // Chooses among the names that suit a command.
 pub type Pick = Int where 0 <= it < 60
@@ -46,7 +46,7 @@ pub data Play {
 }
 
 pub fn Play.begin(name: Str, solution: Str) -> Play {
-  lesson = catalog.find(name) else panic("it's in the catalog")
+  lesson = teacher.any_lesson(name)
   home = io.Folder.open_or_create("home")
   attempt = Attempt.begin(home, lesson)
   remaining = solution.split(';').map(command => copy command.trim()).reversed()

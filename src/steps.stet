@@ -18,7 +18,7 @@ pub type Step =
   | moved(from: Text, to: Text)
   | moved_over(from: Text, to: Text)
   | moved_out(path: Text)
-  | swapped(path: Text, other: Text)
+  | swapped(path: Text, other: Text, vacated: List<Text>)  // the paths below them that are gone
   | saved(path: Text)  // by an editor that puts a new file in the old one's place
   | edited(path: Text, other_names: List<Text>)
   | overwrote(path: Text, source: Text, other_names: List<Text>)
@@ -37,7 +37,7 @@ pub fn Step.describe(self) -> Text {
     :moved(from, to) => "moved {quoted(from)} to {quoted(to)}"
     :moved_over(from, to) => "moved {quoted(from)} onto {quoted(to)}, replacing it in one step"
     :moved_out(path) => "moved {quoted(path)} out of the practice folder"
-    :swapped(path, other) => "exchanged {quoted(path)} and {quoted(other)} in one step"
+    :swapped(path, other, _) => "exchanged {quoted(path)} and {quoted(other)} in one step"
     :saved(path) => "saved {quoted(path)} as a new file, which took the old one's place"
     :edited(path, others) => "wrote to {quoted(path)} in place{also_changed(others)}"
     :overwrote(path, source, others) => {

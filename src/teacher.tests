@@ -1,4 +1,5 @@
 // Writes lesson files for the tests.
+import ./catalog
 import ./lesson_files
 import ./lessons { Lesson }
 
@@ -19,3 +20,6 @@ pub fn file(statements: Str) -> Text { statements.replace("; ", "\n") + "\ntitle
 pub fn lesson(statements: Str) -> Lesson {
   lesson_files.parse(file(statements)) catch e { panic("{e.flaws[0].reason}") }
 }
+
+// Takes a built-in lesson's name, or a teacher's statements.
+pub fn any_lesson(name: Str) -> Lesson { catalog.find(name) else lesson(name) }
