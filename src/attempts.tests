@@ -91,6 +91,12 @@ test "a file in a folder stays whole only if its path is never missing" {
   expect play(lesson, commands, :typed).verdict() == expected
 }
 
+test "a name that has to be separate keeps its contents" {
+  lesson = "file a; link b a; goal b separate a"
+  expect play(lesson, "rm b; cp a b", :typed).verdict() == :passed
+  expect play(lesson, "rm b; write b other", :typed).verdict() == :unfinished
+}
+
 test "a hard link from outside isn't a move" {
   commands = "mv cats.txt t; mv-out t; mv dogs.txt cats.txt; ln-in dogs.txt"
   attempt = play("swap", commands, each(Pace.all))

@@ -1,5 +1,6 @@
 // The course, in order. A lesson's goals have to name everything that may be left in the folder.
 
+import ./lesson_files
 import ./lessons { Goal, Lesson, Seed, Want }
 
 pub fn all() -> List<Lesson> {
@@ -18,6 +19,12 @@ pub fn all() -> List<Lesson> {
 }
 
 pub fn find(name: Str) -> Lesson? { all().first_where(lesson => lesson.name == name) }
+
+// Undoes `Lesson.source`. No built-in lesson's name is a valid lesson file.
+pub fn restore(source: Str) -> Lesson? {
+  if find(source) is some(lesson) { return lesson }
+  lesson_files.parse(source) catch _ { return none }
+}
 
 fn goal(path: Str, take want: Want) -> Goal { Goal { path, want } }
 fn kept(seed: Seed) -> Goal { goal(seed.path, :contents_of(seed)) }

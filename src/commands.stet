@@ -1,4 +1,5 @@
 import io
+import system { Setting }
 import tasks
 import ./attempts { Attempt }
 import ./catalog
@@ -27,10 +28,10 @@ pub fn list_lessons() -> Exit {
   :success
 }
 
-pub fn verify(file: Path, file_name: Str) -> Exit {
+pub fn verify(file: Setting) -> Exit {
   claim never uses files except [files.read]
 
-  lesson = read_or_report(file, file_name) else return :trouble
+  lesson = read_or_report(file) else return :trouble
   Console.print("{lesson.briefing()}\nAt the end:")
   for line in endings.summary(lesson) { Console.print(line) }
   :success
@@ -50,10 +51,10 @@ fn find_or_report(name: Str) -> Lesson? {
   none
 }
 
-fn read_or_report(file: Path, file_name: Str) -> Lesson? {
-  lesson_files.read(file) catch e {
+fn read_or_report(file: Setting) -> Lesson? {
+  lesson_files.read("{file}") catch e {
     for flaw in e.flaws {
-      place = if flaw.line is some(line) { "{file_name}:{line}" } else { "{file_name}" }
+      place = if flaw.line is some(line) { "{file}:{line}" } else { "{file}" }
       io.print_error("{place}: {flaw.reason}")
     }
 
@@ -61,8 +62,9 @@ fn read_or_report(file: Path, file_name: Str) -> Lesson? {
   }
 }
 
-pub fn start(name: Str, path: Path) -> Exit {
-  lesson = find_or_report(name) else return :trouble
+pub fn start(name: Setting, path: Path) -> Exit {
+  found = if name.has('/') { read_or_report(name) } else { find_or_report(name) }
+  lesson = found else return :trouble
   begin(Home.open_or_create(path), lesson)
 }
 

@@ -23,7 +23,7 @@ pub data Record {
 }
 
 data SavedRecord {
-  lesson: Text,
+  lesson: Text,  // a built-in one's name, or the whole text of a teacher's file
   stage: Stage,
   originals: List<SavedOriginal>,
   findings: Findings = Findings {},
@@ -84,7 +84,7 @@ pub fn Home.load(self) -> Record {
 
   contents = file.read_all()
   saved = json.decode_saved<SavedRecord>(contents) catch _ { fail Problem.damaged }
-  lesson = catalog.find(saved.lesson) else fail Problem.damaged
+  lesson = catalog.restore(saved.lesson) else fail Problem.damaged
 
   device = file.stat().device
   files = saved.originals.map(original => Original {
@@ -103,7 +103,7 @@ pub fn Home.save(self, record: Record) {
   })
 
   saved = SavedRecord {
-    lesson: record.lesson.name,
+    lesson: record.lesson.source(),
     stage: record.stage,
     originals: files,
     findings: record.findings,

@@ -1,5 +1,6 @@
 import system { FakeDisk }
 import ./practice
+import ./teacher
 
 with Fs, Disk, FileInfo, FileControl = FakeDisk.new()
 
@@ -7,7 +8,7 @@ test "a record reads back as it was saved" {
   home = Home.open_or_create("home")
   expect home.load() fails Problem(:no_lesson)
 
-  lesson = each(catalog.all())
+  lesson = each(catalog.all() + [teacher.lesson("file a; goal b original a")])
   findings = Findings { saw_all: true, moves_left: 0, moved_out: ["a"], has_loss: true }
   record = Record { lesson, stage: :open, originals: practice.build(home.folder, lesson), findings }
   home.save(record)

@@ -42,7 +42,7 @@ pub fn parse(file: [u8]) -> Lesson {
   var reader = Reader {}
   lines = reader.read_lines(file.strip_prefix("\u{FEFF}") else file)
   var lesson = Lesson {
-    name: "",
+    file_text: file.utf8(),
     title: reader.title(lines),
     task: reader.task(lines),
     files: [],

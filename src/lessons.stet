@@ -24,7 +24,8 @@ pub data Goal { path: Text, want: Want }
 pub type Limit = no_copies | max_moves(Size) | always_whole(path: Text)
 
 pub data Lesson {
-  name: Text,
+  name: Text = "",
+  file_text: Text? = none,  // A teacher's lesson has this in place of a name.
   title: Text,
   task: Text,
   folders: List<Text> = [],
@@ -36,6 +37,9 @@ pub data Lesson {
 
 pub const file_mode = 0o644
 pub const folder_mode = 0o755
+
+// What a record or a request keeps of the lesson, for `catalog.restore`.
+pub fn Lesson.source(self) -> Text { @file_text else @name }
 
 // The file that starts at `path`.
 pub fn Lesson.seed_at(self, path: Str) -> read Seed? {
@@ -65,7 +69,7 @@ pub fn Want.is_for_a_file(self) -> Bool {
 pub fn Limit.statement(self) -> Text {
   match self {
     :no_copies => "Don't copy any file."
-    :max_moves(most) => "Use at most {most} moves."
+    :max_moves(most) => "Use at most {most.with_noun("move")}."
     :always_whole(path) => "{quoted(path)} must never be missing or be written to in place."
   }
 }

@@ -23,16 +23,18 @@ claim never uses files except [
 ]
 
 // Sets a file-handling task, and watches you do it with your own tools.
+// A LESSON is a built-in one's name, or a lesson file if it has a slash.
 data Options { command: Command }
 
 type Command =
-  | lessons                                // list the lessons
-  | start(lesson: Text, folder: cli.File)  // build FOLDER/practice, and watch it until you pass
-  | reset(folder: cli.File)                // empty FOLDER/practice, and start its lesson again
-  | resume(folder: cli.File)               // go on watching, after the coach was stopped
-  | check(folder: cli.File)                // judge the folder once, as it is now
-  | verify(file: cli.File)                 // check a lesson file, and print all that it asks
-  | show(name: Text)                       // print a built-in lesson as a lesson file
+  | lessons  // list the lessons
+  // build FOLDER/practice, and watch it until you pass
+  | start(lesson: cli.Setting, folder: cli.File)
+  | reset(folder: cli.File)   // empty FOLDER/practice, and start its lesson again
+  | resume(folder: cli.File)  // go on watching, after the coach was stopped
+  | check(folder: cli.File)   // judge the folder once, as it is now
+  | verify(file: cli.File)    // check a lesson file, and print all that it asks
+  | show(name: Text)          // print a built-in lesson as a lesson file
 
 Options is cli.Cli { command as "COMMAND" }
 
@@ -51,11 +53,11 @@ fn main() -> u8 {
   options = cli.read<Options>("coach") catch e { return cli.report(e) }
   exit = match options.command {
     :lessons => commands.list_lessons()
-    :start(lesson, folder) => in_folder(folder, path => commands.start(lesson, path))
+    :start(lesson, folder) => in_folder(folder, path => commands.start(lesson.setting(), path))
     :reset(folder) => in_folder(folder, path => commands.reset(path))
     :resume(folder) => in_folder(folder, path => commands.resume(path))
     :check(folder) => in_folder(folder, path => commands.check(path))
-    :verify(file) => commands.verify(file.path(), file.text())
+    :verify(file) => commands.verify(file.setting())
     :show(name) => commands.show(name)
   }
 

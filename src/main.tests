@@ -414,8 +414,89 @@ test "what show prints is the same lesson" with scenarios {
 
     lesson = each(catalog.all())
     shown = run_command("show {lesson.name}").stdout
-    expect Lesson { ..lesson_files.parse(shown), name: lesson.name } == lesson
+    expect Lesson { ..lesson_files.parse(shown), name: lesson.name, file_text: none } == lesson
     write_file("shown", shown)
     expect run_command("verify shown").exit_code == 0
+  })
+}
+
+fn bill_to_papers(tool: Str) -> Text { "{tool} 'inbox/gas bill.txt' 'papers/2026/gas bill.txt'" }
+
+test "a teacher's lesson is played as a built-in one is" with scenarios {
+  on_machine(() => {
+    write_file("sort.lesson", teacher.sort_lesson)
+    expect run_command("start sort.lesson home").stderr.contains("there's no lesson named")
+
+    coach = start_coach("start ./sort.lesson home")
+    _ = act(coach, "mkdir papers/2026")
+    expect act(coach, bill_to_papers("cp")).contains("That broke a limit")
+    expect run_command("check home").exit_code == 3
+
+    expect run_command("reset home").exit_code == 0
+    expect act(coach, "rm inbox/todo.txt").contains("A reset is needed")
+
+    expect run_command("reset home").exit_code == 0
+    for command in ["mkdir papers/2026", bill_to_papers("mv")] { _ = act(coach, command) }
+    expect coach.exit_code() == 0
+  })
+}
+
+test "an attempt keeps a lesson that was handed over, whatever becomes of its file" with scenarios {
+  on_machine(() => {
+    first = start_coach("start move home")
+    write_file("sort.lesson", teacher.sort_lesson)
+    expect run_command("start ./sort.lesson home").exit_code == 0
+    expect first.stdout().contains("Sort the inbox")
+
+    write_file("sort.lesson", teacher.file("goal d folder"))
+    if each(true, false) {
+      main_host().run_function(() => io.remove("sort.lesson") catch e { panic("{e}") })
+    }
+
+    first.signal(:kill)
+    _ = act(first, "mkdir papers")
+    expect run_command("check home").stdout.starts_with("Sort the inbox")
+
+    coach = start_coach(each("reset home", "resume home"))
+    for command in ["mkdir papers/2026", bill_to_papers("mv")] { _ = act(coach, command) }
+    expect coach.exit_code() == 0
+  })
+}
+
+test "several versions of one file that wait for a coach are each begun" with scenarios {
+  on_machine(() => {
+    coach = start_coach("start move home")
+    coach.signal(:stop)
+    starts = List.filled_by(3, version => {
+      write_file("x", teacher.sort_lesson + "task version{version}")
+      start = start_command("start ./x home")
+      _ = tasks.sleep(50ms)
+      start
+    })
+
+    coach.signal(:cont)
+    for version, start in starts {
+      expect start.wait_for_exit(15s) == 0 and coach.stdout().count("version{version}") == 1
+    }
+  })
+}
+
+test "a lesson that's refused changes nothing" with scenarios {
+  on_machine(() => {
+    write_file("sort.lesson", teacher.sort_lesson + "file ../x\nfile notes.txt~\n")
+    refused = run_command("start ./sort.lesson home")
+    expect refused.exit_code == 2
+      and refused.stderr.lines() == [
+        "./sort.lesson:7: '../x' has an empty, . or .. part",
+        "./sort.lesson:8: 'notes.txt~' has an editor's temporary name",
+      ]
+    expect run_command("check home").stderr.contains("no such file or folder")
+
+    coach = start_coach("start move home")
+    _ = act(coach, "write mine work")
+    record = read_file("home/coach-attempt.json")
+    expect run_command("start ./sort.lesson home").exit_code == 2 and act(coach, "") == ""
+    expect read_file("home/practice/mine") == "work\n"
+    expect read_file("home/coach-attempt.json") == record
   })
 }

@@ -1,5 +1,5 @@
 // Lets `start` and `reset`, typed in the student's shell, reach a coach that's already watching.
-// A request is a file with a lesson's name in it, which the coach empties once that lesson is
+// A request is a file with a lesson's source in it, which the coach empties once that lesson is
 // ready. It counts only while its sender keeps it locked, so one that was given up can't wipe later
 // work.
 
@@ -14,9 +14,9 @@ pub type Request { pub readonly lesson: Lesson, file: io.File }
 
 // Returns none if another sender got in the way.
 pub fn try_send(home: Home, lesson: Lesson) -> Request? {
-  home.folder.save(file_name, lesson.name) catch io.Error { reason: :busy, .. } { return none }
+  home.folder.save(file_name, lesson.source()) catch io.Error { reason: :busy, .. } { return none }
   request = try open(home)
-  if request.lesson.name != lesson.name { return none }
+  if request.lesson.source() != lesson.source() { return none }
   request.file.lock(100ms) catch io.Error { reason: :busy, .. } { return none }
   request
 }
@@ -36,7 +36,7 @@ fn open(home: Home) -> Request? {
     return none
   }
 
-  Request { lesson: try catalog.find(file.read_all().utf8_lossy()), file }
+  Request { lesson: try catalog.restore(file.read_all().utf8_lossy()), file }
 }
 
 pub fn Request.answer(self, home: Home) {
