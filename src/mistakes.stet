@@ -2,6 +2,7 @@
 // mistake, and nothing here affects the verdict.
 
 import ./essentials
+import ./examples
 import ./goals { State }
 import ./lessons { Goal, Lesson, Seed }
 import ./names { quoted }
@@ -13,6 +14,7 @@ pub type Mistake =
   | link_for_move(path: Text, old_name: Text)
   | copy_for_hard_link(path: Text, other: Text)
   | hard_link_for_copy(path: Text, other: Text)
+  | not_separate(path: Text, other: Text)  // the same, where a limit rules out rm or cp
   | symlink_for_file(path: Text)
   | not_a_file(path: Text)
   | not_a_folder(path: Text)
@@ -25,7 +27,7 @@ pub type Mistake =
   | misplaced(path: Text, wanted: Text)
   | missing(path: Text)
   | moved_out(seed: Text)
-  | out_of_moves
+  | out_of_moves(may_remove: Bool)
   | extra(first: Text, others: Set<Text>)
   | still_needed(path: Text)  // no mistake, but a warning about a file that another hint faults
   | unreadable_file(path: Text)
@@ -33,6 +35,7 @@ pub type Mistake =
 
 pub fn find(lesson: Lesson, state: State, moves_left: Int?) -> List<Mistake> {
   claim every mistake in result { is_safe_to_move(state, mistake) }
+  claim every mistake in result { keeps_limits(lesson, mistake) }
   claim if moves_left is some(left) and left >= 0 { count_moves(result) <= left }
 
   // A student who gets rid of all that the hints fault, but heeds the warnings, loses nothing.
@@ -73,6 +76,7 @@ fn Mistake.faults(self, path: Str) -> Bool {
       | :link_for_move(_, at)
       | :copy_for_hard_link(at, _)
       | :hard_link_for_copy(at, _)
+      | :not_separate(at, _)
       | :symlink_for_file(at)
       | :not_a_file(at)
       | :not_a_folder(at)
@@ -86,7 +90,7 @@ fn Mistake.faults(self, path: Str) -> Bool {
       | :misplaced(_, _)
       | :missing(_)
       | :moved_out(_)
-      | :out_of_moves
+      | :out_of_moves(_)
       | :still_needed(_)
       | :unreadable_file(_)
       | :unreadable_folder => false
@@ -102,13 +106,18 @@ pub proof fn a_doomed_folder_dooms_what_it_holds(mistake: Mistake, path: Str) {
 
 fn recognize(lesson: Lesson, state: State, moves_left: Int?) -> List<Mistake> {
   claim every mistake in result { is_safe_to_move(state, mistake) }
+  claim every mistake in result { keeps_limits(lesson, mistake) }
   claim if moves_left is some(left) and left >= 0 { count_moves(result) <= left }
 
   if state.snapshot.is_partial { return [:unreadable_folder] }
 
+  start = examples.start(lesson)
   var found = List<Mistake>()
   for goal in lesson.goals {
-    if in_goal(lesson, state, goal) is some(mistake) { found.push_unique(mistake) }
+    mistake = in_goal(lesson, state, goal) else continue
+    is_as_built = state.at(goal.path)?.kind == start.at(goal.path)?.kind
+      and in_goal(lesson, start, goal) == mistake
+    if not is_as_built { found.push_unique(mistake) }
   }
 
   extras = state.snapshot.entries.filter_map((path, entry) => {
@@ -122,7 +131,7 @@ fn recognize(lesson: Lesson, state: State, moves_left: Int?) -> List<Mistake> {
   needs_one = lesson.goals.any(goal => goal.want is :original(_) and not state.meets(goal))
   if moves_left is some(left) and (advised > left or (needs_one and left == 0)) {
     found.retain(mistake => not mistake.advises_a_move())
-    found.push(:out_of_moves)
+    found.push(:out_of_moves(not lesson.limits.any(limit => limit is :always_whole(_))))
   }
 
   found
@@ -152,12 +161,48 @@ spec fn is_safe_to_move(state: State, mistake: Mistake) -> Bool {
   }
 }
 
+// No hint asks for a forbidden copy, or to move or remove a file that has to stay whole.
+spec fn keeps_limits(lesson: Lesson, mistake: Mistake) -> Bool {
+  every limit in lesson.limits {
+    match mistake {
+      :misplaced(path, _) | :copy_for_move(_, path) | :link_for_move(_, path) =>
+        limit != :always_whole(path)
+      :hard_link_for_copy(path, _) => limit != :always_whole(path) and limit != :no_copies
+      :out_of_moves(true) => limit is not :always_whole(_)
+      else => true
+    }
+  }
+}
+
+fn stays_whole(lesson: Lesson, path: Str) -> Bool { lesson.limits.has(:always_whole(path)) }
+
+fn may_move_from(lesson: Lesson, path: Str, seed: Seed) -> Bool {
+  not stays_whole(lesson, path) and not lesson.wants(path, :original(seed))
+}
+
+// Whether the original has to give up the name that it began with, which may then be removed.
+fn has_to_leave(lesson: Lesson, seed: Seed) -> Bool {
+  not stays_whole(lesson, seed.path) and lesson.goals.any(goal => {
+    goal.path == seed.path and match goal.want {
+      :absent | :folder | :symlink_to(_) => true
+      :original(wanted) | :contents_of(wanted) => wanted != seed
+      :line(line) => line != seed.text.trim_end()
+      :hard_link_to(_) | :separate_from(_) | :mode(_) => false
+    }
+  })
+}
+
 fn in_goal(lesson: Lesson, state: State, goal: Goal) -> Mistake? {
-  claim if result is some(mistake) { is_safe_to_move(state, mistake) }
+  claim if result is some(mistake) {
+    is_safe_to_move(state, mistake) and keeps_limits(lesson, mistake)
+  }
 
   path = goal.path
   entry = state.at(path) else return in_missing_file(lesson, state, goal)
-  if goal.want is :original(seed) and seed.path != path and state.is_named(entry, seed.path) {
+  if goal.want is :original(seed)
+      and seed.path != path
+      and state.is_named(entry, seed.path)
+      and has_to_leave(lesson, seed) {
     return :link_for_move(path, seed.path)
   }
 
@@ -169,9 +214,14 @@ fn in_goal(lesson: Lesson, state: State, goal: Goal) -> Mistake? {
     :contents_of(_) | :line(_) => in_kind(path, entry) else in_contents(lesson, path, entry)
     :hard_link_to(other) if state.at(other) is none => in_kind(path, entry)
     :hard_link_to(other) => in_kind(path, entry) else :copy_for_hard_link(path, other)
+    :separate_from(other) if stays_whole(lesson, path) or lesson.limits.has(:no_copies) =>
+      :not_separate(path, other)
     :separate_from(other) => :hard_link_for_copy(path, other)
     :symlink_to(wanted) => in_symlink(path, entry, wanted)
     :mode(_) if lesson.seed_at(path)?.mode == entry.mode => none
+    :mode(wanted) if entry.kind is :folder and not lesson.wants_file_at(path) =>
+      :wrong_mode(path, entry.mode, wanted)
+    :mode(_) if lesson.wants(path, :folder) => none
     :mode(wanted) => in_kind(path, entry) else :wrong_mode(path, entry.mode, wanted)
   }
 }
@@ -179,7 +229,9 @@ fn in_goal(lesson: Lesson, state: State, goal: Goal) -> Mistake? {
 fn in_missing_file(lesson: Lesson, state: State, goal: Goal) -> Mistake? {
   if goal.want is :original(seed) | :contents_of(seed) {
     for path, entry in state.snapshot.entries {
-      if path != seed.path and state.is_original(entry, seed) and not entry.is_editors(path) {
+      if state.is_original(entry, seed)
+          and not entry.is_editors(path)
+          and is_stray(lesson, path, seed, goal) {
         return :misplaced(path, goal.path)
       }
     }
@@ -189,6 +241,14 @@ fn in_missing_file(lesson: Lesson, state: State, goal: Goal) -> Mistake? {
 
   was_there = lesson.seed_at(goal.path) is not none or lesson.folders.has(goal.path)
   if was_there and goal.want is not :absent | :mode(_) { :missing(goal.path) } else { none }
+}
+
+// Whether the original at `path` should move to the goal's path. It shouldn't if it began there, or
+// if that would just leave another copy's place empty.
+fn is_stray(lesson: Lesson, path: Str, seed: Seed, goal: Goal) -> Bool {
+  lesson.seed_at(path) != seed
+    and may_move_from(lesson, path, seed)
+    and (goal.path == seed.path or not lesson.wants(path, goal.want))
 }
 
 fn in_kind(path: Str, entry: Entry) -> Mistake? {
@@ -206,7 +266,11 @@ fn in_original(lesson: Lesson, state: State, path: Str, entry: Entry, seed: Seed
   var spoiled: Text? = none
   for other_path, other in state.snapshot.entries {
     if not state.is_original(other, seed) { continue }
-    if other.text() == seed.text { return :copy_for_move(path, other_path) }
+    if other.text() == seed.text {
+      if may_move_from(lesson, other_path, seed) { return :copy_for_move(path, other_path) }
+      return :copy_for_hard_link(path, other_path)
+    }
+
     spoiled = other_path
   }
 
@@ -242,6 +306,8 @@ pub fn Mistake.hint(self) -> Text {
       + "ls -i shows. Copying or replacing a file makes a new one, and ln gives one a second name."
     :hard_link_for_copy(path, other) => "{quoted(path)} is a hard link to {quoted(other)}, so an "
       + "edit would change both. Remove it, and make a separate file with cp."
+    :not_separate(path, other) => "{quoted(path)} is a hard link to {quoted(other)}, so an edit "
+      + "would change both. The task needs separate files."
     :symlink_for_file(path) => "{quoted(path)} is a symbolic link, which only points to a name. "
       + "The task needs the file itself there."
     :not_a_file(path) => "{quoted(path)} should be a regular file. ls -ld shows what it is."
@@ -262,8 +328,8 @@ pub fn Mistake.hint(self) -> Text {
     :missing(path) => "{quoted(path)} is gone, but it has to be there at the end."
     :moved_out(seed) => "The file that began as {quoted(seed)} is now outside the practice folder. "
       + "Move it back in, under a name that's free."
-    :out_of_moves => "You have too few moves left. ln gives a file a new name without moving it, "
-      + "and then the old one can be removed."
+    :out_of_moves(may_remove) => "You have too few moves left. ln gives a file a new name without "
+      + if may_remove { "moving it, and then the old one can be removed." } else { "moving it." }
     :extra(first, others) if others.is_empty() =>
       "{quoted(first)} isn't part of the goal, so it can't be there at the end."
     :extra(first, others) => "{quoted(first)} and {others.size} more aren't part of the goal, so "

@@ -94,27 +94,54 @@ test "a file that's in the way comes with a warning if the task still needs it" 
 }
 
 test "that warning is given however deep the file is in what's faulted" {
-  seed = Seed { path: "a/b/c", text: "Keep me.\n" }
-  gone = ["a/b", "a/b/c"].map(path => Goal { path, want: :absent })
-  wanted = gone + [Goal { path: "a", want: :contents_of(seed) }]
-  lesson = Lesson {
-    name: "",
-    title: "",
-    task: "",
-    folders: ["a", "a/b"],
-    files: [seed],
-    goals: wanted,
-  }
-
-  home = io.Folder.open_or_create("home")
-  known = practice.build(home, lesson)
-  state = State { snapshot: survey.take_snapshot(home, practice.folder_name), originals: known }
-  expect find(lesson, state, none) == [:not_a_file("a"), :still_needed("a/b/c")]
+  lesson = "file c; goal c absent; goal a contents c; goal a/b absent; goal a/b/c absent"
+  expect found_after(lesson, "mkdir a/b; mv c a/b/c") == [:not_a_file("a"), :still_needed("a/b/c")]
 }
 
 test "no move is advised once they're used up" {
   commands = "mv cats.txt t; mv t u; mv dogs.txt cats.txt"
-  expect found_after("swap", commands, moves_left: 0) == [:out_of_moves]
+  expect found_after("swap", commands, moves_left: 0) == [:out_of_moves(true)]
+}
+
+test "a teacher's lesson starts with no mistakes either" {
+  goals = each(
+    "goal b separate a",
+    "goal c original a",
+    "goal b original a",
+    "goal a folder",
+    "goal d line x",
+    "goal d mode 700",
+    "goal a symlink d",
+  )
+  expect found_after("file a; link b a; folder d; {goals}", "") == []
+}
+
+test "a folder with the wrong mode isn't told to be a file" {
+  lesson = "folder d; goal d mode 700"
+  expect found_after(lesson, "chmod 750 d") == [:wrong_mode("d", 0o750, 0o700)]
+  expect found_after(lesson, "rm d; ln -s . d") == [:not_a_folder("d")]
+}
+
+test "a file that's wanted in two places isn't sent from one to the other" {
+  expect found_after("file a; goal b original a; goal c contents a", "mv a b") == []
+  expect found_after("file a; goal a absent; goal b contents a; goal c contents a", "mv a b") == []
+
+  linked = "file a; goal a original a; goal b original a; goal d folder"
+  expect found_after(linked, "ln a b") == []
+  expect found_after(linked, "cp a b") == [:copy_for_hard_link("b", "a")]
+}
+
+test "no hint advises breaking a limit" {
+  rotate = "file log; file new; goal old original log; goal log original new; limit whole log"
+  expect found_after(rotate, "cp log old") == [:copy_for_hard_link("old", "log")]
+  expect found_after(rotate, "ln log old") == []
+  expect found_after(rotate, "", moves_left: 0) == [:out_of_moves(false)]
+
+  limit = each("no-copies", "whole b")
+  expect found_after(
+    "file a; file b; goal b line x; goal b separate a; limit {limit}",
+    "ln a t; mv t b",
+  ) == [:wrong_contents("b"), :not_separate("b", "a")]
 }
 
 // What a student who takes the hint at its word would type.
