@@ -3,6 +3,7 @@ import shlex
 import system { Disks, FakeDisk }
 import unix { FakeWatch }
 import ./catalog
+import ./inventions { Invention }
 import ./pins { Pins }
 import ./plays { Actions, Play }
 import ./practice
@@ -145,10 +146,15 @@ test "no hint advises breaking a limit" {
 }
 
 // What a student who takes the hint at its word would type.
-fn obedient_commands(mistake: Mistake) -> List<Text> {
+fn obedient_commands(lesson: Lesson, mistake: Mistake) -> List<Text> {
   match mistake {
+    // These only say what's wrong, and the briefing says that this name mustn't be removed.
+    :symlink_for_file(path) | :not_a_file(path) if lesson.limits.has(:always_whole(path)) => []
     :copy_for_move(to, from) | :misplaced(from, to) => ["mv '{from}' '{to}'"]
     :moved_out(_) => ["mv-in free"]
+    :copy_for_hard_link(path, other) if lesson.limits.has(:always_whole(path)) => [
+      "ln -f '{other}' '{path}'",
+    ]
     :copy_for_hard_link(path, other) => ["rm '{path}'", "ln '{other}' '{path}'"]
     :hard_link_for_copy(path, other) => ["rm '{path}'", "cp '{other}' '{path}'"]
     :link_for_move(_, path) | :symlink_for_file(path) | :not_a_file(path) | :not_a_folder(path) => [
@@ -163,8 +169,7 @@ fn obedient_commands(mistake: Mistake) -> List<Text> {
   }
 }
 
-test "obeying the hints destroys nothing, and costs no move too many" (actions: Actions) {
-  (name, solution) = each(solutions.all)
+fn obey_hints(name: Str, solution: Str, actions: Actions) {
   var played = Play.begin(name, solution)
   played.each_command(actions, (edit game, command) => {
     if not game.run(command) { return }
@@ -175,19 +180,30 @@ test "obeying the hints destroys nothing, and costs no move too many" (actions: 
     }
 
     found = find(truth.lesson, game.attempt.state, game.attempt.moves_left)
-    for line in found.flat_map(mistake => obedient_commands(mistake)) {
+    for line in found.flat_map(mistake => obedient_commands(truth.lesson, mistake)) {
       words = shlex.split(line) else panic("its quotes are closed")
-      is_warned_off = words is ["rm", path]
+      is_warned_off = words is ["rm", path] | ["ln", "-f", _, path]
         and found.any(
           mistake => mistake is :still_needed(needed) and "{needed}/".starts_with("{path}/")
         )
       if not is_warned_off { _ = truth.run(words) }
       expect truth.has_essentials_at(truth.paths())
       if game.attempt.history is :complete(_) {
-        expect not truth.lesson.limits.any(
-          limit => limit is :max_moves(_) and truth.has_broken(limit)
-        )
+        expect not truth.lesson.limits.any(limit => truth.has_broken(limit))
       }
     }
   })
+}
+
+test "obeying the hints destroys nothing, and breaks no limit" (actions: Actions) {
+  (name, solution) = each(solutions.all)
+  obey_hints(name, solution, actions)
+}
+
+test "obeying the hints forces no reset in a teacher's lesson" (
+  invention: Invention,
+  actions: Actions,
+) {
+  (statements, solution) = invention.lesson()
+  obey_hints(statements, solution, actions)
 }

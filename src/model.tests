@@ -112,6 +112,8 @@ fn Model.apply(edit self, words: [Text]) -> Bool {
       if is_noticeable { @has_copied = true }
     }
     ["ln", from, to] if @text_at(from) is not none and @is_free(to) => @names[to] = @names[from]
+    ["ln", "-f", from, to] if @text_at(from) is not none and @text_at(to) is not none =>
+      @names[to] = @names[from]
     ["ln", "-s", target, at] if @is_free(at) =>
       @make(at, File { kind: :symlink(target), mode: 0o777 })
     ["rm", path] if @names.has(path) => @names.retain((name, _) => not is_within(name, path))
@@ -245,7 +247,7 @@ fn Model.meets(self, goal: Goal) -> Bool {
   }
 }
 
-fn Model.follow(self, from: Str, path: Str, depth: Int = 0) -> Text? {
+pub fn Model.follow(self, from: Str, path: Str, depth: Int = 0) -> Text? {
   var reached: Text = from
   for name in path.split('/') {
     if depth == 10 or (name == ".." and reached == "") { return none }

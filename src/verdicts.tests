@@ -2,6 +2,7 @@
 import shlex
 import system { Disks, FakeDisk }
 import unix { FakeWatch }
+import ./inventions { Invention }
 import ./model { Model }
 import ./plays { Actions, Play }
 import ./solutions
@@ -44,16 +45,28 @@ fn disagreement(game: Play) -> Text? {
   }
 }
 
-test "commands that are typed one at a time are judged as the model judges them" (
-  actions: Actions,
-) {
-  (name, solution) = each(solutions.all)
+fn compare_typed(name: Str, solution: Str, actions: Actions) {
   var played = Play.begin(name, solution)
   played.each_command(actions, (edit game, command) => {
     if not game.run(command) { return }
     game.pause()
     expect disagreement(game) == none
   })
+}
+
+test "commands that are typed one at a time are judged as the model judges them" (
+  actions: Actions,
+) {
+  (name, solution) = each(solutions.all)
+  compare_typed(name, solution, actions)
+}
+
+test "typed commands are judged as exactly in a teacher's lesson" (
+  invention: Invention,
+  actions: Actions,
+) {
+  (statements, solution) = invention.lesson()
+  compare_typed(statements, solution, actions)
 }
 
 // What has happened since the last pause. `named` has the files that gained a name, and `unseen`
@@ -116,8 +129,7 @@ fn must_pause(game: Play, command: Str) -> Bool {
     or [command, game.typed.last() else ""].any(line => line.starts_with("exchange"))
 }
 
-test "pasted commands are judged as exactly, unless they hide a step" (actions: Actions) {
-  (name, solution) = each(solutions.all)
+fn compare_pasted(name: Str, solution: Str, actions: Actions) {
   var played = Play.begin(name, solution), paste = Paste {}
   played.each_command(actions, (edit game, command) => {
     before = copy game.model
@@ -133,8 +145,20 @@ test "pasted commands are judged as exactly, unless they hide a step" (actions: 
   })
 }
 
-test "a paste that does hide steps fails nobody wrongly" (actions: Actions) {
+test "pasted commands are judged as exactly, unless they hide a step" (actions: Actions) {
   (name, solution) = each(solutions.all)
+  compare_pasted(name, solution, actions)
+}
+
+test "pasted commands are judged as exactly in a teacher's lesson" (
+  invention: Invention,
+  actions: Actions,
+) {
+  (statements, solution) = invention.lesson()
+  compare_pasted(statements, solution, actions)
+}
+
+fn compare_any_paste(name: Str, solution: Str, actions: Actions) {
   var played = Play.begin(name, solution)
   played.each_command(actions, (edit game, command) => {
     // A new version counts as the original only if the coach saw the save.
@@ -148,4 +172,26 @@ test "a paste that does hide steps fails nobody wrongly" (actions: Actions) {
 
     if game.run(command) and is_save { game.pause() }
   })
+}
+
+test "a paste that does hide steps fails nobody wrongly" (actions: Actions) {
+  (name, solution) = each(solutions.all)
+  compare_any_paste(name, solution, actions)
+}
+
+test "a paste fails nobody wrongly in a teacher's lesson" (invention: Invention, actions: Actions) {
+  (statements, solution) = invention.lesson()
+  compare_any_paste(statements, solution, actions)
+}
+
+test "a teacher's lesson that has a solution is accepted, and that solution passes" (
+  invention: Invention,
+) {
+  (statements, solution) = invention.lesson()
+  var played = Play.begin(statements, solution)
+  played.each_command([], (edit game, command) => {
+    if game.run(command) { game.pause() }
+  })
+
+  expect played.attempt.verdict() == :passed
 }
