@@ -47,6 +47,7 @@ pub fn among(lesson: Lesson, state: State, doomed: Set<Text>) -> List<Text> {
 
   var spared = List<Text>()
   for goal in lesson.goals {
+    if state.meets(goal) and not doomed.has(goal.path) { continue }
     if goal.want is :original(seed) { spare(edit spared, state, :file(seed), doomed) }
     if goal.want is :original(seed) | :contents_of(seed) {
       spare(edit spared, state, :contents(seed), doomed)
@@ -60,12 +61,16 @@ fn spare(edit spared: List<Text>, state: State, need: Need, doomed: Set<Text>) {
   claim is_met(state, need, path => spared.has(path) or not doomed.has(path))
   claim every path in old spared { spared.has(path) }
 
-  var last_resort: Text? = none
-  for path, entry in state.snapshot.entries {
-    if not supplies(state, entry, need) { continue }
-    if spared.has(path) or not doomed.has(path) { return }
-    if last_resort is none { last_resort = path }
+  candidates = if need is :file(seed) {
+    state.names_of_original(seed)
+  } else {
+    state.snapshot.entries.filter_map((path, entry) => if supplies(state, entry, need) {
+      copy path
+    } else {
+      none
+    })
   }
 
-  if last_resort is some(path) { spared.push(path) }
+  is_at_risk = candidates.all(path => doomed.has(path) and not spared.has(path))
+  if is_at_risk and candidates.first() is some(path) { spared.push(path) }
 }

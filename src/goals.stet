@@ -14,6 +14,24 @@ pub fn State.is_original(self, entry: Entry, seed: Seed) -> Bool {
   entry.kind is :file(_) and @originals.is_file_of(seed.path, entry.identity)
 }
 
+// Asking `is_original` of each entry would go through all the originals each time.
+pub fn State.names_of_original(self, seed: Seed) -> List<Text> {
+  claim every path in result { @at(path) is some(entry) and @is_original(entry, seed) }
+  claim every path, entry in @snapshot.entries {
+    if @is_original(entry, seed) { result.has(path) }
+  }
+
+  own = @originals.files.filter(file => file.seed == seed.path)
+  var paths = List<Text>()
+  for path, entry in @snapshot.entries {
+    if entry.kind is :file(_) and own.any(file => file.identity.is_same_file(entry.identity)) {
+      paths.push(path)
+    }
+  }
+
+  paths
+}
+
 pub fn State.meets(self, goal: Goal) -> Bool {
   entry = @at(goal.path) else return goal.want is :absent
   match goal.want {
@@ -36,14 +54,15 @@ pub fn State.is_named(self, entry: Entry, path: Str) -> Bool {
 }
 
 // Whether the lesson has no place for this entry.
-pub fn is_extra(lesson: Lesson, path: Str, entry: Entry) -> Bool {
-  not entry.is_editors(path) and not lesson.has_goal_at(path)
+pub fn is_extra(goal_paths: Set<Text>, path: Str, entry: Entry) -> Bool {
+  not entry.is_editors(path) and not goal_paths.has(path)
 }
 
 pub fn State.completes(self, lesson: Lesson) -> Bool {
+  goal_paths = lesson.goal_paths()
   not @snapshot.is_partial
     and lesson.goals.all(goal => @meets(goal))
-    and not @snapshot.entries.any((path, entry) => is_extra(lesson, path, entry))
+    and not @snapshot.entries.any((path, entry) => is_extra(goal_paths, path, entry))
 }
 
 // Something that a goal needs, and that no step inside the folder can bring back. It's named by the
@@ -51,6 +70,7 @@ pub fn State.completes(self, lesson: Lesson) -> Bool {
 pub type Loss = file(Text) | contents(Text)
 
 pub fn State.loss_for(self, goal: Goal) -> Loss? {
+  if @meets(goal) { return none }  // This only saves searching the folder.
   match goal.want {
     :original(seed) if @has_lost_file(seed) => :file(seed.path)
     :original(seed) | :contents_of(seed) if @has_lost_contents(seed) => :contents(seed.path)
@@ -63,8 +83,7 @@ fn State.may_be_out_of_sight(self, seed: Seed) -> Bool {
 }
 
 fn State.has_lost_file(self, seed: Seed) -> Bool {
-  not @may_be_out_of_sight(seed)
-    and not @snapshot.entries.any((_, entry) => @is_original(entry, seed))
+  not @may_be_out_of_sight(seed) and @names_of_original(seed).is_empty()
 }
 
 // An editor's backup is as good as any other file here, and so is one that has only been added to.

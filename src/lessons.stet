@@ -52,6 +52,14 @@ pub fn Lesson.seeds_by_path(self) -> Map<Text, Seed> {
   seeds
 }
 
+pub fn Lesson.goal_paths(self) -> Set<Text> {
+  claim every path: Text {
+    result.has(path) == any goal in @goals { goal.path == path }
+  }
+
+  Set.of(@goals.map(goal => copy goal.path))
+}
+
 pub fn Lesson.has_goal_at(self, path: Str) -> Bool { @goals.any(goal => goal.path == path) }
 
 pub fn Lesson.wants(self, path: Str, want: Want) -> Bool {

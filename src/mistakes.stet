@@ -120,10 +120,11 @@ fn recognize(lesson: Lesson, state: State, moves_left: Int?) -> List<Mistake> {
     if not is_as_built { found.push_unique(mistake) }
   }
 
+  goal_paths = lesson.goal_paths()
   extras = state.snapshot.entries.filter_map((path, entry) => {
     is_explained =
       found.any(mistake => mistake is :misplaced(at, _) | :copy_for_move(_, at) and at == path)
-    if goals.is_extra(lesson, path, entry) and not is_explained { copy path } else { none }
+    if goals.is_extra(goal_paths, path, entry) and not is_explained { copy path } else { none }
   })
 
   if extras.first() is some(first) { found.push(:extra(first, Set.of(extras[1..]))) }
@@ -228,10 +229,8 @@ fn in_goal(lesson: Lesson, state: State, goal: Goal) -> Mistake? {
 
 fn in_missing_file(lesson: Lesson, state: State, goal: Goal) -> Mistake? {
   if goal.want is :original(seed) | :contents_of(seed) {
-    for path, entry in state.snapshot.entries {
-      if state.is_original(entry, seed)
-          and not entry.is_editors(path)
-          and is_stray(lesson, path, seed, goal) {
+    for path in state.names_of_original(seed) {
+      if not names.is_editor_temporary(path) and is_stray(lesson, path, seed, goal) {
         return :misplaced(path, goal.path)
       }
     }
@@ -264,9 +263,8 @@ fn in_original(lesson: Lesson, state: State, path: Str, entry: Entry, seed: Seed
   if state.originals.seed_of(entry.identity) is some(own) { return :rewritten(path, own) }
 
   var spoiled: Text? = none
-  for other_path, other in state.snapshot.entries {
-    if not state.is_original(other, seed) { continue }
-    if other.text() == seed.text {
+  for other_path in state.names_of_original(seed) {
+    if state.at(other_path)?.text() == seed.text {
       if may_move_from(lesson, other_path, seed) { return :copy_for_move(path, other_path) }
       return :copy_for_hard_link(path, other_path)
     }

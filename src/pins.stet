@@ -9,17 +9,32 @@ import ./practice
 import ./snapshots { Identity, Snapshot }
 import ./survey
 
+// How many more files the coach has to be able to open, once the originals are held.
+const spare_descriptors = 128
+
 pub type Pins { files: Map<Identity, io.File> }
 
 pub fn Pins.new() -> Pins { Pins { files: Map() } }
 
-// Opens each original in the snapshot that isn't held yet.
+// Opens each original in the snapshot that isn't held yet. A teacher's lesson may have more than
+// the system lets us open, and the rest are then known by their identity alone.
 pub fn Pins.hold(edit self, home: io.Folder, snapshot: Snapshot, known: Originals) {
+  @hold_all(home, snapshot, known) catch io.Error { reason: :too_many, .. } {}
+}
+
+fn Pins.hold_all(edit self, home: io.Folder, snapshot: Snapshot, known: Originals) {
+  // These are closed again on return, which leaves that much room.
+  var reserved = List<io.File>()
+  room = if known.files.size > spare_descriptors { spare_descriptors } else { 0 }
   for path, entry in snapshot.entries {
-    if known.seed_of(entry.identity) is none or @files.has(entry.identity) { continue }
+    if @files.has(entry.identity) or known.seed_of(entry.identity) is none { continue }
 
     // The student may have moved or locked it since the snapshot. We try again after the next one.
-    file = home.open("{practice.folder_name}/{path}") catch e {
+    name = "{practice.folder_name}/{path}"
+    file = {
+      while reserved.size < room { reserved.push(home.open(name)) }
+      home.open(name)
+    } catch e {
       if e.reason is :missing | :denied | :not_folder | :is_folder | :not_file | :link { continue }
       fail e
     }

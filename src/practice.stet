@@ -11,17 +11,18 @@ import ./survey
 
 pub const folder_name = "practice"
 
-// Replaces all that's in the practice folder with the lesson's files.
+// Replaces all that's in the practice folder with the lesson's files. A teacher's may have
+// thousands, so they're synced just once, at the end.
 pub fn build(home: io.Folder, lesson: Lesson) -> Originals {
   folder = open_emptied(home)
   for path in lesson.folders {
-    folder.make_folders(path)
+    folder.make_folders(path, durable: false)
     set_mode(folder, path, lessons.folder_mode)
   }
 
   var made = Originals {}
   for seed in lesson.files {
-    folder.save_new(seed.path, seed.text)
+    folder.save_new(seed.path, seed.text, durable: false)
     set_mode(folder, seed.path, seed.mode)
     made.files.push(Original {
       seed: seed.path,
@@ -44,7 +45,7 @@ fn open_emptied(home: io.Folder) -> io.Folder {
   set_mode(home, folder_name, lessons.folder_mode)
   folder = home.subfolder(folder_name)
   unlock_subfolders(folder)
-  for name in folder.list_names() { folder.remove_tree(name) }
+  for name in folder.list_names() { folder.remove_tree(name, durable: false) }
   folder
 }
 

@@ -44,6 +44,9 @@ watch_with() {
 
 lesson() { watch_with start "$1"; }
 
+# Makes own.lesson from the statements on standard input.
+write_lesson() { { printf 'title Title\ntask Task\n' && cat; } > "$top/own.lesson"; }
+
 passes() {
   hear "${1:-Passed. You reached the goal within the limits.}"
   wait "$coach" || fail "A pass should exit with 0"
