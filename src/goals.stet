@@ -58,7 +58,17 @@ pub fn is_extra(goal_paths: Set<Text>, path: Str, entry: Entry) -> Bool {
   not entry.is_editors(path) and not goal_paths.has(path)
 }
 
+pub spec fn State.is_goal_of(self, lesson: Lesson) -> Bool {
+  not @snapshot.is_partial
+    and (every goal in lesson.goals { @meets(goal) })
+    and every path, entry in @snapshot.entries {
+      entry.is_editors(path) or any goal in lesson.goals { goal.path == path }
+    }
+}
+
 pub fn State.completes(self, lesson: Lesson) -> Bool {
+  claim result == @is_goal_of(lesson)
+
   goal_paths = lesson.goal_paths()
   not @snapshot.is_partial
     and lesson.goals.all(goal => @meets(goal))

@@ -12,7 +12,7 @@ pub type Verdict = passed | unfinished | destroyed(Loss) | over_limit(Limit)
 
 pub fn verdict(lesson: Lesson, state: State, history: History) -> Verdict {
   // Whatever reaches the goal within the limits passes, and nothing else does.
-  claim (result is :passed) == (state.completes(lesson) and is_within_limits(lesson, history))
+  claim (result is :passed) == (state.is_goal_of(lesson) and is_within_limits(lesson, history))
   claim (result is :over_limit(_)) == not is_within_limits(lesson, history)
   claim if result is :over_limit(broken) { lesson.limits.has(broken) }
 
