@@ -6,6 +6,7 @@ import server/scenarios {
   HostProcess, becomes_true, main_host, read_file, run_command, start_command, write_file,
 }
 import ./catalog
+import ./inventions { Invention }
 import ./lesson_files
 import ./lessons { Lesson }
 import ./model { Model }
@@ -323,36 +324,47 @@ test "several checks at once agree, and don't take each other for a coach" with 
 
 type FewActions = List<Action> where it.size <= 8
 
+fn compare_checks(lesson: Lesson, solution: Str, actions: FewActions) {
+  var truth = Model.new(lesson)
+  var remaining = solution.split(';').map(command => copy command).reversed()
+  if lesson.file_text is some(text) { write_file("x", text) }
+  coach = start_coach("start {if lesson.file_text is none { lesson.name } else { "./x" }} home")
+  for serial, action in plays.with_ending(actions, remaining.size) {
+    command = plays.command_for(truth, action, edit remaining, serial)
+    if not truth.run(shlex.split(command) else panic("its quotes are closed")) { continue }
+
+    already_said = coach.stdout().size
+    type_commands(command)
+    checked = run_command("check home")
+    _ = tasks.sleep(2s)
+    said = coach.stdout()
+    expect (checked.exit_code == 0) == (coach.exit_code() == 0)
+    if said.contains("That broke a limit") {
+      expect checked.exit_code == 3
+      return
+    }
+
+    // The coach doesn't repeat a notice that still stands, and a check doesn't number the steps.
+    notices = checked.stdout.trim_prefix("{truth.lesson.briefing()}\nNot finished yet.\n").lines()
+    for line in notices { expect said.contains(line) }
+    for line in said[already_said..].lines() { expect line[0].is_digit() or notices.has(line) }
+    if checked.exit_code == 0 { return }
+    expect checked.exit_code == if checked.stdout.contains("A reset is needed") { 3 } else { 1 }
+  }
+}
+
 test "a check right after any command says what the coach does" (choice: u8, actions: FewActions)
     with scenarios {
-  on_machine(() => {
-    (name, solution) = solutions.all[Int(choice) % solutions.all.size]
-    var truth = Model.new(catalog.find(name) else panic("it's in the catalog"))
-    var remaining = solution.split(';').map(command => copy command).reversed()
-    coach = start_coach("start {name} home")
-    for serial, action in plays.with_ending(actions, remaining.size) {
-      command = plays.command_for(truth, action, edit remaining, serial)
-      if not truth.run(shlex.split(command) else panic("its quotes are closed")) { continue }
+  (name, solution) = solutions.all[Int(choice) % solutions.all.size]
+  on_machine(() => compare_checks(teacher.any_lesson(name), solution, actions))
+}
 
-      already_said = coach.stdout().size
-      type_commands(command)
-      checked = run_command("check home")
-      _ = tasks.sleep(2s)
-      said = coach.stdout()
-      expect (checked.exit_code == 0) == (coach.exit_code() == 0)
-      if said.contains("That broke a limit") {
-        expect checked.exit_code == 3
-        return
-      }
-
-      // The coach doesn't repeat a notice that still stands, and a check doesn't number the steps.
-      notices = checked.stdout.trim_prefix("{truth.lesson.briefing()}\nNot finished yet.\n").lines()
-      for line in notices { expect said.contains(line) }
-      for line in said[already_said..].lines() { expect line[0].is_digit() or notices.has(line) }
-      if checked.exit_code == 0 { return }
-      expect checked.exit_code == if checked.stdout.contains("A reset is needed") { 3 } else { 1 }
-    }
-  })
+test "a check agrees with the coach in a teacher's lesson" (
+  invention: Invention,
+  actions: FewActions,
+) with scenarios {
+  (statements, solution) = invention.lesson()
+  on_machine(() => compare_checks(teacher.lesson(statements), solution, actions))
 }
 
 test "verify prints the briefing, and all that's asked of each path" with scenarios {
