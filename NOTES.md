@@ -4,6 +4,7 @@
 - **Should a link's target be implied?** For now `goal a hard-link b` and `goal a symlink b` are refused if b neither stays nor has a goal. It would be extra, as in a built-in lesson, and it's more likely a typo.
 - **Is an implied folder a goal of a path's own?** For now only a stated goal is. So `file a` with `goal a/b original a` is refused, since a has to go, until the teacher adds `goal a folder`.
 - **Does an atomic exchange of a folder above a `whole` file break the limit?** For now it does only if that leaves the path missing. Otherwise the student kept the limit as the briefing states it, and rule 1 applies.
+- **Should `verify` warn when `no-copies` goes with a `line` that another file also holds?** Typing that line is read as a copy, since the two have the same events. For now the lesson is accepted, as limits aren't checked, and README.md warns of it.
 
 ## Rules that must always hold
 They hold for a teacher's lessons as for the built-in ones.
@@ -47,3 +48,5 @@ They hold for a teacher's lessons as for the built-in ones.
 - Repeating a `folder`, a `goal` or a `limit` is harmless. Repeating a `file` or a `link` is a clash.
 - The control characters are U+0000 to U+001F and U+007F to U+009F.
 - A lesson starts with no hint about work that simply isn't done yet.
+- If FOLDER and a lesson's folder together have a longer path than Linux can watch, events count as missed.
+- If a lesson has more files than the coach may hold open, one of the rest that's moved out is called destroyed until it's back.

@@ -16,7 +16,6 @@ pub data Refusal { flaws: List<Flaw> }
 
 data Line { number: Int, statement: Statement }
 
-// `refused` has the words of each line that's wrong in itself, as far as they could be read.
 // It remembers the lines that it drops, so that no other is blamed for their lack.
 type Reader {
   flaws: List<Flaw> = [],
