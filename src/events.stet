@@ -27,7 +27,7 @@ pub spec fn Event.introduces(self, identity: Identity) -> Bool {
 
 // The changes' names are relative to the practice folder.
 pub fn from_changes(changes: [Change], after: Snapshot) -> List<Event> {
-  with_outcomes(pair_moves(changes), after)
+  with_outcomes(defer_early_listings(pair_moves(changes)), after)
 }
 
 fn pair_moves(changes: [Change]) -> List<Event> {
@@ -62,6 +62,34 @@ fn pair_moves(changes: [Change]) -> List<Event> {
   }
 
   events
+}
+
+// If a folder is moved away and one is soon moved in under that name, the watch finds and lists it
+// too early. This puts that listing after the arrival, so that what it holds isn't moved in as
+// well.
+fn defer_early_listings(take events: List<Event>) -> List<Event> {
+  var early = Map<Text, List<Size>>(), listing: Text? = none, ranked = List<(Int, Event)>()
+  for position, event in take events {
+    is_found_again = event.kind is :created | :listed
+      and event.is_folder
+      and ranked.last() is some((_, previous))
+      and previous.kind is :left | :renamed(_)
+      and previous.path == event.path
+    if is_found_again { listing = event.path } else if event.kind is not :listed { listing = none }
+
+    if listing is some(folder) {
+      early.get_or_insert(folder, []).push(position)
+    } else if early.swap_remove(event.path) is some(listed) and event.kind is :arrived {
+      for at in listed {
+        ranked[at] = (position * 2 + 1, Event { ..ranked[at].1, kind: :listed })
+      }
+    }
+
+    ranked.push((position * 2, event))
+  }
+
+  ranked.sort_by_int(((rank, _)) => rank)
+  ranked.map(((_, event)) => copy event)
 }
 
 // Undoes the events one at a time. `outcomes` has the names that exist at that point.

@@ -27,7 +27,7 @@ pub type Replay {
   // The file that the last step moved out of the way, as an editor does just before it saves.
   set_aside: SetAside? = none,
   // The folders that were moved in from outside. What came in them isn't a further step.
-  imported: Set<Text> = Set(),
+  imported: Set<Identity> = Set(),
 }
 
 type SetAside { path: Text, entry: Entry }
@@ -147,8 +147,9 @@ fn Replay.discover(edit self, path: Str, entry: Entry) {
   is_folder = entry.kind is :folder
   if @layout.name_of(entry.identity) is some(from) and @ahead.leaving.has(from) {
     @rename(from, path, is_folder)
-  } else if @imported.has(names.parent(path)) {
-    if is_folder { @imported.add(path) }
+  } else if @layout.entries.get(names.parent(path)) is some(folder)
+      and @imported.has(folder.identity) {
+    if is_folder { @imported.add(entry.identity) }
     @layout.put(path, entry)
   } else {
     is_unseen = @layout.any_name_of(entry.identity) is none
@@ -177,7 +178,7 @@ fn Replay.appear(edit self, path: Str, outcome: Entry?, is_from_outside: Bool) {
     return
   }
 
-  if is_from_outside and entry.kind is :folder { @imported.add(path) }
+  if is_from_outside and entry.kind is :folder { @imported.add(entry.identity) }
   origin: Origin = if is_from_outside { :outside } else { @origin_of(entry) }
   @tell(if @layout.entries.has(path) { :replaced(path, origin) } else { :made(path, origin) })
 

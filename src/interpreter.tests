@@ -193,3 +193,9 @@ test "a change that no event reports is noticed" {
   expect not unchanged.explains(each(holding(2, "one"), holding(1, "two"), Snapshot {}))
   expect not replay(Snapshot {}, [], Originals {}).explains(holding(1, "one"))
 }
+
+test "a folder that's moved back in is one move, whatever it holds" {
+  expect steps_of("mv-out d; mv-in d") == [:moved_out("d"), :made("d", :outside)]
+  expect steps_of("mv-out d; mv-in x; mv x y")
+    == [:moved_out("d"), :made("x", :outside), :moved("x", "y")]
+}
