@@ -182,7 +182,7 @@ fn obey_hints(name: Str, solution: Str, actions: Actions) {
     found = find(truth.lesson, game.attempt.state, game.attempt.moves_left)
     for line in found.flat_map(mistake => obedient_commands(truth.lesson, mistake)) {
       words = shlex.split(line) else panic("its quotes are closed")
-      is_warned_off = words is ["rm", path] | ["ln", "-f", _, path]
+      is_warned_off = words is ["rm", path] | ["ln", "-f", _, path] | ["cp", _, path]
         and found.any(
           mistake => mistake is :still_needed(needed) and "{needed}/".starts_with("{path}/")
         )
