@@ -120,6 +120,13 @@ fn recognize(lesson: Lesson, state: State, moves_left: Int?) -> List<Mistake> {
     if not is_as_built { found.push_unique(mistake) }
   }
 
+  // Once an original has been moved onto a copy, any other hint about that copy would destroy it.
+  copies =
+    found.filter_map(mistake => if mistake is :copy_for_move(path, _) { copy path } else { none })
+  found.retain(
+    mistake => mistake is :copy_for_move(_, _) or not copies.any(path => mistake.faults(path))
+  )
+
   goal_paths = lesson.goal_paths()
   extras = state.snapshot.entries.filter_map((path, entry) => {
     is_explained =

@@ -132,6 +132,11 @@ test "a file that's wanted in two places isn't sent from one to the other" {
   expect found_after(linked, "cp a b") == [:copy_for_hard_link("b", "a")]
 }
 
+test "a name that an original is to be moved onto isn't also to be removed" {
+  lesson = "file a; goal b original a; goal c contents a; goal b separate c"
+  expect found_after(lesson, "cp a b; ln b c") == [:copy_for_move("b", "a")]
+}
+
 test "no hint advises breaking a limit" {
   rotate = "file log; file new; goal old original log; goal log original new; limit whole log"
   expect found_after(rotate, "cp log old") == [:copy_for_hard_link("old", "log")]
