@@ -1,10 +1,8 @@
 # Notes
 
 ## Open questions
-- **Should a link's target be implied?** For now `goal a hard-link b` and `goal a symlink b` are refused if b neither stays nor has a goal. It would be extra, as in a built-in lesson, and it's more likely a typo.
-- **Is an implied folder a goal of a path's own?** For now only a stated goal is. So `file a` with `goal a/b original a` is refused, since a has to go, until the teacher adds `goal a folder`.
-- **Does an atomic exchange of a folder above a `whole` file break the limit?** For now it does only if that leaves the path missing. Otherwise the student kept the limit as the briefing states it, and rule 1 applies.
-- **Should `verify` warn when `no-copies` goes with a `line` that another file also holds?** Typing that line is read as a copy, since the two have the same events. For now the lesson is accepted, as limits aren't checked, and README.md warns of it.
+- **Should a restore be offered for a `whole` path?** For now it isn't while the limit applies, though the ticket asks for the line after every loss. Freeing that name would break the limit and force a reset, against rule 7.
+- **May a file that no goal needs be restored?** For now it may, if it's destroyed, though it's never offered.
 
 ## Rules that must always hold
 They hold for a teacher's lessons as for the built-in ones.
@@ -19,12 +17,14 @@ They hold for a teacher's lessons as for the built-in ones.
 8. While a coach is watching, `check` gives its verdict and its hints.
 9. A lesson file that's accepted can be built, and has a final state that passes.
 10. No lesson file makes the coach change anything but the practice folder and its own records.
+11. A restore never removes or overwrites anything that I have.
+12. A restore that's refused changes nothing.
 
 ## Other rules
 - A lesson is passed as soon as the folder is still with every goal met and nothing extra in it. A verdict that a watching coach gave stands until the next start or reset. `check` records nothing.
-- After a broken limit, the coach only waits for a reset. After something is destroyed it goes on judging, so a student who restores the contents can still pass.
+- After a broken limit, the coach only waits for a reset. After something is destroyed it goes on judging, so a student who brings the contents back can still pass.
 - A file that's moved out of the practice folder, on the same disk, isn't destroyed. Only a coach that was watching can tell, and only until it's stopped.
-- A `start` or `reset` that's interrupted, or gives up after 10 seconds, before a running coach has seen it does nothing.
+- A `start`, `reset` or `restore` that's interrupted, or gives up after 10 seconds, before a running coach has seen it does nothing.
 - Before `check` reports a pass or a loss, it waits up to 10 seconds for a running coach to agree, and otherwise exits with 2. It waits as long for one that's building the folder.
 - Contents aren't destroyed while any file still includes them, even an editor's backup, or while some file or folder can't be read. Of a long or binary file, only the first 256 bytes are searched.
 - Contents are compared only for UTF-8 files of up to 4,096 bytes, which covers every lesson's. A copy of any other file, or of an empty one, is told as a new file.
@@ -43,7 +43,21 @@ They hold for a teacher's lessons as for the built-in ones.
 - The edit lesson passes a new file that has the right line and both names.
 - A file is gone once it has an editor's name, so `mv ./-f f~` passes for deleting it.
 
+### Restoring a file
+- A file can be restored if its original is gone, or its contents are. One that lives on under another name, even as an editor's backup, can't. Nor can one that a watching coach knows to be outside with its contents.
+- A restore is also refused while a folder can't be read, if the practice folder wasn't fully built, or if a file, a symbolic link or a read-only folder is in the way. It changes no mode to get through.
+- PATH is a `file` statement's path, and not a starting hard link's. It may begin with `./`, and is offered that way if it begins with a dash.
+- The restored file is the only original. Whatever is left of the earlier one counts as any other file.
+- A restore is no step, move or copy, and gives back no moves. If it completes the goal, a watching coach passes the attempt.
+- The practice folder is made again too, if it's missing.
+- A watching coach first judges all that was typed before the restore, and waits for the folder to be still.
+- A restore that's killed partway may leave a folder named FOLDER/coach-draft-NUMBER, and the earlier original may no longer count. Running it again puts the file back.
+
 ### Lesson files
+- `goal a hard-link b` and `goal a symlink b` are refused if b neither stays nor has a goal.
+- Only a stated goal is a path's own. So `file a` with `goal a/b original a` is refused until the teacher adds `goal a folder`.
+- An atomic exchange of a folder above a `whole` file breaks the limit only if it leaves the path missing.
+- `verify` accepts `no-copies` with a `line` that another file also holds, and doesn't warn that typing it is read as a copy.
 - A byte-order mark is skipped, and a statement or a comment may be indented by spaces.
 - Repeating a `folder`, a `goal` or a `limit` is harmless. Repeating a `file` or a `link` is a clash.
 - The control characters are U+0000 to U+001F and U+007F to U+009F.
