@@ -89,6 +89,12 @@ pub fn Attempt.advance(edit self, home: io.Folder, take burst: Burst) -> List<St
   taken
 }
 
+// Takes in a change that the coach made itself, which is no step.
+pub fn Attempt.go_on_from(edit self, home: io.Folder, take state: State) {
+  @state = state
+  @locate_originals(home)
+}
+
 fn Attempt.locate_originals(edit self, home: io.Folder) {
   @held.hold(home, @state.snapshot, @state.originals)
   @held.release_deleted(@state.snapshot, edit @state.originals)

@@ -7,9 +7,11 @@ import ./endings
 import ./homes { Home, Problem, Record, Stage }
 import ./lesson_files
 import ./lessons { Lesson }
+import ./names { quoted }
 import ./narrator { Narrator }
 import ./observer { Observer }
 import ./requests
+import ./restores { Refusal }
 import ./sessions { Session }
 import ./statements
 
@@ -112,6 +114,26 @@ pub fn resume(path: Path) -> Exit {
   var session = Session.resume(home, record)
   session.follow(home)
   :success
+}
+
+pub fn restore(path: Path, typed: Str) -> Exit {
+  file = typed.trim_prefix("./")
+  put_back(Home.open(path), file) catch Refusal(refusal) {
+    io.print_error("coach: I can't put back {quoted(file)}: {refusal.reason}")
+    return :trouble
+  }
+
+  Console.print(narrator.put_back(file))
+  :success
+}
+
+fn put_back(home: Home, file: Str) {
+  _lock = home.try_lock(1s) else fail Problem.watched
+  record = home.load()
+  var watcher = Observer.start(home.path)
+  snapshot = watcher.first_snapshot(home.folder) else fail Problem.restless
+  var attempt = Attempt.resume(home.folder, record.lesson, snapshot, record.originals)
+  restores.put_back(home, record, edit attempt, file)
 }
 
 pub fn check(path: Path) -> Exit {

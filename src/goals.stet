@@ -92,15 +92,24 @@ fn State.may_be_out_of_sight(self, seed: Seed) -> Bool {
   @snapshot.is_partial or @moved_out.has(seed.path)
 }
 
-fn State.has_lost_file(self, seed: Seed) -> Bool {
+pub fn State.has_lost_file(self, seed: Seed) -> Bool {
   not @may_be_out_of_sight(seed) and @names_of_original(seed).is_empty()
 }
 
 // An editor's backup is as good as any other file here, and so is one that has only been added to.
-fn State.has_lost_contents(self, seed: Seed) -> Bool {
+pub fn State.has_lost_contents(self, seed: Seed) -> Bool {
   not @may_be_out_of_sight(seed) and not @snapshot.entries.any((_, entry) => may_hold(entry, seed))
 }
 
 fn may_hold(entry: Entry, seed: Seed) -> Bool {
   entry.kind is :file(:unreadable) or entry.includes(seed.text)
+}
+
+// `made` has the seed's new file, and the folders above it in case they're missing.
+pub fn State.with_restored(self, seed: Seed, made: Snapshot) -> State {
+  var state = copy self
+  for path, entry in made.entries { _ = state.snapshot.entries.get_or_insert(path, entry) }
+  state.snapshot.resolve_links()
+  state.originals.renew(seed.path, made.entries[seed.path].identity)
+  state
 }

@@ -1,6 +1,7 @@
 import cli
 import io
 import ./commands { Exit }
+import ./drafts { Draft }
 import ./homes { Home, Problem }
 import ./practice
 import ./requests
@@ -8,13 +9,19 @@ import ./requests
 // Nothing is emptied until a folder has been accepted as new, empty or already the coach's.
 claim before practice.build(_, _) { Home.open_or_create returned _ or Home.load returned _ }
 
-// The only other changes on the disk are to make that folder, and to keep the record and requests.
+// The only other changes on the disk are to make that folder, to put back a file, and to keep the
+// record and requests.
 claim never uses files except [
   files.read,
   io.Folder.open_to_edit,
   io.Folder.lock,
   io.make_folders,
   practice.build,
+  Draft.new,
+  Draft.fill,
+  Draft.move_in,
+  Draft.finish,
+  Draft.discard,
   Home.save,
   requests.try_send,
   requests.pending,
@@ -33,8 +40,10 @@ type Command =
   | reset(folder: cli.File)   // empty FOLDER/practice, and start its lesson again
   | resume(folder: cli.File)  // go on watching, after the coach was stopped
   | check(folder: cli.File)   // judge the folder once, as it is now
-  | verify(file: cli.File)    // check a lesson file, and print all that it asks
-  | show(name: Text)          // print a built-in lesson as a lesson file
+  // put back a destroyed file, where it began in the practice folder
+  | restore(folder: cli.File, path: cli.AnyText)
+  | verify(file: cli.File)  // check a lesson file, and print all that it asks
+  | show(name: Text)        // print a built-in lesson as a lesson file
 
 Options is cli.Cli { command as "COMMAND" }
 
@@ -57,6 +66,7 @@ fn main() -> u8 {
     :reset(folder) => in_folder(folder, path => commands.reset(path))
     :resume(folder) => in_folder(folder, path => commands.resume(path))
     :check(folder) => in_folder(folder, path => commands.check(path))
+    :restore(folder, file) => in_folder(folder, path => commands.restore(path, file.text()))
     :verify(file) => commands.verify(file.setting())
     :show(name) => commands.show(name)
   }

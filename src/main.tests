@@ -11,8 +11,10 @@ import ./lesson_files
 import ./lessons { Lesson }
 import ./model { Model }
 import ./plays { Action }
+import ./snapshots { Snapshot }
 import ./solutions
 import ./student
+import ./survey
 import ./teacher
 
 fn on_machine(scene: fn()) { scenarios.run(main, autostart: false, scene) }
@@ -511,4 +513,117 @@ test "a lesson that's refused changes nothing" with scenarios {
     expect read_file("home/practice/mine") == "work\n"
     expect read_file("home/coach-attempt.json") == record
   })
+}
+
+// Takes a built-in lesson's name, or a teacher's statements.
+fn start_lesson(name: Str, is_watched: Bool = true) -> HostProcess {
+  is_built_in = catalog.find(name) is not none
+  if not is_built_in { write_file("x", teacher.file(name)) }
+  coach = start_coach("start {if is_built_in { name } else { "./x" }} home")
+  if not is_watched { coach.signal(:kill) }
+  coach
+}
+
+fn type_each(coach: HostProcess, commands: Str) {
+  for command in commands.split(';') { _ = act(coach, command) }
+}
+
+fn restore(path: Str) {
+  expect run_command("restore home {shlex.quote(path)}")
+    == scenarios.CommandResult { stdout: "I put back '{path}'.\n" }
+}
+
+// Each path in the home, with its identity, mode and contents.
+fn survey_home() -> Snapshot {
+  main_host().run_function(() => {
+    survey.take_snapshot(io.Folder.open_to_read("."), "home") catch e { panic("{e}") }
+  })
+}
+
+test "a file is restored with no coach, and is then the original" with scenarios {
+  on_machine(() => {
+    coach = start_lesson("move", is_watched: false)
+    type_each(coach, "rm report.txt")
+    expect run_command("check home").exit_code == 3
+    restore("report.txt")
+    type_each(coach, "mv report.txt archive/report.txt")
+    checked = run_command("check home")
+    expect checked.exit_code == 0 and checked.stdout.ends_with("on the final state alone.\n")
+  })
+}
+
+test "a restore makes the missing folders, and nothing else" with scenarios {
+  on_machine(() => {
+    main_host().edit_disk(disk => { disk.default_umask = 0o077 })
+    coach = start_lesson("tidy", is_watched: false)
+    type_each(coach, "rm -f; rm cache")
+    restore("cache/results.csv")
+    entries = survey_home().entries
+    expect entries.keys().sorted()
+      == ["coach-attempt.json", "practice", "practice/cache", "practice/cache/results.csv"]
+    expect entries["practice/cache"].mode == 0o755
+    expect entries["practice/cache/results.csv"].mode == 0o644
+    type_each(coach, "mv cache/results.csv results.csv; rm cache")
+    expect run_command("check home").exit_code == 0
+  })
+}
+
+test "a restored file's starting hard links aren't made again" with scenarios {
+  on_machine(() => {
+    type_each(start_lesson("edit", is_watched: false), "rm door.txt; rm window.txt")
+    restore("door.txt")
+    expect read_file("home/practice/door.txt") == "closed\n"
+    expect read_file("home/practice/window.txt") is none
+  })
+}
+
+test "what's left of the earlier original doesn't pass for the restored one" with scenarios {
+  on_machine(() => {
+    coach = start_lesson("move", is_watched: false)
+    type_each(coach, "write report.txt oops; mv report.txt archive/report.txt")
+    restore("report.txt")
+    expect read_file("home/practice/archive/report.txt") == "oops\n"
+    type_each(coach, "cp report.txt archive/report.txt; rm report.txt")
+    expect run_command("check home").exit_code == 3
+  })
+}
+
+test "a restore that's refused says why, and changes nothing" with scenarios {
+  (name, commands, path, reason) = each(
+    ("move", "rm archive", "archive", "isn't a starting file's path"),
+    ("move", "rm archive", "nothing.txt", "isn't a starting file's path"),
+    ("move", "rm notes.txt", "../practice/notes.txt", "isn't a starting file's path"),
+    ("move", "rm notes.txt", "notes.txt\nx\n", "isn't a starting file's path"),
+    ("move", "", "", "isn't a starting file's path"),
+    ("edit", "rm door.txt; rm window.txt", "window.txt", "isn't a starting file's path"),
+    ("move", "write notes.txt oops", "notes.txt", "something has that name"),
+    ("move", "rm notes.txt; mkdir notes.txt", "notes.txt", "something has that name"),
+    ("move", "rm notes.txt; ln -s nowhere notes.txt", "notes.txt", "something has that name"),
+    ("move", "mv report.txt x", "report.txt", "is now at 'x'"),
+    ("move", "emacs report.txt typo; rm report.txt", "report.txt", "is now at 'report.txt~'"),
+    ("edit", "rm door.txt", "door.txt", "is now at 'window.txt'"),
+    ("move", "mv notes.txt archive/x; chmod 0 archive", "notes.txt", "can't look inside"),
+    ("tidy", "rm cache; write cache mine", "cache/results.csv", "isn't a folder"),
+    ("tidy", "rm cache; ln -s .. cache", "cache/results.csv", "link"),
+    ("tidy", "rm cache/results.csv; chmod 555 cache", "cache/results.csv", "denied"),
+  )
+  on_machine(() => {
+    coach = start_lesson(name, is_watched: false)
+    type_each(coach, commands)
+    expect_refusal(coach, path, reason)
+  })
+}
+
+fn expect_refusal(coach: HostProcess, path: Str, reason: Str) {
+  before = (survey_without_record(), read_file("home/coach-attempt.json"), coach.stdout())
+  refused = run_command("restore home {shlex.quote(path)}")
+  expect refused.exit_code == 2 and refused.stdout == "" and refused.stderr.contains(reason)
+  _ = tasks.sleep(3s)
+  expect (survey_without_record(), read_file("home/coach-attempt.json"), coach.stdout()) == before
+}
+
+fn survey_without_record() -> Snapshot {
+  var snapshot = survey_home()
+  _ = snapshot.entries.swap_remove("coach-attempt.json")
+  snapshot
 }

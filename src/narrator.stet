@@ -15,6 +15,8 @@ const max_steps_shown = 20
 pub const passed = "Passed. You reached the goal within the limits."
 pub const passed_on_final_state = "Passed, on the final state alone."
 
+pub fn put_back(path: Str) -> Text { "I put back {quoted(path)}." }
+
 // `standing` has the hints and notices that still apply, so that they aren't repeated.
 pub type Narrator { home: Text, step_count: Int = 0, standing: List<Text> = [] }
 

@@ -29,6 +29,13 @@ pub fn Originals.inherit(edit self, previous: Identity, successor: Identity) {
   @saved_over.push(previous)
 }
 
+// Makes a new file the seed's only original. It may have the number of another that was deleted.
+pub fn Originals.renew(edit self, seed: Str, identity: Identity) {
+  @forget(identity)
+  @files.retain(file => file.seed != seed)
+  @files.push(Original { seed, identity })
+}
+
 pub fn Originals.forget(edit self, identity: Identity) {
   @files.retain(file => not file.identity.is_same_file(identity))
   @saved_over.retain(earlier => not earlier.is_same_file(identity))
