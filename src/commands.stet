@@ -7,11 +7,10 @@ import ./endings
 import ./homes { Home, Problem, Record, Stage }
 import ./lesson_files
 import ./lessons { Lesson }
-import ./names { quoted }
 import ./narrator { Narrator }
 import ./observer { Observer }
-import ./requests
-import ./restores { Refusal }
+import ./requests { Wish }
+import ./restores
 import ./sessions { Session }
 import ./statements
 
@@ -76,29 +75,38 @@ pub fn reset(path: Path) -> Exit {
 }
 
 fn begin(home: Home, lesson: Lesson) -> Exit {
-  _lock = lock_or_hand_over(home, lesson) else {
+  _lock = lock_or_hand_over(home, :begin(lesson)) else {
     Console.print("The practice folder is ready, and the coach that was running is watching it.")
     return :success
   }
 
-  requests.clear(home)
   var session = Session.begin(home, lesson)
   session.follow(home)
   :success
 }
 
-// Returns none if a coach that was already watching has begun the lesson. That coach may exit
+// Returns none if a coach that was already watching has granted the wish. That coach may exit
 // before it sees the request, so we keep trying for the lock.
-fn lock_or_hand_over(home: Home, lesson: Lesson) -> io.Lock? {
+fn lock_or_hand_over(home: Home, wish: Wish) -> io.Lock? {
   deadline = Clock.monotonic() + answer_time
-  var sent: requests.Request? = none
-  while Clock.monotonic() < deadline {
-    if home.try_lock(100ms) is some(lock) { return lock }
 
-    // In this order, a request that's answered just now isn't sent again.
-    is_free = requests.pending(home) is none
-    if sent is some(request) and request.is_answered() { return none }
-    if is_free { sent = requests.try_send(home, lesson) }
+  // The coach may be at work on one that another sender has since replaced, so they're all kept.
+  var sent = List<requests.Request>()
+  while Clock.monotonic() < deadline {
+    // In this order, a request that's answered just now isn't sent again, or carried out again if
+    // it made the coach pass the attempt and exit.
+    lock = home.try_lock(100ms)
+    is_free = lock is none and requests.pending(home) is none
+    for request in sent {
+      if request.is_done() { return none }
+    }
+
+    if lock is not none {
+      requests.clear(home)
+      return lock
+    }
+
+    if is_free and requests.try_send(home, wish) is some(request) { sent.push(request) }
   }
 
   requests.clear(home)
@@ -118,22 +126,18 @@ pub fn resume(path: Path) -> Exit {
 
 pub fn restore(path: Path, typed: Str) -> Exit {
   file = typed.trim_prefix("./")
-  put_back(Home.open(path), file) catch Refusal(refusal) {
-    io.print_error("coach: I can't put back {quoted(file)}: {refusal.reason}")
-    return :trouble
+  home = Home.open(path)
+  _ = home.load()  // No request is sent or cleared in a folder that isn't the coach's.
+  if lock_or_hand_over(home, :restore(file)) is some(_lock) {
+    record = home.load()
+    var watcher = Observer.start(path)
+    snapshot = watcher.first_snapshot(home.folder) else fail Problem.restless
+    var attempt = Attempt.resume(home.folder, record.lesson, snapshot, record.originals)
+    restores.put_back(home, record, edit attempt, file)
   }
 
   Console.print(narrator.put_back(file))
   :success
-}
-
-fn put_back(home: Home, file: Str) {
-  _lock = home.try_lock(1s) else fail Problem.watched
-  record = home.load()
-  var watcher = Observer.start(home.path)
-  snapshot = watcher.first_snapshot(home.folder) else fail Problem.restless
-  var attempt = Attempt.resume(home.folder, record.lesson, snapshot, record.originals)
-  restores.put_back(home, record, edit attempt, file)
 }
 
 pub fn check(path: Path) -> Exit {

@@ -5,6 +5,7 @@ import ./drafts { Draft }
 import ./homes { Home, Problem }
 import ./practice
 import ./requests
+import ./restores { Refusal }
 
 // Nothing is emptied until a folder has been accepted as new, empty or already the coach's.
 claim before practice.build(_, _) { Home.open_or_create returned _ or Home.load returned _ }
@@ -25,7 +26,9 @@ claim never uses files except [
   Home.save,
   requests.try_send,
   requests.pending,
+  requests.Request.is_awaited,
   requests.Request.answer,
+  requests.Request.refuse,
   requests.clear,
 ]
 
@@ -47,10 +50,14 @@ type Command =
 
 Options is cli.Cli { command as "COMMAND" }
 
-fn in_folder(folder: cli.File, command: fn(Path) -> Exit fails Problem | io.Error) -> Exit {
+fn in_folder(
+  folder: cli.File,
+  command: fn(Path) -> Exit fails Problem | Refusal | io.Error,
+) -> Exit {
   command(folder.path()) catch e {
     match e {
       Problem(problem) => Log.line("coach: {folder}: {problem.message}")
+      Refusal(refusal) => io.print_error("coach: I can't put that back: {refusal.reason}")
       io.Error(failure) => Log.line("coach: {failure}")
     }
 

@@ -555,7 +555,7 @@ test "a file is restored with no coach, and is then the original" with scenarios
 test "a restore makes the missing folders, and nothing else" with scenarios {
   on_machine(() => {
     main_host().edit_disk(disk => { disk.default_umask = 0o077 })
-    coach = start_lesson("tidy", is_watched: false)
+    coach = start_lesson("tidy", is_watched: each(true, false))
     type_each(coach, "rm -f; rm cache")
     restore("cache/results.csv")
     entries = survey_home().entries
@@ -570,7 +570,7 @@ test "a restore makes the missing folders, and nothing else" with scenarios {
 
 test "a restored file's starting hard links aren't made again" with scenarios {
   on_machine(() => {
-    type_each(start_lesson("edit", is_watched: false), "rm door.txt; rm window.txt")
+    type_each(start_lesson("edit", is_watched: each(true, false)), "rm door.txt; rm window.txt")
     restore("door.txt")
     expect read_file("home/practice/door.txt") == "closed\n"
     expect read_file("home/practice/window.txt") is none
@@ -579,7 +579,7 @@ test "a restored file's starting hard links aren't made again" with scenarios {
 
 test "what's left of the earlier original doesn't pass for the restored one" with scenarios {
   on_machine(() => {
-    coach = start_lesson("move", is_watched: false)
+    coach = start_lesson("move", is_watched: each(true, false))
     type_each(coach, "write report.txt oops; mv report.txt archive/report.txt")
     restore("report.txt")
     expect read_file("home/practice/archive/report.txt") == "oops\n"
@@ -608,7 +608,7 @@ test "a restore that's refused says why, and changes nothing" with scenarios {
     ("tidy", "rm cache/results.csv; chmod 555 cache", "cache/results.csv", "denied"),
   )
   on_machine(() => {
-    coach = start_lesson(name, is_watched: false)
+    coach = start_lesson(name, is_watched: each(true, false))
     type_each(coach, commands)
     expect_refusal(coach, path, reason)
   })
@@ -626,4 +626,99 @@ fn survey_without_record() -> Snapshot {
   var snapshot = survey_home()
   _ = snapshot.entries.swap_remove("coach-attempt.json")
   snapshot
+}
+
+const passed = "Passed. You reached the goal within the limits."
+
+test "a watching coach tells of a restore, which is no step" with scenarios {
+  on_machine(() => {
+    coach = start_lesson("move")
+    type_each(coach, "rm report.txt")
+    restore("report.txt")
+    expect coach.stdout().ends_with("\nI put back 'report.txt'.\n")
+    expect run_command("check home").exit_code == 1
+    expect act(coach, "mv report.txt archive/report.txt").lines()
+      == ["2. You moved 'report.txt' to 'archive/report.txt'.", passed]
+  })
+}
+
+test "several files are restored one at a time" with scenarios {
+  on_machine(() => {
+    coach = start_lesson(`file a.c; file b.c "int b;\n" 600; file a.o; goal a.o absent`)
+    _ = act(coach, "rm a.c; rm b.c")
+    restore("a.c")
+    expect run_command("check home").exit_code == 3
+    restore("b.c")
+    entry = survey_home().entries["practice/b.c"]
+    expect entry.text() == "int b;\n" and entry.mode == 0o600
+    expect act(coach, "rm a.o").lines() == ["3. You deleted 'a.o'.", passed]
+  })
+}
+
+test "a file is restored once its name is free, and as often as it's destroyed" with scenarios {
+  on_machine(() => {
+    coach = start_lesson("move")
+    type_each(coach, "write notes.txt oops")
+    expect_refusal(coach, "notes.txt", "something has that name")
+    for _ in 0..2 {
+      type_each(coach, "rm notes.txt")
+      restore("notes.txt")
+    }
+
+    expect coach.stdout().count("A reset is needed") == 2
+    expect act(coach, "mv report.txt archive/report.txt").contains(passed)
+  })
+}
+
+test "a restore that completes the goal succeeds, though the coach then exits" with scenarios {
+  (name, commands, path) = each(
+    ("move", "rm notes.txt; mv report.txt archive/report.txt", "notes.txt"),
+    ("symlink", "rm releases/v2.txt; ln -s ../releases/v2.txt site/current.txt", "releases/v2.txt"),
+  )
+  on_machine(() => {
+    coach = start_lesson(name)
+    type_each(coach, commands)
+    restore(path)
+    expect coach.wait_for_exit(1s) == 0
+    expect coach.stdout().ends_with("I put back '{path}'.\n{passed}\n")
+  })
+}
+
+test "a restore is refused once the attempt is over, however soon it's typed" with scenarios {
+  (name, commands, path, reason) = each(
+    ("replace", "rm server.conf", "server.conf", "broke a limit"),
+    ("tidy", "mv cache/results.csv results.csv; rm cache; rm -f", "cache/thumbnails.db", "passed"),
+  )
+  on_machine(() => {
+    coach = start_lesson(name)
+    type_commands(commands)
+    expect run_command("restore home {path}").stderr.contains(reason)
+    expect_refusal(coach, path, reason)
+    coach.signal(:kill)
+    expect_refusal(coach, path, reason)
+    expect read_file("home/practice/{path}") is none
+  })
+}
+
+test "a restore between pasted commands is no move or copy, and hides none" with scenarios {
+  on_machine(() => {
+    coach = start_lesson("file d/e/a; goal b original d/e/a; limit no-copies; limit max-moves 2")
+    type_each(coach, "mv d/e/a x")
+    type_commands(each("rm x", "rm x; rm d/e", "rm x; rm d"))
+    restore("d/e/a")
+    (commands, verdict) = each(
+      ("mv d/e/a b", passed),
+      ("mv d/e/a d/e/x; mv d/e/x b", "That broke a limit: Use at most 2 moves."),
+      ("cp d/e/a d/e/x", "That broke a limit: Don't copy any file."),
+    )
+    expect act(coach, commands).lines().has(verdict)
+  })
+}
+
+test "a file that a coach saw moved out isn't restored" with scenarios {
+  on_machine(() => {
+    coach = start_lesson("move")
+    type_each(coach, "mv-out report.txt")
+    expect_refusal(coach, "report.txt", "outside the practice folder")
+  })
 }

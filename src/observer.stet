@@ -75,6 +75,24 @@ pub fn Observer.first_snapshot(edit self, home: io.Folder) -> Snapshot? {
   (@look(home) else @next(home) else @next(home))?.after
 }
 
+// Whether the burst that `next` has just returned is still the latest.
+pub fn Observer.is_still(edit self) -> Bool { not @wait_for_activity(report_delay) }
+
+// Drops what's reported of the coach's own move of `path`, or a folder above it, into the practice
+// folder. That also starts watching those folders, before the student is told that they're there.
+pub fn Observer.overlook_arrival(edit self, path: Str) {
+  deadline = Clock.monotonic() + patience
+  while @wait_for_activity(report_delay) and Clock.monotonic() < deadline {}
+
+  arrival = @pending.find_where(change => change.kind is :moved_here and leads_to(change, path))
+  if arrival is some(position) { _ = @pending.remove(position) }
+  @pending.retain(change => not (change.was_listed and leads_to(change, path)))
+}
+
+fn leads_to(change: Change, path: Str) -> Bool {
+  names.is_within(path, system.decode_file_name(change.name))
+}
+
 fn Observer.look(edit self, home: io.Folder) -> Burst? {
   @half_saved.clear()  // It's no longer waited for, and a late close changes no snapshot.
   after = survey.take_snapshot(home, practice.folder_name)

@@ -5,7 +5,8 @@ import ./homes { Home, Problem, Record, Stage }
 import ./lessons { Lesson }
 import ./narrator { Narrator }
 import ./observer { Observer }
-import ./requests
+import ./requests { Request }
+import ./restores { Refusal }
 import ./steps { Step }
 
 // The caller holds the home's lock for as long as it has a Session.
@@ -43,20 +44,43 @@ pub fn Session.follow(edit self, home: Home) {
 
     home.check_present()
 
-    if requests.pending(home) is some(request) {
+    pending = requests.pending(home)
+    if pending is some(request) and request.wish is :begin(lesson) {
       Console.print("")
-      self = Session.begin(home, request.lesson)
+      self = Session.begin(home, lesson)
       request.answer(home)
       continue
     }
 
+    burst = take next else continue
+
     // A broken limit ends the attempt, but something that was destroyed may yet be brought back.
-    if @stage() is :open and take next is some(burst) {
+    if @stage() is :open {
       taken = @attempt.advance(home.folder, burst)
       @save(home)
       @report(taken)
     }
+
+    // A restore waits until all that was typed before it has been judged.
+    if pending is some(request)
+        and request.wish is :restore(path)
+        and @watcher.is_still()
+        and request.is_awaited() {
+      @restore(home, request, path)
+    }
   }
+}
+
+fn Session.restore(edit self, home: Home, request: Request, path: Str) {
+  restores.put_back(home, @record(), edit @attempt, path) catch Refusal(refusal) {
+    return request.refuse(home, refusal)
+  }
+
+  @watcher.overlook_arrival(path)
+  @save(home)
+  Console.print(narrator.put_back(path))
+  @report([])
+  request.answer(home)
 }
 
 fn Session.stage(self) -> Stage {
@@ -67,14 +91,17 @@ fn Session.stage(self) -> Stage {
   }
 }
 
-fn Session.save(edit self, home: Home) {
-  record = Record {
+fn Session.record(self) -> Record {
+  Record {
     lesson: @attempt.lesson,
     stage: @stage(),
     originals: @attempt.state.originals,
     findings: @attempt.findings(),
   }
+}
 
+fn Session.save(edit self, home: Home) {
+  record = @record()
   if @saved == record { return }
   home.save(record)
   @saved = record
