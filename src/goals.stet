@@ -79,6 +79,12 @@ pub fn State.completes(self, lesson: Lesson) -> Bool {
 // path that it started at.
 pub type Loss = file(Text) | contents(Text)
 
+pub fn Loss.path(self) -> Str {
+  match self {
+    :file(path) | :contents(path) => path
+  }
+}
+
 pub fn State.loss_for(self, goal: Goal) -> Loss? {
   if @meets(goal) { return none }  // This only saves searching the folder.
   match goal.want {

@@ -62,10 +62,13 @@ test "a lesson is set, followed, hinted at and passed" with scenarios {
   })
 }
 
+const offer = "Or put back just that file, once its name is free: coach restore /here/home"
+
 test "destroyed contents call for a reset, but restoring them still passes" with scenarios {
   on_machine(() => {
     coach = start_coach("start move home")
-    expect act(coach, "rm notes.txt").ends_with("A reset is needed: coach reset /here/home\n")
+    expect act(coach, "rm notes.txt")
+      .ends_with("A reset is needed: coach reset /here/home\n{offer} notes.txt\n")
     _ = act(coach, "write notes.txt 'Send the report by Friday.'; mv report.txt archive/report.txt")
     expect coach.exit_code() == 0
   })
@@ -533,6 +536,11 @@ fn restore(path: Str) {
     == scenarios.CommandResult { stdout: "I put back '{path}'.\n" }
 }
 
+fn expect_check_to_offer(path: Str) {
+  checked = run_command("check home")
+  expect checked.exit_code == 3 and checked.stdout.ends_with("{offer} {path}\n")
+}
+
 // Each path in the home, with its identity, mode and contents.
 fn survey_home() -> Snapshot {
   main_host().run_function(() => {
@@ -544,7 +552,7 @@ test "a file is restored with no coach, and is then the original" with scenarios
   on_machine(() => {
     coach = start_lesson("move", is_watched: false)
     type_each(coach, "rm report.txt")
-    expect run_command("check home").exit_code == 3
+    expect_check_to_offer("report.txt")
     restore("report.txt")
     type_each(coach, "mv report.txt archive/report.txt")
     checked = run_command("check home")
@@ -633,7 +641,12 @@ const passed = "Passed. You reached the goal within the limits."
 test "a watching coach tells of a restore, which is no step" with scenarios {
   on_machine(() => {
     coach = start_lesson("move")
-    type_each(coach, "rm report.txt")
+    expect act(coach, "rm report.txt").lines() == [
+      "1. You deleted 'report.txt'.",
+      "The original 'report.txt' is destroyed, and a copy can't take its place.",
+      "A reset is needed: coach reset /here/home",
+      "{offer} report.txt",
+    ]
     restore("report.txt")
     expect coach.stdout().ends_with("\nI put back 'report.txt'.\n")
     expect run_command("check home").exit_code == 1
@@ -647,7 +660,8 @@ test "several files are restored one at a time" with scenarios {
     coach = start_lesson(`file a.c; file b.c "int b;\n" 600; file a.o; goal a.o absent`)
     _ = act(coach, "rm a.c; rm b.c")
     restore("a.c")
-    expect run_command("check home").exit_code == 3
+    expect coach.stdout().ends_with("{offer} b.c\n")
+    expect_check_to_offer("b.c")
     restore("b.c")
     entry = survey_home().entries["practice/b.c"]
     expect entry.text() == "int b;\n" and entry.mode == 0o600
@@ -697,6 +711,7 @@ test "a restore is refused once the attempt is over, however soon it's typed" wi
     coach.signal(:kill)
     expect_refusal(coach, path, reason)
     expect read_file("home/practice/{path}") is none
+    expect not (coach.stdout() + run_command("check home").stdout).contains(offer)
   })
 }
 
@@ -720,5 +735,35 @@ test "a file that a coach saw moved out isn't restored" with scenarios {
     coach = start_lesson("move")
     type_each(coach, "mv-out report.txt")
     expect_refusal(coach, "report.txt", "outside the practice folder")
+  })
+}
+
+test "the command that's offered works, whatever the file's name" with scenarios {
+  name = each("Ann's notes.txt", "-n", "-h", "--", "--help", "$HOME *")
+  on_machine(() => {
+    coach = start_lesson("file \"{name}\"; goal done folder")
+    said = act(coach, "rm {shlex.quote(name)}")
+    command = said.cut_text("is free: coach ").1 else panic("it's offered")
+    expect run_command(command).stdout == "I put back '{name}'.\n"
+    expect act(coach, "mkdir done").contains(passed)
+  })
+}
+
+test "a name with a dash may be typed as it is, though no goal needs its file" with scenarios {
+  on_machine(() => {
+    type_each(start_lesson("tidy"), "rm -f")
+    restore("-f")
+  })
+}
+
+test "nobody is told to free a name while that would break a limit" with scenarios {
+  on_machine(() => {
+    coach = start_lesson("file a; goal done folder; limit whole a")
+    for said in [act(coach, "sed a oops"), run_command("check home").stdout] {
+      expect said.ends_with("put it back exactly.\nA reset is needed: coach reset /here/home\n")
+    }
+
+    coach.signal(:kill)
+    expect_check_to_offer("a")
   })
 }

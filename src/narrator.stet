@@ -1,6 +1,7 @@
 // Chooses the lines that the student reads.
 
 import shlex
+import system
 import ./attempts { Attempt }
 import ./goals { Loss }
 import ./lessons { Lesson }
@@ -53,7 +54,13 @@ fn Narrator.notices(self, attempt: Attempt) -> List<Text> {
   match attempt.verdict() {
     :passed => lines.push(if saw_all { passed } else { passed_on_final_state })
     :over_limit(limit) => lines.push(@reset_needed("That broke a limit: {limit.statement()}"))
-    :destroyed(loss) => lines.push(@reset_needed(explain(loss, saw_all)))
+    :destroyed(loss) => {
+      notice = @reset_needed(explain(loss, saw_all))
+
+      // Freeing such a name would break the limit, and then nothing can be restored.
+      stays_whole = saw_all and attempt.lesson.limits.has(:always_whole(loss.path()))
+      lines.push(if stays_whole { notice } else { "{notice}\n{@offer_restore(loss.path())}" })
+    }
     :unfinished => for mistake in mistakes.find(attempt.lesson, attempt.state, attempt.moves_left) {
       lines.push("Hint: {mistake.hint()}")
     }
@@ -73,4 +80,17 @@ fn explain(loss: Loss, saw_all: Bool) -> Text {
 
 pub fn Narrator.reset_needed(self, reason: Str) -> Text {
   "{reason}\nA reset is needed: coach reset {shlex.quote(@home)}"
+}
+
+fn Narrator.offer_restore(self, path: Str) -> Text {
+  operand = if path.starts_with("-") { "./{path}" } else { path }
+  "Or put back just that file, once its name is free: "
+    + "coach restore {shell_word(@home)} {shell_word(operand)}"
+}
+
+// Some bytes are escaped in a name's text, and the shell has to be given the bytes themselves.
+fn shell_word(name: Str) -> Text {
+  bytes = system.raw_name_bytes(name)
+  if bytes.utf8() is some(text) { return shlex.quote(text) }
+  "\"$(printf '{bytes.map(byte => "\\{byte.to_radix(8, 3)}").join("")}')\""
 }
