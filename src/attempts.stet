@@ -89,6 +89,17 @@ pub fn Attempt.advance(edit self, home: io.Folder, take burst: Burst) -> List<St
   taken
 }
 
+// The verdict trusts any original that was moved out. But a student may free a spoiled file's name
+// that way, so a restore reads the one that began at `path`.
+pub fn Attempt.state_for_restoring(self, path: Str) -> State {
+  var state = copy @state
+  if @lesson.seed_at(path) is some(seed) and not @held.have_contents(state.originals, seed) {
+    state.moved_out.retain(moved => moved != path)
+  }
+
+  state
+}
+
 // Takes in a change that the coach made itself, which is no step.
 pub fn Attempt.go_on_from(edit self, home: io.Folder, take state: State) {
   @state = state

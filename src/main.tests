@@ -767,3 +767,13 @@ test "nobody is told to free a name while that would break a limit" with scenari
     expect_check_to_offer("a")
   })
 }
+
+test "a spoiled file's name may be freed by moving it out" with scenarios {
+  on_machine(() => {
+    coach = start_lesson("move")
+    type_each(coach, "write report.txt oops; mv-out report.txt")
+    restore("report.txt")
+    expect read_file("away/parked") == "oops\n"
+    expect act(coach, "mv report.txt archive/report.txt").contains(passed)
+  })
+}

@@ -4,6 +4,7 @@
 
 import file_details
 import io
+import ./lessons { Seed }
 import ./originals { Originals }
 import ./practice
 import ./snapshots { Identity, Snapshot }
@@ -69,4 +70,17 @@ pub fn Pins.moved_out(self, snapshot: Snapshot, known: Originals) -> List<Text> 
 
   outside = @files.keys().filter(identity => not snapshot.has_file(identity))
   outside.filter_map(identity => known.seed_of(identity)).filter(seed => not inside.has(seed))
+}
+
+// Whether any of the seed's originals still includes its contents, wherever that file now is.
+pub fn Pins.have_contents(self, known: Originals, seed: Seed) -> Bool {
+  for identity, file in @files {
+    if known.is_file_of(seed.path, identity)
+        and survey.read_contents(file) is :text(held) | :other(held)
+        and held.contains(seed.text) {
+      return true
+    }
+  }
+
+  false
 }

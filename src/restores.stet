@@ -35,10 +35,11 @@ pub fn allow(lesson: Lesson, stage: Stage, state: State, path: Str) -> Seed {
 
 // The caller holds the home's lock. `record` is what's saved there, and the attempt is up to date.
 pub fn put_back(home: Home, record: Record, edit attempt: Attempt, path: Str) {
-  seed = allow(record.lesson, record.stage, attempt.state, path)
+  found = attempt.state_for_restoring(path) catch e { fail refusal("{e}") }
+  seed = allow(record.lesson, record.stage, found, path)
   draft = Draft.new(home.folder, seed) catch e { fail refusal("{e}") }
   restored = {
-    state = attempt.state.with_restored(seed, draft.fill())
+    state = found.with_restored(seed, draft.fill())
 
     // The record comes first, so that the file is never there without counting as the original.
     home.save(Record { ..record, originals: state.originals })

@@ -69,7 +69,7 @@ fn read_entry(folder: io.Folder, path: Str, item: file_trees.WalkEntry) -> Entry
   Entry { identity, mode: metadata.mode, kind }
 }
 
-fn read_contents(file: io.File) -> Contents {
+pub fn read_contents(file: io.File) -> Contents {
   bytes = file.read_all(max_text_bytes) catch io.Error { reason: :too_large, .. } {
     return read_start(file)
   }
