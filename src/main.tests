@@ -336,10 +336,17 @@ fn compare_checks(lesson: Lesson, solution: Str, actions: FewActions) {
   coach = start_coach("start {if lesson.file_text is none { lesson.name } else { "./x" }} home")
   for serial, action in plays.with_ending(actions, remaining.size) {
     command = plays.command_for(truth, action, edit remaining, serial)
-    if not truth.run(shlex.split(command) else panic("its quotes are closed")) { continue }
+    words = shlex.split(command) else panic("its quotes are closed")
+    if not truth.run(words) { continue }
 
-    already_said = coach.stdout().size
-    type_commands(command)
+    var already_said = coach.stdout().size
+    if words is ["restore", path] {
+      restore(path)
+      already_said += "I put back '{path}'.\n".size
+    } else {
+      type_commands(command)
+    }
+
     checked = run_command("check home")
     _ = tasks.sleep(2s)
     said = coach.stdout()

@@ -124,6 +124,7 @@ fn Model.apply(edit self, words: [Text]) -> Bool {
       @files[@names[path]].mode = Int(digits.parse_digits(8) else panic("a mode"))
     }
     ["vim" | "emacs" | "idea" | "sed", path, ..] => return @save(words[0], path, words.get(2))
+    ["restore", path] => return @restore(path)
     else => return false
   }
 
@@ -204,6 +205,31 @@ fn Model.save(edit self, editor: Str, path: Str, line: Text?) -> Bool {
   }
 
   @make(path, File { kind: :file(text), seed: if is_copy { none } else { @at(path)?.seed } })
+  true
+}
+
+// Whether the original or its contents are gone, and can't be moved back.
+pub fn Model.is_destroyed(self, seed: Seed) -> Bool {
+  paths = @recoverable_paths()
+  not @has_text_at(paths, seed) or not paths.any(path => @at(path)?.seed == seed.path)
+}
+
+fn Model.restore(edit self, path: Str) -> Bool {
+  seed = copy @lesson.files.first_where(file => file.path == path) else return false
+  is_blocked = @paths().any(name => is_within(path, name) and @at(name)?.kind != :folder)
+  if @names.has(path) or is_blocked or not @is_destroyed(seed) { return false }
+
+  for edit file in @files {
+    if file.seed == seed.path { file.seed = none }
+  }
+
+  var folder = parent(path)
+  while folder != "" and not @names.has(folder) {
+    @make(folder, File { kind: :folder, mode: 0o755 })
+    folder = parent(folder)
+  }
+
+  @make(path, File { kind: :file(seed.text), mode: seed.mode, seed: seed.path })
   true
 }
 

@@ -2,8 +2,10 @@
 import io
 import shlex
 import ./attempts { Attempt }
+import ./homes { Home, Record }
 import ./model { Model }
 import ./observer { Observer }
+import ./restores
 import ./student
 import ./teacher
 
@@ -27,12 +29,14 @@ pub type Action =
   | spoil(Pick)
   | chmod(Pick, Pick)
   | save(Editor, Pick, is_changed: Bool)
+  | restore(Pick)
   // Chance seldom makes these series. Each runs one command now, and adds more to the solution.
   | put_back(Pick, Pick)
   | overwrite(Pick, Pick)
   | mend_typo(Editor, Pick)
   | put_backup_away(Pick)
   | detour(Pick, Pick)
+  | delete_and_restore(Pick, with_folders: Bool)
 
 pub type Actions = List<Action> where it.size <= 24
 
@@ -63,6 +67,8 @@ fn Model.any_name(self, pick: Pick) -> Text {
   paths = spare + @lesson.goals.map(goal => copy goal.path)
   paths[pick % paths.size]
 }
+
+fn Model.starting(self, pick: Pick) -> Text { @lesson.files[pick % @lesson.files.size].path }
 
 // `remaining` has the solution's commands, last first, and `serial` differs for each command.
 pub fn command_for(truth: Model, action: Action, edit remaining: List<Text>, serial: Int) -> Text {
@@ -109,6 +115,12 @@ pub fn command_for(truth: Model, action: Action, edit remaining: List<Text>, ser
       remaining.push("mv-in y")
       "mv-out '{truth.existing(from)}'"
     }
+    :restore(path) => "restore '{truth.starting(path)}'"
+    :delete_and_restore(pick, with_folders) => {
+      path = truth.starting(pick)
+      remaining.push("restore '{path}'")
+      "rm '{if with_folders { path.cut('/').0 } else { path[..] }}'"
+    }
     :save(editor, path, false) => "{editor.name} '{truth.existing(path)}'"
     :save(editor, path, true) => "{editor.name} '{truth.existing(path)}' line{serial}"
   }
@@ -120,11 +132,28 @@ pub fn with_ending(actions: [Action], solution_size: Size) -> List<Action> {
 
 // Returns false if the command was refused, or the attempt is over.
 pub fn Play.run(edit self, command: Str) -> Bool {
+  words = shlex.split(command) else panic("its quotes are closed")
+  if words is ["restore", _] { @pause() }
   if @attempt.verdict() is :passed | :over_limit(_) { return false }
-  if not @model.run(shlex.split(command) else panic("its quotes are closed")) { return false }
-  student.run(command)
+
+  // After a paste that hid a step, the coach may take another file for the original.
+  if words is ["restore", path] and not @allows_restore(path) { return false }
+  if not @model.run(words) { return false }
+  if words is ["restore", path] { @restore(path) } else { student.run(command) }
   @typed.push(command)
   true
+}
+
+pub fn Play.allows_restore(self, path: Str) -> Bool {
+  state = @attempt.state_for_restoring(path)
+  _ = restores.allow(@attempt.lesson, :open, state, path) catch _ { return false }
+  true
+}
+
+fn Play.restore(edit self, path: Str) {
+  record = Record { lesson: @attempt.lesson, stage: :open }
+  restores.put_back(Home.open("home"), record, edit @attempt, path)
+  @watcher.overlook_arrival(path)
 }
 
 // Lets the coach catch up.

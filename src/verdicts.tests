@@ -45,12 +45,29 @@ fn disagreement(game: Play) -> Text? {
   }
 }
 
+fn disagreement_on_restoring(game: Play) -> Text? {
+  truth = game.model
+  if truth.may_have_hidden_events or truth.files.any(file => file.mode == 0) { return none }
+  for seed in truth.lesson.files {
+    is_due = truth.at(seed.path) is none and truth.is_destroyed(seed)
+    if game.allows_restore(seed.path) != is_due {
+      return complaint(
+        game,
+        "restoring {seed.path} should be {if is_due { "allowed" } else { "refused" }}",
+      )
+    }
+  }
+
+  none
+}
+
 fn compare_typed(name: Str, solution: Str, actions: Actions) {
   var played = Play.begin(name, solution)
   played.each_command(actions, (edit game, command) => {
     if not game.run(command) { return }
     game.pause()
     expect disagreement(game) == none
+    expect disagreement_on_restoring(game) == none
   })
 }
 
@@ -126,6 +143,7 @@ fn Paste.could_hide(self, before: Model, after: Model) -> Bool {
 // An exchange has the same events as two moves, so it's only sure to be told apart when it's alone.
 fn must_pause(game: Play, command: Str) -> Bool {
   command == "pause"
+    or command.starts_with("restore")
     or [command, game.typed.last() else ""].any(line => line.starts_with("exchange"))
 }
 
