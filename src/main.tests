@@ -784,3 +784,86 @@ test "a spoiled file's name may be freed by moving it out" with scenarios {
     expect act(coach, "mv report.txt archive/report.txt").contains(passed)
   })
 }
+
+test "of several restores at once, one succeeds for each file" (waits_ms: [u8; 4], is_watched: Bool)
+    with scenarios {
+  on_machine(() => {
+    coach = start_lesson("rename", is_watched)
+    type_each(coach, "rm 'New Folder'")
+    var runs = List<HostProcess>()
+    for position, wait in waits_ms {
+      name = if position % 2 == 0 { "beach.txt" } else { ".route" }
+      runs.push(start_command("restore home 'New Folder/{name}'"))
+      _ = tasks.sleep(Duration.from_ms(wait))
+    }
+
+    codes = runs.map(run => run.wait_for_exit(15s) else panic("it has given up by now"))
+    for first in 0..2 { expect [codes[first], codes[first + 2]].sorted() == [0, 2] }
+    type_each(coach, "mv 'New Folder' holiday")
+    expect run_command("check home").exit_code == 0
+  })
+}
+
+test "a restore that's interrupted or gives up isn't done later" with scenarios {
+  on_machine(() => {
+    coach = start_lesson("move")
+    type_each(coach, "rm report.txt")
+    coach.signal(:stop)
+    run = start_command("restore home report.txt")
+    _ = tasks.sleep(1s)
+    if each(true, false) { run.signal(:int) } else { expect run.wait_for_exit(15s) == 2 }
+    _ = tasks.sleep(1s)
+    coach.signal(:cont)
+    expect act(coach, "") == "" and read_file("home/practice/report.txt") is none
+  })
+}
+
+// Restores cache/results.csv, and interferes before each file operation in turn.
+fn restore_despite(interfere: concurrent fn()) -> HostProcess {
+  operation = each(1..=250)
+  (run, paused) = sim.pause_at_file_operation(
+    operation,
+    500ms,
+    () => {
+      started = start_command("restore home cache/results.csv")
+      _ = started.wait_for_exit(5s)
+      started
+    },
+    _ => interfere(),
+  )
+  if operation == 250 { expect paused is none }  // So no operation was left out.
+  run
+}
+
+test "a restore overwrites nothing that's made while it runs" with scenarios {
+  on_machine(() => {
+    taken: Text = each("cache", "cache/results.csv")
+    type_each(start_lesson("tidy", is_watched: false), "rm {taken}")
+    run = restore_despite(() => main_host().edit_disk(disk => {
+      if not disk.files.has("home/practice/cache/results.csv") {
+        disk.files["home/practice/{taken}"] = copy "work".bytes
+        disk.files["was taken"] = []
+      }
+    }))
+
+    was_taken = read_file("was taken") is not none
+    expect run.exit_code() == if was_taken { 2 } else { 0 }
+    if was_taken { expect read_file("home/practice/{taken}") == "work" }
+  })
+}
+
+test "after a power cut, a file is the original or can still be restored" with scenarios {
+  on_machine(() => {
+    lesson = "file cache/results.csv; goal x original cache/results.csv"
+    type_each(start_lesson(lesson, is_watched: false), "rm cache")
+    run = restore_despite(() => main_host().power_loss())
+    main_host().power_loss()
+    if read_file("home/practice/cache/results.csv") is none {
+      expect run.exit_code() != 0
+      restore("cache/results.csv")
+    }
+
+    type_commands("mv cache/results.csv x")
+    expect run_command("check home").exit_code == 0
+  })
+}
