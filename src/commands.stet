@@ -9,6 +9,7 @@ import ./lesson_files
 import ./lessons { Lesson }
 import ./narrator { Narrator }
 import ./observer { Observer }
+import ./practice
 import ./requests { Wish }
 import ./restores
 import ./sessions { Session }
@@ -125,6 +126,8 @@ pub fn resume(path: Path) -> Exit {
 }
 
 pub fn restore(path: Path, typed: Str) -> Exit {
+  claim practice.build never called
+
   file = typed.trim_prefix("./")
   home = Home.open(path)
   _ = home.load()  // No request is sent or cleared in a folder that isn't the coach's.

@@ -67,6 +67,8 @@ fn make_subfolder(folder: io.Folder, name: Str) -> io.Folder {
 
 // Fails if the student has taken the name meanwhile. It doesn't sync, so a failure moves nothing.
 pub fn Draft.move_in(self, home: io.Folder) {
+  claim never uses files except [io.Folder.rename_new]
+
   @folder.rename_new(@top, @top, durable: false, into: home)
 }
 

@@ -31,6 +31,12 @@ pub fn Originals.inherit(edit self, previous: Identity, successor: Identity) {
 
 // Makes a new file the seed's only original. It may have the number of another that was deleted.
 pub fn Originals.renew(edit self, seed: Str, identity: Identity) {
+  claim @files.has(Original { seed, identity })
+  claim every file in @files { (file.seed == seed) == file.identity.is_same_file(identity) }
+  claim every file in old @files {
+    @files.has(file) or file.seed == seed or file.identity.is_same_file(identity)
+  }
+
   @forget(identity)
   @files.retain(file => file.seed != seed)
   @files.push(Original { seed, identity })

@@ -1,10 +1,11 @@
-// The harms that a verdict must never do, for any lesson and any folder. They're stated from the
-// snapshot's own fields, and not by the judge's helpers.
+// The harms that a verdict or a restore must never do, for any lesson and any folder. They're
+// stated from the snapshot's own fields, and not by the judge's helpers.
 
 import ./goals { State }
 import ./judge { History, verdict }
 import ./lessons { Goal, Lesson, Seed }
 import ./names
+import ./restores
 import ./snapshots { Entry, Identity }
 
 pub proof fn a_copy_never_passes_for_a_hard_link(
@@ -169,4 +170,37 @@ pub proof fn nobody_is_left_to_work_on_without_something_essential(
   require lesson.goals.has(goal) and is_gone(state, goal)
 
   claim verdict(lesson, state, history) is :destroyed(_) | :over_limit(_)
+}
+
+spec fn may_restore(lesson: Lesson, state: State, path: Str) -> Bool {
+  _ = restores.allow(lesson, :open, state, path) catch _ { return false }
+  true
+}
+
+spec fn starts_with(lesson: Lesson, seed: Seed) -> Bool {
+  lesson.files.has(seed) and every file in lesson.files { file == seed or file.path != seed.path }
+}
+
+// Otherwise a restore would be a way to copy a file, or to undo a move for free.
+pub proof fn a_file_that_survives_is_never_restored(lesson: Lesson, state: State, seed: Seed) {
+  require starts_with(lesson, seed)
+  require state.snapshot.is_partial
+    or state.moved_out.has(seed.path)
+    or any _, entry in state.snapshot.entries { is_intact(state, seed, entry) }
+
+  claim not may_restore(lesson, state, seed.path)
+}
+
+pub proof fn what_is_called_destroyed_may_be_restored(
+  lesson: Lesson,
+  state: State,
+  history: History,
+) {
+  require every goal in lesson.goals {
+    if goal.want is :original(seed) | :contents_of(seed) { starts_with(lesson, seed) }
+  }
+
+  claim if verdict(lesson, state, history) is :destroyed(:file(path) | :contents(path)) {
+    may_restore(lesson, state, path) == not state.snapshot.entries.has(path)
+  }
 }

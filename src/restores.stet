@@ -13,6 +13,13 @@ fn refusal(reason: Str) -> Refusal { Refusal { reason } }
 
 // Returns the file that began at `path`, if it may be put back.
 pub fn allow(lesson: Lesson, stage: Stage, state: State, path: Str) -> Seed {
+  claim if succeeds {
+    stage is :open
+      and lesson.files.has(result)
+      and result.path == path
+      and not state.snapshot.entries.has(path)
+  }
+
   match stage {
     :open => {}
     :passed | :passed_on_final_state => fail refusal("this attempt has passed")
@@ -35,6 +42,13 @@ pub fn allow(lesson: Lesson, stage: Stage, state: State, path: Str) -> Seed {
 
 // The caller holds the home's lock. `record` is what's saved there, and the attempt is up to date.
 pub fn put_back(home: Home, record: Record, edit attempt: Attempt, path: Str) {
+  claim before Draft.new(_, made) { allow returned made }
+  claim before Home.save(_, _) { allow returned _ }
+  claim before Draft.move_in(_, _) { Home.save returned _ }
+
+  // It's no step, and undoes none.
+  claim attempt.history == old attempt.history
+
   found = attempt.state_for_restoring(path) catch e { fail refusal("{e}") }
   seed = allow(record.lesson, record.stage, found, path)
   draft = Draft.new(home.folder, seed) catch e { fail refusal("{e}") }
