@@ -52,6 +52,7 @@ They hold for a teacher's lessons as for the built-in ones.
 - The practice folder is made again too, if it's missing.
 - A watching coach first judges all that was typed before the restore, and waits for the folder to be still.
 - A restore that's killed partway may leave a folder named FOLDER/coach-draft-NUMBER, and the earlier original may no longer count. Running it again puts the file back.
+- A restore can exit with 2 although the file is put back, if the disk fails or the watching coach is killed or suspended in the middle of it. That's an error, and `check` shows how things stand.
 
 ### Lesson files
 - `goal a hard-link b` and `goal a symlink b` are refused if b neither stays nor has a goal.
