@@ -53,3 +53,48 @@ I saw each of these. README.md, NOTES.md or a claim allows for it, but it could 
 - While any file is unreadable, a deleted file that a goal needs only for its contents is just called "gone", and no restore is offered, though one works. In modes, try `chmod 200 diary.txt` and `rm greet.sh`.
 - While something writes in the practice folder every 20 ms, a restore gives up and asks whether the coach is suspended.
 - A student's own file at FOLDER/coach-request is deleted without warning, even by a restore that's refused. The name is an unlikely one, but rules 11 and 12 make no exception for it.
+
+## 2027-01-08, a second look
+I looked where the review above didn't, in about 100 attempts with the built program on a real disk. They covered editors' backup settings, a suspended coach, patch, install, tar, gzip, git and shred, special files, locked folders, a relative or moved FOLDER, piping the coach into itself, repeated and racing resets, writes that fail at a size limit, and bulk commands in large lessons. I didn't try a power cut or a disk that's really full. I saw no panic, and the coach lost none of a student's files. The code hasn't changed, so the six bugs above are still open.
+
+I also played 1,500 random solutions, made of moves, hard links, folders and saves, under `no-copies` and an exact `max-moves`. All 500 that were typed passed within the limits. So did 499 of the 500 that were pasted, and the other both linked and saved a file, as README.md warns. Of the 500 with the coach suspended, 16 didn't.
+
+As above, each lesson file also has a title and a task, and a coach is watching. Commands are typed in the practice folder, over a second apart. Under /tmp, Vim needs `set backupskip=` to save as it does elsewhere.
+
+### Bugs, worst first
+1. **With some backup options, a save counts as moves or a copy, and forces a reset.**
+   - Input: `file a "old\n"`, `file b`, `folder d`, `goal a line new`, `goal d/b original b` and `limit max-moves 1`. Type `sed -i~ s/old/new/ a` and `mv b d`. Or, in rename, open 'New Folder/beach.txt' in Vim with `set backupext=.bak`, and type `:wq`.
+   - Right: each is one save, and the first lesson passes, as it does with `sed -i` or `perl -i~`. SPEC.md says that editors' temporary files never count as mistakes. NOTES.md says that making a file and putting it in an old one's place within one burst is a save, whoever does it, and breaks no limit. It doesn't take .bak for an editor's name, but Vim removes that file within the save.
+   - Seen, in 18 runs of 18 each: for sed, "You moved 'a' to 'a~'", "You moved 'sed3sBEgL' to 'a'" and "That broke a limit: Use at most 1 move." For Vim, "That broke a limit: Don't copy any file."
+   - Also seen: `sed -i~` breaks `whole`, and `no-copies` if it changes nothing. `sed -i.bak` costs two moves, and `perl -i.bak` one. In move, that Vim save of report.txt draws "The original 'report.txt' is destroyed".
+2. **A coach that was suspended gives wrong verdicts, both ways, without saying that it missed anything.**
+   - Input: start rename without the `&`, and press Ctrl-Z to get the prompt back. Type `mkdir holiday`, `mv N*/beach.txt N*/.route holiday` and `rmdir N*`. Open holiday/beach.txt in Vim and type `:wq`. Then type `fg`.
+   - Right: no broken limit, since nothing was copied. The coach either follows the steps, or judges only the final state, as SPEC.md asks when events were missed. README.md excuses only commands less than 200 ms apart.
+   - Seen: "You copied 'New Folder/beach.txt' to 'holiday/beach.txt'", "You moved 'New Folder/beach.txt' out of the practice folder" and "That broke a limit". `check` exits with 3.
+   - The other way: suspend the coach in swap, which allows three moves, and make five. Type `mkdir t`, `mv cats.txt t/1`, `mv t/1 t/2`, `mv t/2 t/3`, `mv dogs.txt cats.txt`, `mv t/3 dogs.txt` and `rmdir t`. That should break the limit, or pass on the final state alone. Once it's continued, the coach says "You reached the goal within the limits."
+3. **A restore that the coach offered is refused once the name is free.**
+   - Input: in move, use Vim with `set backup` and a `backupdir` outside FOLDER, on the same disk. Change Friday to Monday in notes.txt, and save. The coach calls its contents destroyed, and offers a restore "once its name is free". Type `rm notes.txt`, and then that command.
+   - Right: either the file is put back, or it's never called destroyed and offered. README.md says that a restore is allowed for "any file that's called destroyed, once its name is free".
+   - Seen: it exits with 2, and says "it isn't destroyed, and is now outside the practice folder". The hint says to move it back in, though the student moved nothing, and isn't told that Vim's backup is meant. With the coach stopped, the same restore works. Unlike in bug 4 above, the restore itself is refused.
+4. **Just after a reset of a large lesson, files that are moved out are called destroyed.**
+   - Input: `file d/f0` to `file d/f599` and `goal done folder`, with the coach started under `ulimit -n 1024`. Type `coach reset FOLDER; mv d ..` as one line.
+   - Right: a hint to move them back in, and `check` exits with 1. That's what happens without the reset, or with a pause of 1.6 seconds after it. NOTES.md excepts only a lesson with more files than the coach may hold open.
+   - Seen, in three runs of three: "What 'd/f354' held is destroyed", and `check` exits with 3. That file can then be restored, though it's intact outside.
+5. **The longest `line` that's accepted can't be typed with a newline.**
+   - Input: `goal a line TEXT`, where TEXT is 4,096 x's. Write TEXT and a newline to a.
+   - Right: a pass. README.md allows 4,096 bytes, "and any whitespace after it".
+   - Seen: "'a' doesn't hold what the task needs." It passes once the newline is cut off.
+6. **The hint about a mode leaves setuid and setgid out of its letters.**
+   - Input: in modes, `chmod 2755 greet.sh`.
+   - Right: rwxr-sr-x, as `ls -l` shows.
+   - Seen: "'greet.sh' is rwxr-xr-x (2755), but should be rwxr-xr-x (755)." It gives the same letters for 4755.
+
+### For the owner to decide
+I saw each of these. Nothing rules it out, but it could hurt a student or a teacher.
+- **A slip in `separate` lets a hard link pass for a copy.** `verify` accepts `file a`, `goal b contents a` and `goal b separate A`, though A is nowhere else in the lesson, and then `ln a b` passes. With just `file a` and `goal b separate a`, `ln -s a b` passes.
+- **Hints have no cap, as steps do.** With 5,000 files in d that have to stay, `mv d e` draws about 10,000 lines, which scroll the task away.
+- **Writes in place stall the coach too,** as saves do in bug 2 above. Adding a line to each of 5,000 files with `>>` leaves it silent for 45 seconds. Renaming the top of 2,000 nested folders takes it 25 seconds, and `check` as long with no coach.
+- **A save outside the practice folder destroys an original.** In move, try `mv report.txt ..`, and then `:wq` on it in Vim.
+- **A backup silences the coach about a deleted file.** In move, save report.txt in Vim with `set backup`, and type `rm report.txt`. Neither the coach nor `check` gives a hint. Only a refused restore says that it's at report.txt~.
+- **A text with no newline at its end is spoiled by a plain `:wq`,** since Vim adds one, and the hint only says to look with cat. The coach may choose such a text itself: with `file a` and `goal answer line 1`, a holds just ①.
+- **ed's emergency copy, ed.hup, counts as an extra file** and holds up a pass, though nano's is on the list of editors' names.
