@@ -194,6 +194,37 @@ test "a file that's moved out isn't destroyed because its backup stays behind" {
   expect play("move", commands, :typed).verdict() == :unfinished
 }
 
+test "Vim's save with a .bak is no copy, and keeps the original" {
+  (name, commands) = each(
+    ("rename", "save vim .bak 'New Folder/beach.txt'; mv 'New Folder' holiday"),
+    ("move", "save vim .bak report.txt; mv report.txt archive/report.txt"),
+  )
+  attempt = play(name, commands, each(Pace.all))
+  expect attempt.verdict() == :passed and attempt.history is :complete(_)
+}
+
+test "a .bak is the student's own if the lesson names it, or no save made it" {
+  named = `file a "old\n"; goal a.bak original a; goal a line new`
+  expect play(named, "save sed .bak a new", :typed).verdict() == :passed
+
+  strict = "file a; file b; goal a line new; limit max-moves 0; limit no-copies"
+  (lesson, commands): (Text, Text) = each(
+    ("{named}; limit max-moves 1", "save sed .bak a new"),
+    ("{strict}; goal a.bak absent", "save vim .bak a new"),
+    (strict, "save sed .orig a new"),
+    (strict, "mv a b.bak && write a new"),
+    (strict, "mv a a.bak"),
+    (strict, "cp a a.bak"),
+    (strict, "cp b a.bak && write a new"),
+    (strict, "write a.bak new; cp a.bak a"),
+    (strict, "save sed .bak a new; cp a.bak b"),
+    (strict, "save sed .bak a new; cp a.bak c"),
+    ("replace", "mv server.conf server.conf.bak && cp update.conf server.conf"),
+    ("replace", "cp update.conf x && mv server.conf server.conf.bak && mv x server.conf"),
+  )
+  expect play(lesson, commands, :typed).verdict() is :over_limit(_)
+}
+
 test "an editor may take its time over a draft" {
   draft = each(".goutputstream-X1Y2Z3", "report.txt___jb_tmp___", "report.txt.vsctmp")
   commands = "cp report.txt {draft}; mv {draft} report.txt; mv report.txt archive/report.txt"

@@ -867,3 +867,24 @@ test "after a power cut, a file is the original or can still be restored" with s
     expect run_command("check home").exit_code == 0
   })
 }
+
+const edit_and_move =
+  `file a "old\n"; file b; folder d; goal a line new; goal d/b original b; limit max-moves 1`
+
+test "sed's save with a ~ backup costs no move" with scenarios {
+  on_machine(() => {
+    coach = start_lesson(edit_and_move)
+    type_each(coach, "save sed ~ a new")
+    expect act(coach, "mv b d/b").lines() == ["2. You moved 'b' to 'd/b'.", passed]
+  })
+}
+
+test "a .bak that a save leaves costs no move, but is extra" with scenarios {
+  on_machine(() => {
+    coach = start_lesson(edit_and_move)
+    type_each(coach, "save {each("sed", "perl")} .bak a new; mv b d/b")
+    checked = run_command("check home")
+    expect checked.exit_code == 1 and checked.stdout.contains("'a.bak' isn't part of the goal")
+    expect act(coach, "rm a.bak").lines() == ["3. You deleted 'a.bak'.", passed]
+  })
+}

@@ -45,6 +45,12 @@ fn run_one(folder: io.Folder, words: [Text]) {
       write(folder, "sedAb12Cd", edited(folder, path, words.get(2)))
       folder.rename("sedAb12Cd", path)
     }
+    ["save", style, suffix, path, ..] => save_with_backup(
+      Style.from_name(style) else panic("unknown style"),
+      "home/practice/{path}",
+      if suffix == "outside" { "backup" } else { "home/practice/{path}{suffix}" },
+      edited(folder, path, words.get(4)),
+    )
     else => panic("unknown command")
   }
 }
@@ -81,4 +87,24 @@ fn save_like_idea(folder: io.Folder, path: Str, contents: [u8]) {
   folder.rename(path, "{path}___jb_old___")
   folder.rename("{path}___jb_tmp___", path)
   folder.remove("{path}___jb_old___")
+}
+
+// The ways to save with a backup, as in "save sed .bak a new". Only `vim` removes it afterward, and
+// only `nano` writes in place.
+pub type Style = sed | perl | vim | emacs | script | kate | nano
+
+fn save_with_backup(style: Style, path: Str, backup: Str, contents: [u8]) {
+  top = io.Folder.open_to_edit(".")
+  draft = names.join(names.parent(path), "XXAb12Cd")
+  if style is :sed | :perl { write(top, draft, contents) }
+  if style is :vim | :emacs | :nano { top.remove(backup) }
+  match style {
+    :perl if not top.exists(backup) => file_details.make_hard_link_in(top, path, backup)
+    :kate | :nano => write(top, backup, top.read(path))
+    else => top.rename(path, backup)
+  }
+
+  if style is :script | :kate { write(top, draft, contents) }
+  if style is :vim | :emacs | :nano { write(top, path, contents) } else { top.rename(draft, path) }
+  if style is :vim { top.remove(backup) }
 }

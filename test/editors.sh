@@ -32,3 +32,22 @@ hear "1. You saved 'server.conf'"
 mv update.conf server.conf
 passes
 never_heard Hint
+
+lesson rename
+edit New*/beach.txt -c 'set nobackup backupext=.bak'
+hear "1. You saved 'New Folder/beach.txt'"
+edit New*/beach.txt -c 'set backupcopy=yes backupext=.bak'
+hear "2. You wrote to 'New Folder/beach.txt' in place"
+edit New*/beach.txt -c 'set backupext=.bak'
+hear "3. You saved 'New Folder/beach.txt'"
+rm New*/beach.txt.bak
+hear "4. You deleted 'New Folder/beach.txt.bak'."
+mv New* holiday
+passes
+
+lesson move
+edit report.txt -c 'set nobackup backupext=.bak'
+hear "1. You saved 'report.txt'"
+mv report.txt archive
+passes
+never_heard Hint

@@ -32,6 +32,18 @@ check_gives 3
 mv new.conf etc/app.conf
 passes
 
+printf '%s\n' 'file a "old\n"' 'file b' 'folder d' 'goal a line new' 'goal d/b original b' \
+  'limit max-moves 1' | write_lesson
+for save in 'sed -i~' 'sed -i.bak' 'perl -i.bak -pe'; do
+  lesson ./own.lesson
+  $save s/old/new/ a
+  hear "1. You saved 'a'"
+  mv b d
+  hear "2. You moved 'b'"
+  rm -f a.bak
+  passes
+done
+
 shown() {
   "$PROGRAM" show "$1" > "$top/shown.lesson"
   lesson ./shown.lesson
