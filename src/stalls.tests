@@ -10,7 +10,7 @@ import ./observer { Observer }
 
 with Fs, Disk, Disks, FileInfo, FileControl = FakeDisk.new(), Watch = FakeWatch.new()
 
-type Style = in_place | backup_first | unknown_draft | draft_and_backup
+type Style = in_place | backup_first | bak_first | unknown_draft | draft_and_backup
 type Stall = Int where 0 <= it <= 9  // in tenths of a second
 
 fn stall(tenths: Stall) { _ = tasks.sleep(100ms * tenths) }
@@ -28,11 +28,12 @@ fn save(style: Style, path: Str, between_calls: Stall, in_write: Stall) {
   contents = folder.read(path)
   match style {
     :in_place => write_slowly(folder, path, contents, in_write)
-    :backup_first => {
-      folder.rename(path, "{path}~")
+    :backup_first | :bak_first => {
+      backup = if style is :bak_first { "{path}.bak" } else { "{path}~" }
+      folder.rename(path, backup)
       stall(between_calls)
       write_slowly(folder, path, contents, in_write)
-      folder.remove("{path}~")
+      folder.remove(backup)
     }
     :unknown_draft => {
       write_slowly(folder, "{path}.Ab12Cd", contents, in_write)

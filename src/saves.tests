@@ -1,0 +1,93 @@
+// However a file is saved with a backup, that's one step, which costs no move, copy or original.
+import io
+import system { Disks, FakeDisk }
+import unix { FakeWatch }
+import ./attempts { Attempt }
+import ./mistakes
+import ./observer { Observer }
+import ./originals { Originals }
+import ./steps { Step }
+import ./student { Style }
+import ./teacher
+
+with Fs, Disk, Disks, FileInfo, FileControl = FakeDisk.new(), Watch = FakeWatch.new()
+
+table Backup | suffix: Str {
+  bak        | ".bak"
+  tilde      | "~"
+  outside    | "outside"
+}
+
+// With so few lines, a save often brings back the one that a backup holds.
+type Line = first | typo | other
+type Interlude = nothing | move_it | take_it_out_and_back | restart_the_coach
+
+data Save { style: Style, backup: Backup, line: Line, then: Interlude }
+type Saves = List<Save> where it.size <= 6
+
+data Game { home: io.Folder, attempt: Attempt, watcher: Observer }
+
+fn Game.begin(statements: Str) -> Game {
+  home = io.Folder.open_or_create("home")
+  attempt = Attempt.begin(home, teacher.lesson(statements))
+  Game { home, attempt, watcher: Observer.start("home") }
+}
+
+fn Game.run(edit self, commands: Str) -> List<Step> {
+  student.run(commands)
+  @attempt.advance(@home, @watcher.next(@home) else panic("the folder is still"))
+}
+
+fn Game.save(edit self, path: Str, save: Save) {
+  taken = @run("save {save.style.name} {save.backup.suffix} {path} {save.line.name}")
+  expect taken == [if save.style is :nano { Step.edited(path, []) } else { :saved(path) }]
+}
+
+fn Game.restart_coach(edit self) {
+  on_record = Originals { files: @attempt.state.originals.files }
+  @attempt = Attempt.resume(@home, @attempt.lesson, @attempt.state.snapshot, on_record)
+}
+
+test "any series of saves with backups costs nothing" (saves: Saves, last: Save) {
+  is_original = each(true, false)
+  goal: Str = if is_original { `file a "first\n"; goal z original a` } else { "goal z line first" }
+  moves = saves.count(save => save.then is :move_it)
+    + 2 * saves.count(save => save.then is :take_it_out_and_back)
+  var game = Game.begin("{goal}; limit no-copies; limit max-moves {moves + 1}"), path = "a"
+  if not is_original { _ = game.run("write a first") }
+
+  for save in saves {
+    game.save(path, save)
+    match save.then {
+      :nothing => {}
+      :move_it => {
+        _ = game.run("mv {path} {path}a")
+        path += "a"
+      }
+      :take_it_out_and_back => {
+        _ = game.run("mv-out {path}")
+        if save.line is :first { expect game.attempt.verdict() == :unfinished }
+        _ = game.run("mv-in {path}")
+      }
+      // The record has just the originals, and so no backup that was made by copying.
+      :restart_the_coach => if is_original and saves.all(made => made.style is not :kate | :nano) {
+        game.restart_coach()
+      }
+    }
+  }
+
+  game.save(path, Save { ..last, line: :first })
+  left = game.attempt.state.snapshot.entries.keys().filter(name => name.ends_with(".bak"))
+  hints = mistakes.find(game.attempt.lesson, game.attempt.state, game.attempt.moves_left)
+  _ = game.run("mv {path} z")
+  for name in left {
+    expect hints.any(hint => hint is :extra(first, others) and (first == name or others.has(name)))
+    expect game.attempt.verdict() == :unfinished
+    expect game.run("rm {name}") == [:deleted(name)]
+  }
+
+  expect game.attempt.verdict() == :passed
+  if saves.all(save => save.then is not :restart_the_coach) {
+    expect game.attempt.history is :complete(_)
+  }
+}
