@@ -19,6 +19,7 @@ They hold for a teacher's lessons as for the built-in ones.
 10. No lesson file makes the coach change anything but the practice folder and its own records.
 11. A restore never removes or overwrites anything that I have.
 12. A restore that's refused changes nothing.
+13. Keeping a `~` or `.bak` backup when I save never costs me a move, a copy or my original, unless the lesson names that backup's path.
 
 ## Other rules
 - A lesson is passed as soon as the folder is still with every goal met and nothing extra in it. A verdict that a watching coach gave stands until the next start or reset. `check` records nothing.
@@ -31,6 +32,8 @@ They hold for a teacher's lessons as for the built-in ones.
 - Editors' files are known by name (src/names.stet). A folder is never one, and nor is a name that just ends in .tmp or .bak. Moves and copies of an original count under any name, until an editor saves over it and keeps it as a backup.
 - A move out or in is one move, and so is an atomic exchange. A hard link is none, even from outside.
 - Making a file and putting it in an old one's place within one burst is an editor's save, whoever does it, unless the new one is a copy of some other file. Only a file with a draft's name, such as `a.vsctmp`, may have been made earlier. A backup that's put back later, or a file that's moved in from outside, is no save. A save breaks no limit, but it does break a hard link.
+- A save's backup is moved, linked or copied in the same burst, with no step but the making of the draft between it and the save. It may come before a write in place too, so a pasted `cp a a.bak && echo x >> a` is no copy.
+- Giving a file the text that its own backup holds is no copy, even by `cp a.bak a`. Otherwise a `.bak` that's left behind is like any extra file: moving it is a move, and copying it is a copy.
 - A write in place counts under every name of its file, even if the contents end up the same. Writing to a name that was created in the same burst is part of making its file. `touch -m` is reported as a write, though a plain `touch` isn't.
 - Events count as missed after the coach was stopped, a queue overflows, watches run out or a folder can't be read, and whenever a name or contents change with no event to explain it. That lasts until the next start or reset.
 - A line that the student types may end in any whitespace, or none.
@@ -38,6 +41,7 @@ They hold for a teacher's lessons as for the built-in ones.
 - A pass on the final state alone is a pass, even if it escaped a limit. The message and the saved attempt say which kind it was.
 - A broken limit ends the attempt, so it still counts if events are missed later.
 - A file is still the original after an editor saves it as a new file, if the coach saw the save. `cp a x && mv x a` counts as one. A save while the coach is stopped looks like a copy, and calls for a reset.
+- On a disk that keeps no times of birth, a new file may be taken for an original that was deleted while no coach held it open.
 - "Never missing" lets off a save, and `mv a ../old && cp ../new a`, which looks the same, unless another file in the folder has those contents. A symbolic link that leads nowhere counts as present.
 - When events can be read two ways, the coach picks one reading, and doesn't count them as missed.
 - The edit lesson passes a new file that has the right line and both names.

@@ -2,6 +2,7 @@
 
 import io
 import json { Json }
+import ./backups { Backups }
 import ./events
 import ./goals { State }
 import ./interpreter
@@ -21,6 +22,7 @@ pub type Attempt {
   pub readonly history: History,
   pub readonly moves_left: Int? = none,
   held: Pins,
+  kept: Backups,
 }
 
 // What a coach that's watching has found, which a look at the folder may not show.
@@ -56,7 +58,7 @@ fn Attempt.of(
   take state: State,
   take history: History,
 ) -> Attempt {
-  var attempt = Attempt { lesson, state, history, held: Pins.new() }
+  var attempt = Attempt { lesson, state, history, held: Pins.new(), kept: Backups.new() }
   attempt.locate_originals(home)
   attempt
 }
@@ -73,11 +75,12 @@ pub fn Attempt.advance(edit self, home: io.Folder, take burst: Burst) -> List<St
   var taken = List<Step>(), is_explained = false
   if not burst.has_missed_events {
     seen = events.from_changes(burst.changes, burst.after)
-    replay = interpreter.replay(@state.snapshot, seen, @state.originals)
+    replay = interpreter.replay(@lesson, @state.snapshot, seen, @state.originals, @kept)
     is_explained = replay.explains(burst.after) and not burst.after.is_partial
     taken = replay.steps
     deleted = @held.unheld(@state.originals).filter(identity => replay.deleted_unread(identity))
     @state.originals = replay.originals
+    @kept = replay.kept
     for identity in deleted { @state.originals.forget(identity) }
   }
 
@@ -85,6 +88,7 @@ pub fn Attempt.advance(edit self, home: io.Folder, take burst: Burst) -> List<St
   if edit @history is :complete(earlier) { earlier.extend(taken) }
   @moves_left = judge.moves_left(@lesson, @history)
   @state.snapshot = burst.after
+  @kept.keep_those_in(@state.snapshot)
   @locate_originals(home)
   taken
 }
@@ -109,7 +113,7 @@ pub fn Attempt.go_on_from(edit self, home: io.Folder, take state: State) {
 fn Attempt.locate_originals(edit self, home: io.Folder) {
   @held.hold(home, @state.snapshot, @state.originals)
   @held.release_deleted(@state.snapshot, edit @state.originals)
-  @state.moved_out = @held.moved_out(@state.snapshot, @state.originals)
+  @state.moved_out = @held.moved_out(@lesson, @state.snapshot, @state.originals)
 }
 
 pub fn Attempt.verdict(self) -> Verdict { judge.verdict(@lesson, @state, @history) }

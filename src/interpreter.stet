@@ -1,7 +1,9 @@
 // Replays a burst's events over the snapshot that came before it, and says what steps they were.
 
+import ./backups { Backups }
 import ./events { Event }
 import ./layouts { Layout }
+import ./lessons { Lesson }
 import ./lookahead { Lookahead }
 import ./names { is_editor_temporary }
 import ./originals { Originals }
@@ -11,6 +13,8 @@ import ./steps { Origin, Step }
 pub type Replay {
   pub readonly steps: List<Step> = [],
   pub readonly originals: Originals,
+  pub readonly kept: Backups,
+  lesson: read Lesson,
   layout: Layout,
   ahead: Lookahead,
   // The files that could be another's next version: those that were made during this burst, and
@@ -24,22 +28,37 @@ pub type Replay {
   rewriting: Set<Identity> = Set(),
   // The files that stand in for unseen successors. A new file may reuse their inode numbers.
   stand_ins: Set<Identity> = Set(),
-  // The file that the last step moved out of the way, as an editor does just before it saves.
+  // The file that was just moved out of the way or backed up, as an editor does before it saves.
   set_aside: SetAside? = none,
   // The folders that were moved in from outside. What came in them isn't a further step.
   imported: Set<Identity> = Set(),
 }
 
-type SetAside { path: Text, entry: Entry }
+// `step` is the position of the step that did it, and `backup` is the path of any .bak that it
+// made.
+type SetAside { path: Text, entry: Entry, step: Int, backup: Text? }
 
-pub fn replay(before: Snapshot, burst: [Event], take known: Originals) -> Replay {
+pub fn replay(
+  lesson: Lesson,
+  before: Snapshot,
+  burst: [Event],
+  take known: Originals,
+  take kept: Backups,
+) -> Replay {
   // No original is forgotten, and a file that was only renamed or written to never becomes one.
   claim every original in known.files { result.originals.files.has(original) }
   claim every original in result.originals.files {
     known.files.has(original) or is_new(before, burst, original.identity)
   }
 
-  var state = Replay { originals: known, layout: Layout.of(before), ahead: Lookahead.of(burst) }
+  var state = Replay {
+    originals: known,
+    kept,
+    lesson,
+    layout: Layout.of(before),
+    ahead: Lookahead.of(burst),
+  }
+
   for path, entry in before.entries {
     if names.is_editor_draft(path) { state.drafts.add(entry.identity) }
   }
@@ -117,8 +136,44 @@ fn Replay.end_writing(edit self, path: Str) {
 }
 
 fn Replay.tell(edit self, take step: Step) {
+  may_be_draft = step is :made(_, _) and @set_aside?.step == @steps.size - 1
+  if not may_be_draft { @set_aside = none }
   @steps.push(step)
-  @set_aside = none
+}
+
+// Notes that the last step may be the start of a save of `path`.
+fn Replay.expect_save(edit self, path: Str, entry: Entry, take backup: Text? = none) {
+  @set_aside = SetAside { path, entry, step: @steps.size - 1, backup }
+}
+
+// A save may make its .bak as a hard link or a copy, and leave the file where it is.
+fn Replay.expect_save_if_backup(edit self, path: Str, entry: Entry) {
+  owner = backups.owner(@lesson, path) else return
+  file = @layout.entries.get(owner) else return
+  if file.kind == entry.kind { @expect_save(owner, file, path) }
+}
+
+fn Replay.was_just_set_aside(self, path: Str) -> Bool {
+  @set_aside is some(aside) and aside.path == path and aside.step == @steps.size - 1
+}
+
+// Takes back the steps that turn out to have been part of a save of `path`.
+fn Replay.untell_backup(edit self, path: Str) {
+  if not @was_just_set_aside(path) { return }
+  _ = @steps.pop()
+  some(SetAside { entry, backup: some(name), .. }) = @set_aside.take() else return
+  @kept.add(entry.identity, (@layout.entries.get(name) else return).identity)
+
+  // The backup from the save before may have been removed to make room.
+  if @steps.last() is some(:deleted(removed)) and removed == name { _ = @steps.pop() }
+}
+
+// Whether `path` is a .bak that was left by a save of `file`.
+fn Replay.is_backup_of(self, path: Str, file: Entry) -> Bool {
+  if backups.owner(@lesson, path) is none { return false }
+  entry = @layout.entries.get(path) else return false
+  @kept.has(file.identity, entry.identity)
+    or @originals.is_old_version_of(entry.identity, file.identity)
 }
 
 fn Replay.is_original(self, entry: Entry) -> Bool { @originals.seed_of(entry.identity) is not none }
@@ -185,12 +240,17 @@ fn Replay.appear(edit self, path: Str, outcome: Entry?, is_from_outside: Bool) {
   // Filling a new file and setting its mode are part of making it.
   if origin is not :hard_link_to(_) { @written.add(entry.identity) }
   @layout.add_name(path, entry)
+  if not is_from_outside { @expect_save_if_backup(path, entry) }
 }
 
 // Tells the arrival of `outcome` at `path` as an editor's save, if that's what it looks like.
 fn Replay.try_save(edit self, path: Str, outcome: Entry?) -> Bool {
-  was_set_aside = @set_aside?.path == path
-  displaced: Entry? = if was_set_aside { @set_aside?.entry } else { @layout.entries.get(path) }
+  displaced: Entry? = if @was_just_set_aside(path) {
+    @set_aside?.entry
+  } else {
+    @layout.entries.get(path)
+  }
+
   previous = displaced else return false
   if previous.kind is not :file(_) { return false }
   if outcome is some(entry) and not @drafts.has(entry.identity) { return false }
@@ -205,8 +265,8 @@ fn Replay.try_save(edit self, path: Str, outcome: Entry?) -> Bool {
     @stand_ins.add(previous.identity)
   }
 
-  // The move that made room was part of the save.
-  if was_set_aside { _ = @steps.pop() }
+  @untell_backup(path)
+  @kept.inherit(previous.identity, latest.identity)
   @tell(:saved(path))
   @written.add(latest.identity)
   @layout.put(path, latest)
@@ -222,7 +282,8 @@ fn Replay.later_sight_of_successor(self, previous: Entry) -> Entry? {
 fn Replay.is_new_version(self, entry: Entry, previous: Entry) -> Bool {
   entry.kind is :file(_) and match @origin_of(entry) {
     :new_file => true
-    :copy_of(_) => entry.text() == previous.text() or @layout.path_with_text_of(entry) is none
+    :copy_of(_) => entry.text() == previous.text()
+      or @layout.path_with_text_of(entry, path => @is_backup_of(path, previous)) is none
     :new_folder | :hard_link_to(_) | :hard_link_to_unseen | :symlink_to(_) | :outside => false
   }
 }
@@ -242,14 +303,19 @@ fn Replay.origin_of(self, entry: Entry) -> Origin {
   }
 }
 
-// One of the student's files that these contents could have been copied from.
+// One of the student's files that these contents could have been copied from. Mending a typo
+// brings back what the file's own backup holds, and is no copy.
 fn Replay.source_of(self, entry: Entry) -> Text? {
-  if @layout.path_with_text_of(entry) is some(source) { return source }
+  source = @layout.path_with_text_of(entry, path => @is_backup_of(path, entry))
+  if source is not none { return source }
   text = try entry.text()
   for original in @originals.files {
-    if not @originals.is_current(original.identity) { continue }
     path = @layout.any_name_of(original.identity) else continue
-    if @layout.entries[path].text() == text and not text.is_empty() { return path }
+    if @layout.entries[path].text() != text or text.is_empty() { continue }
+    if @originals.is_current(original.identity)
+        and not @originals.is_old_version_of(original.identity, entry.identity) {
+      return path
+    }
   }
 
   none
@@ -263,7 +329,7 @@ fn Replay.leave(edit self, path: Str, is_folder: Bool) {
   _ = @layout.take_tree(path, is_folder)
   if @is_ignored(path, entry) { return }
   @tell(:moved_out(path))
-  @set_aside = SetAside { path, entry }
+  @expect_save(path, entry)
 }
 
 fn Replay.rename(edit self, from: Str, to: Str, is_folder: Bool) {
@@ -278,7 +344,8 @@ fn Replay.rename(edit self, from: Str, to: Str, is_folder: Bool) {
         :moved(from, to)
       }
     )
-    if is_backup { @set_aside = SetAside { path: from, entry } }
+    if is_backup { @expect_save(from, entry) }
+    if backups.owner(@lesson, to) == from { @expect_save(from, entry, to) }
   }
 
   tree = @layout.take_tree(from, is_folder)
@@ -288,10 +355,9 @@ fn Replay.rename(edit self, from: Str, to: Str, is_folder: Bool) {
 // Editors, `sed -i`, `ln -f` and rsync make a file under a name of their own and then rename it.
 // That's told as if it had been made at its final name.
 fn Replay.try_finish_draft(edit self, from: Str, to: Str) -> Bool {
+  if @try_save_with_backup(from, to) { return true }
   if @layout.entries.get(from) is some(entry) {
-    was_just_made =
-      @steps.last() is some(:made(path, origin)) and path == from and origin is not :outside
-    if was_just_made and @layout.entries.has(to) {
+    if @was_made_by(@steps.size - 1, from) and @layout.entries.has(to) {
       _ = @steps.pop()
     } else if @is_original(entry) or not entry.is_editors(from) {
       return false
@@ -301,6 +367,28 @@ fn Replay.try_finish_draft(edit self, from: Str, to: Str) -> Bool {
   draft = @layout.remove(from)
   @appear(to, draft, is_from_outside: false)
   true
+}
+
+fn Replay.was_made_by(self, step: Int, path: Str) -> Bool {
+  @steps.get(step) is some(:made(made, origin)) and made == path and origin is not :outside
+}
+
+// The last two steps may have made a save's draft and its backup, in either order. If this is no
+// save after all, they both stand.
+fn Replay.try_save_with_backup(edit self, from: Str, to: Str) -> Bool {
+  aside = copy @set_aside else return false
+  position = if aside.step == @steps.size - 1 { aside.step - 1 } else { aside.step + 1 }
+  if aside.path != to or not @was_made_by(position, from) { return false }
+  [(_, draft)] = @layout.take_tree(from, false) else return false
+
+  making = @steps.remove(position)
+  @expect_save(to, aside.entry, aside.backup)
+  if @try_save(to, draft) { return true }
+
+  @steps.insert(position, making)
+  @set_aside = none
+  @layout.put(from, draft)
+  false
 }
 
 fn Replay.exchange(edit self, path: Str, other: Str) {
@@ -313,11 +401,16 @@ fn Replay.exchange(edit self, path: Str, other: Str) {
 }
 
 fn Replay.remove(edit self, path: Str) {
+  ends_a_save = @steps.last() is some(:saved(saved))
+    and @layout.entries.get(saved) is some(file)
+    and @is_backup_of(path, file)
   entry = @layout.remove(path) else return
-  if entry.is_editors(path) { return }
+  if entry.is_editors(path) or ends_a_save { return }
   if @layout.name_of(entry.identity) is some(remaining) {
     @tell(:unlinked(path, remaining))
-  } else if @is_original(entry) and @layout.path_with_text_of(entry) is some(duplicate) {
+  } else if @is_original(entry)
+      and not backups.is_old_version(@lesson, @originals, path, entry)
+      and @layout.path_with_text_of(entry, _ => false) is some(duplicate) {
     @tell(:deleted_after_copy(path, duplicate))
   } else {
     @tell(:deleted(path))
@@ -349,12 +442,15 @@ fn Replay.write(edit self, path: Str, outcome: Entry?) {
   latest = outcome else Entry { ..entry, kind: :file(:unreadable) }
 
   // Even if the contents end up as they were, a reader could have found them half written.
-  @tell(match @source_of(latest) {
-    some(source) if latest.text() != entry.text() => :overwrote(path, source, others)
-    else => :edited(path, others)
-  })
+  if @source_of(latest) is some(source) and latest.text() != entry.text() {
+    @tell(:overwrote(path, source, others))
+  } else {
+    if @set_aside?.backup is some(backup) and not others.has(backup) { @untell_backup(path) }
+    @tell(:edited(path, others))
+  }
 
   @layout.update(Entry { ..entry, kind: latest.kind })
+  @expect_save_if_backup(path, latest)
 }
 
 // A new time, owner or count of links isn't a step.

@@ -1,7 +1,7 @@
 import io
 import system { Disks, FakeDisk }
 import unix { FakeWatch }
-import ./lessons { Lesson, Seed }
+import ./lessons { Seed }
 import ./observer { Observer }
 import ./pins { Pins }
 import ./practice
@@ -24,7 +24,8 @@ fn steps_of(commands: Str) -> List<Step>? {
 
   student.run(commands)
   burst = watcher.next(home) else panic("the folder is still")
-  replayed = replay(before, events.from_changes(burst.changes, burst.after), known)
+  replayed =
+    replay(lesson, before, events.from_changes(burst.changes, burst.after), known, Backups.new())
   if replayed.explains(burst.after) { replayed.steps } else { none }
 }
 
@@ -153,6 +154,8 @@ test "a move that's lost while a renamed folder is being watched afresh counts a
   expect steps_of("mv d e; mv e/c e/x") is none
 }
 
+const no_lesson = Lesson { title: "", task: "", files: [], goals: [] }
+
 fn holding(inode: Int, text: Str) -> Snapshot {
   entry = Entry { identity: Identity { device: 1, inode }, mode: 0o644, kind: :file(:text(text)) }
   Snapshot { entries: Map.of_pairs([("a", entry)]) }
@@ -166,13 +169,14 @@ test "filling a new file isn't a write to a replaced one whose inode number it r
     Event { path: "x", kind: :written, outcome: reused },
     Event { path: "x", kind: :renamed("a"), outcome: reused },
   ]
-  expect not replay(holding(1, "one"), burst, Originals {}).steps.any(step => step is :edited(_, _))
+  expect not replay(no_lesson, holding(1, "one"), burst, Originals {}, Backups.new()).steps
+    .any(step => step is :edited(_, _))
 }
 
 test "a backup that a scratch file replaced isn't followed any further" {
   before = Snapshot { entries: Map.of_pairs([("a~", holding(1, "one").entries["a"])]) }
   burst = [Event { path: "x", kind: :renamed("a~") }, Event { path: "a~", kind: :renamed("b") }]
-  expect replay(before, burst, Originals {}).steps == []
+  expect replay(no_lesson, before, burst, Originals {}, Backups.new()).steps == []
 }
 
 test "an old backup that's linked after a save isn't taken for the saved file" {
@@ -184,14 +188,15 @@ test "an old backup that's linked after a save isn't taken for the saved file" {
     Event { path: "b", kind: :created, outcome: backup },
     Event { path: "a", kind: :removed },
   ]
-  expect replay(before, burst, known).originals == known
+  expect replay(no_lesson, before, burst, known, Backups.new()).originals == known
 }
 
 test "a change that no event reports is noticed" {
-  unchanged = replay(holding(1, "one"), [], Originals {})
+  unchanged = replay(no_lesson, holding(1, "one"), [], Originals {}, Backups.new())
   expect unchanged.explains(holding(1, "one"))
   expect not unchanged.explains(each(holding(2, "one"), holding(1, "two"), Snapshot {}))
-  expect not replay(Snapshot {}, [], Originals {}).explains(holding(1, "one"))
+  expect not replay(no_lesson, Snapshot {}, [], Originals {}, Backups.new())
+    .explains(holding(1, "one"))
 }
 
 test "a folder that's moved back in is one move, whatever it holds" {

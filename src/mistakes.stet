@@ -1,6 +1,7 @@
 // Recognizes common mistakes, and words a hint for each. Work that simply isn't done yet is no
 // mistake, and nothing here affects the verdict.
 
+import ./backups
 import ./essentials
 import ./examples
 import ./goals { State }
@@ -237,9 +238,9 @@ fn in_goal(lesson: Lesson, state: State, goal: Goal) -> Mistake? {
 fn in_missing_file(lesson: Lesson, state: State, goal: Goal) -> Mistake? {
   if goal.want is :original(seed) | :contents_of(seed) {
     for path in state.names_of_original(seed) {
-      if not names.is_editor_temporary(path) and is_stray(lesson, path, seed, goal) {
-        return :misplaced(path, goal.path)
-      }
+      is_backup = names.is_editor_temporary(path)
+        or backups.is_old_version(lesson, state.originals, path, state.snapshot.entries[path])
+      if not is_backup and is_stray(lesson, path, seed, goal) { return :misplaced(path, goal.path) }
     }
 
     if state.moved_out.has(seed.path) { return :moved_out(seed.path) }

@@ -6,6 +6,7 @@ import io
 import system
 import tasks
 import unix { Change }
+import ./backups
 import ./names
 import ./practice
 import ./snapshots { Snapshot }
@@ -161,9 +162,8 @@ fn Observer.follow_save(edit self, path: Str, change: Change) {
   if change.kind is not :moved_here { return }
 
   _ = @half_saved.swap_remove(path)
-  if names.is_editor_temporary(path)
-      and @pending.last() is some(departure)
-      and departure.move_id == change.move_id {
-    @half_saved.add(system.decode_file_name(departure.name))
+  if @pending.last() is some(departure) and departure.move_id == change.move_id {
+    from = system.decode_file_name(departure.name)
+    if names.is_editor_temporary(path) or path == from + backups.suffix { @half_saved.add(from) }
   }
 }

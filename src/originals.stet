@@ -21,6 +21,16 @@ pub fn Originals.is_current(self, identity: Identity) -> Bool {
   @seed_of(identity) is not none and not @saved_over.any(earlier => earlier.is_same_file(identity))
 }
 
+// A seed's versions are listed in the order that they were saved.
+pub fn Originals.has_later_version(self, identity: Identity) -> Bool {
+  position = @files.find_last_where(file => file.identity.is_same_file(identity)) else return false
+  @files[position + 1..].any(later => later.seed == @files[position].seed)
+}
+
+pub fn Originals.is_old_version_of(self, identity: Identity, other: Identity) -> Bool {
+  @has_later_version(identity) and @seed_of(identity) == @seed_of(other)
+}
+
 // Many editors save by putting a new file in the old one's place. To the student it's still the
 // same document, so it counts as the original too.
 pub fn Originals.inherit(edit self, previous: Identity, successor: Identity) {

@@ -4,7 +4,8 @@
 
 import file_details
 import io
-import ./lessons { Seed }
+import ./backups
+import ./lessons { Lesson, Seed }
 import ./originals { Originals }
 import ./practice
 import ./snapshots { Identity, Snapshot }
@@ -63,9 +64,10 @@ pub fn Pins.release_deleted(edit self, snapshot: Snapshot, edit known: Originals
 }
 
 // The seeds that have an original outside the folder, and nothing but editors' backups inside it.
-pub fn Pins.moved_out(self, snapshot: Snapshot, known: Originals) -> List<Text> {
+pub fn Pins.moved_out(self, lesson: Lesson, snapshot: Snapshot, known: Originals) -> List<Text> {
   inside = Set.of(snapshot.entries.filter_map((path, entry) => {
-    if entry.is_editors(path) { none } else { known.seed_of(entry.identity) }
+    is_backup = entry.is_editors(path) or backups.is_old_version(lesson, known, path, entry)
+    if is_backup { none } else { known.seed_of(entry.identity) }
   }))
 
   outside = @files.keys().filter(identity => not snapshot.has_file(identity))

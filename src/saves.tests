@@ -44,6 +44,10 @@ fn Game.save(edit self, path: Str, save: Save) {
 }
 
 fn Game.restart_coach(edit self) {
+  // A new coach can't hold a backup that's outside, and the fake disk keeps no times of birth. So
+  // if that were deleted, nothing could tell it from the next file to get its number.
+  if io.stat("backup") is some(outside) { io.rename("backup", "backup{outside.inode}") }
+
   on_record = Originals { files: @attempt.state.originals.files }
   @attempt = Attempt.resume(@home, @attempt.lesson, @attempt.state.snapshot, on_record)
 }
