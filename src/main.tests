@@ -888,3 +888,56 @@ test "a .bak that a save leaves costs no move, but is extra" with scenarios {
     expect act(coach, "rm a.bak").lines() == ["3. You deleted 'a.bak'.", passed]
   })
 }
+
+const missed = "I didn't see every step, so I'll judge only what the folder shows."
+const passed_unseen = "Passed, on the final state alone."
+const usual_swap = "mv cats.txt t; mv dogs.txt cats.txt; mv t dogs.txt"
+
+// Returns what the coach says once it's continued.
+fn act_while_suspended(coach: HostProcess, commands: Str, time: Duration = 5s) -> Text {
+  already_said = coach.stdout().size
+  coach.signal(:stop)
+  type_commands(commands)
+  _ = tasks.sleep(time)
+  coach.signal(:cont)
+  _ = tasks.sleep(3s)
+  coach.stdout()[already_said..]
+}
+
+test "honest work during a suspension breaks no limit" with scenarios {
+  on_machine(() => {
+    coach = start_lesson("rename")
+    ending = "mv 'New Folder/beach.txt' holiday/beach.txt; rm 'New Folder'"
+    work = "mkdir holiday; mv 'New Folder/.route' holiday/.route; {ending}"
+    is_saved = each(true, false)
+    if not is_saved {
+      expect act_while_suspended(coach, work).lines() == [missed, passed_unseen]
+      return
+    }
+
+    expect act_while_suspended(coach, "{work}; vim holiday/beach.txt").lines() == [
+      missed,
+      "The original 'New Folder/beach.txt' is destroyed, unless you can move it back in.",
+      "A reset is needed: coach reset /here/home",
+      "{offer} 'New Folder/beach.txt'",
+    ]
+    restore("New Folder/beach.txt")
+    expect act(coach, ending).ends_with("{passed_unseen}\n")
+  })
+}
+
+test "too many moves during a suspension aren't called within the limits" with scenarios {
+  on_machine(() => {
+    detour = "mkdir t; mv cats.txt t/1; mv t/1 t/2; mv t/2 t/3"
+    work = "{detour}; mv dogs.txt cats.txt; mv t/3 dogs.txt; rm t"
+    expect act_while_suspended(start_lesson("swap"), work).lines() == [missed, passed_unseen]
+  })
+}
+
+test "a suspension in which nothing changed costs nothing" with scenarios {
+  on_machine(() => {
+    coach = start_lesson("swap")
+    expect act_while_suspended(coach, "") == ""
+    expect act(coach, usual_swap).ends_with("{passed}\n")
+  })
+}
