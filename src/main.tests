@@ -941,3 +941,62 @@ test "a suspension in which nothing changed costs nothing" with scenarios {
     expect act(coach, usual_swap).ends_with("{passed}\n")
   })
 }
+
+// Each leaves the folder as good as it was, so the final state gives nothing away.
+table Work   | commands: Str {
+  nothing    | ""
+  move       | "mv a t; mv t a"
+  copy_it    | "cp a t; rm t"
+  new_folder | "mkdir n; ln a n/a; rm n"
+  modes      | "chmod 600 a; chmod 644 a"
+  scribble   | "append x~ more"
+}
+
+data Suspension { after_ms: u8, tenths: u8, work: Work, has_request: Bool }
+type Suspensions = List<Suspension> where it.size <= 3
+
+test "limits are judged unless the folder changed in a suspension of two seconds or more" (
+  drawn: Suspensions,
+) with scenarios {
+  on_machine(() => {
+    coach = start_lesson("file a; goal done folder; limit max-moves 6")
+    var has_worked_unseen = false
+    for suspension in drawn {
+      // What's done just before a suspension, or just after the last, is no part of it.
+      type_commands("touch x~")
+      _ = tasks.sleep(5ms + 5ms * suspension.after_ms)
+
+      // One that's within a tenth of a second below the limit may be taken either way.
+      time = if suspension.tenths == 19 { 2s } else { 100ms * suspension.tenths }
+      coach.signal(:stop)
+      if suspension.has_request { write_file("home/coach-request", "") }
+      type_commands(suspension.work.commands)
+      _ = tasks.sleep(time)
+      coach.signal(:cont)
+      _ = tasks.sleep(10ms)
+      if time >= 2s and suspension.work is not :nothing { has_worked_unseen = true }
+    }
+
+    _ = act(coach, "mkdir done")
+    expect coach.stdout().contains(missed) == has_worked_unseen
+    expect coach.stdout().ends_with("{if has_worked_unseen { passed_unseen } else { passed }}\n")
+  })
+}
+
+test "a suspension is noticed whatever the coach was doing" with scenarios {
+  on_machine(() => {
+    coach = start_lesson("swap")
+    type_commands("sed cats.txt")
+    operation = each(1..=150)
+    (_, paused) = sim.pause_at_file_operation(
+      operation,
+      500ms,
+      () => { _ = tasks.sleep(600ms) },
+      _ => coach.signal(:stop),
+    )
+    if operation == 150 { expect paused is none }  // So no operation was left out.
+
+    said = act_while_suspended(coach, "mv dogs.txt t; mv t dogs.txt; {usual_swap}", 2s)
+    expect said.ends_with("{missed}\n{passed_unseen}\n")
+  })
+}
