@@ -20,6 +20,7 @@ They hold for a teacher's lessons as for the built-in ones.
 11. A restore never removes or overwrites anything that I have.
 12. A restore that's refused changes nothing.
 13. Keeping a `~` or `.bak` backup when I save never costs me a move, a copy or my original, unless the lesson names that backup's path.
+14. If I worked while the coach was suspended for two seconds or more, it neither says that this work broke a limit, nor that I kept within the limits.
 
 ## Other rules
 - A lesson is passed as soon as the folder is still with every goal met and nothing extra in it. A verdict that a watching coach gave stands until the next start or reset. `check` records nothing.
@@ -36,6 +37,7 @@ They hold for a teacher's lessons as for the built-in ones.
 - Giving a file the text that its own backup holds is no copy, even by `cp a.bak a`. Otherwise a `.bak` that's left behind is like any extra file: moving it is a move, and copying it is a copy.
 - A write in place counts under every name of its file, even if the contents end up the same. Writing to a name that was created in the same burst is part of making its file. `touch -m` is reported as a write, though a plain `touch` isn't.
 - Events count as missed after the coach was stopped, a queue overflows, watches run out or a folder can't be read, and whenever a name or contents change with no event to explain it. That lasts until the next start or reset.
+- Any change in the practice folder during a suspension counts, even to an editor's temporary file, or one that's undone. So may one within a few hundredths of a second on either side. The rest of that burst goes unseen too.
 - A line that the student types may end in any whitespace, or none.
 - At most 20 steps are printed for one burst. All of them are judged.
 - A pass on the final state alone is a pass, even if it escaped a limit. The message and the saved attempt say which kind it was.

@@ -1,4 +1,5 @@
 import io
+import sockets
 import system { Setting }
 import tasks
 import ./attempts { Attempt }
@@ -81,8 +82,11 @@ fn begin(home: Home, lesson: Lesson) -> Exit {
     return :success
   }
 
-  var session = Session.begin(home, lesson)
-  session.follow(home)
+  sockets.receive_signals([:cont], continues => {
+    var session = Session.begin(home, lesson, continues)
+    session.follow(home, continues)
+  })
+
   :success
 }
 
@@ -120,8 +124,11 @@ pub fn resume(path: Path) -> Exit {
   record = home.load()
   if report_if_over(home, record.stage) is some(exit) { return exit }
 
-  var session = Session.resume(home, record)
-  session.follow(home)
+  sockets.receive_signals([:cont], continues => {
+    var session = Session.resume(home, record, continues)
+    session.follow(home, continues)
+  })
+
   :success
 }
 

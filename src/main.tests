@@ -964,7 +964,7 @@ test "limits are judged unless the folder changed in a suspension of two seconds
     for suspension in drawn {
       // What's done just before a suspension, or just after the last, is no part of it.
       type_commands("touch x~")
-      _ = tasks.sleep(5ms + 5ms * suspension.after_ms)
+      _ = tasks.sleep(50ms + 5ms * suspension.after_ms)
 
       // One that's within a tenth of a second below the limit may be taken either way.
       time = if suspension.tenths == 19 { 2s } else { 100ms * suspension.tenths }
@@ -973,7 +973,7 @@ test "limits are judged unless the folder changed in a suspension of two seconds
       type_commands(suspension.work.commands)
       _ = tasks.sleep(time)
       coach.signal(:cont)
-      _ = tasks.sleep(10ms)
+      _ = tasks.sleep(50ms)
       if time >= 2s and suspension.work is not :nothing { has_worked_unseen = true }
     }
 

@@ -11,6 +11,7 @@ import ./names
 import ./practice
 import ./snapshots { Snapshot }
 import ./survey
+import ./suspensions { Suspensions }
 
 // How often to look when nothing is reported. inotify misses some changes, such as a write through
 // a hard link that's outside the folder.
@@ -28,6 +29,10 @@ const patience = 2s
 // A change can be seen slightly before it's reported, so a snapshot is trusted only after this.
 const report_delay = 50ms
 
+// A change has no time on it. If it's read this soon after a suspension, it counts as made during
+// it.
+const catch_up_time = 20ms
+
 // By this time a coach has seen a change, even one that wasn't reported, unless it's held up.
 pub const notice_time = max(poll_interval, stall_time) + quiet_time * 2
 
@@ -39,6 +44,8 @@ pub data Burst { changes: List<Change>, after: Snapshot, has_missed_events: Bool
 pub type Observer {
   // This is none once the system has run out of watches, and then we only poll.
   watch: file_watch.TreeWatch?,
+  // This is none for a command that only takes a snapshot.
+  suspended: Suspensions?,
   pending: List<Change> = [],
   has_missed_events: Bool = false,
   // The names like an editor's that were hard links to the student's files at the last look.
@@ -48,12 +55,12 @@ pub type Observer {
 }
 
 // It watches the folder above the practice folder, and so outlives an `rm -r` of that.
-pub fn Observer.start(home: Path) -> Observer {
+pub fn Observer.start(home: Path, take suspended: Suspensions? = none) -> Observer {
   watch = file_watch.watch_tree(home, []) catch io.Error { reason: :too_many, .. } {
-    return Observer { watch: none }
+    return Observer { watch: none, suspended }
   }
 
-  Observer { watch }
+  Observer { watch, suspended }
 }
 
 // Returns within a few seconds. It returns none if the folder hasn't been still, and then keeps the
@@ -112,26 +119,50 @@ fn Observer.look(edit self, home: io.Folder) -> Burst? {
 }
 
 fn Observer.wait_for_activity(edit self, time: Duration) -> Bool {
-  tasks.limit_waits(time, () => {
-    var is_active = false
-    while not is_active and @next_changes() is some(changes) {
-      for change in take changes {
-        if @record(change) { is_active = true }
-      }
+  deadline = Clock.monotonic() + time
+  var is_active = false, remaining = time
+  while not is_active and remaining > 0s {
+    var changes = @next_changes(min(remaining, suspensions.check_interval)) else []
+    if edit @suspended is some(suspension) and suspension.has_just_ended() {
+      changes.append(@queued_changes())
+      is_active = changes.any(change => alters_practice_folder(change))
+      if is_active { @has_missed_events = true }
     }
 
-    is_active
-  })
-}
+    for change in take changes {
+      if @record(change) { is_active = true }
+    }
 
-fn Observer.next_changes(edit self) -> List<Change>? {
-  if edit @watch is some(watch) {
-    { return watch.next() } catch io.Error { reason: :too_many, .. } {}
+    remaining = deadline - Clock.monotonic()
   }
 
-  @watch = none
-  _ = tasks.sleep(forever)  // The caller's time limit ends this.
-  none
+  is_active
+}
+
+fn alters_practice_folder(change: Change) -> Bool {
+  change.kind is not :closed_after_write and change.name.cut('/').0 == practice.folder_name.bytes
+}
+
+fn Observer.queued_changes(edit self) -> List<Change> {
+  deadline = Clock.monotonic() + catch_up_time
+  var queued = List<Change>()
+  while Clock.monotonic() < deadline and @next_changes(catch_up_time) is some(changes) {
+    queued.append(changes)
+  }
+
+  queued
+}
+
+fn Observer.next_changes(edit self, time: Duration) -> List<Change>? {
+  tasks.limit_waits(time, () => {
+    if edit @watch is some(watch) {
+      { return watch.next() } catch io.Error { reason: :too_many, .. } {}
+    }
+
+    @watch = none
+    _ = tasks.sleep(forever)  // The time limit ends this.
+    none
+  })
 }
 
 // Returns whether the change could make a snapshot out of date.

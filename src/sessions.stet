@@ -1,5 +1,6 @@
 // The coach's main loop.
 
+import sockets { SignalQueue }
 import ./attempts { Attempt }
 import ./homes { Home, Problem, Record, Stage }
 import ./lessons { Lesson }
@@ -8,19 +9,22 @@ import ./observer { Observer }
 import ./requests { Request }
 import ./restores { Refusal }
 import ./steps { Step }
+import ./suspensions { Suspensions }
 
 // The caller holds the home's lock for as long as it has a Session.
 pub type Session { attempt: Attempt, watcher: Observer, voice: Narrator, saved: Record? = none }
 
-pub fn Session.begin(home: Home, lesson: Lesson) -> Session {
+pub fn Session.begin(home: Home, lesson: Lesson, continues: SignalQueue) -> Session {
+  from continues, home
+
   // If we're killed while building, the half-built folder mustn't be judged.
   home.save(Record { lesson, stage: :building })
   attempt = Attempt.begin(home.folder, lesson)
-  Session.of(home, attempt, Observer.start(home.path))
+  Session.of(home, attempt, Observer.start(home.path, Suspensions.new(continues)))
 }
 
-pub fn Session.resume(home: Home, record: Record) -> Session {
-  var watcher = Observer.start(home.path)
+pub fn Session.resume(home: Home, record: Record, continues: SignalQueue) -> Session {
+  var watcher = Observer.start(home.path, Suspensions.new(continues))
   snapshot = watcher.first_snapshot(home.folder) else fail Problem.restless
   Session.of(home, Attempt.resume(home.folder, record.lesson, snapshot, record.originals), watcher)
 }
@@ -35,7 +39,9 @@ fn Session.of(home: Home, take attempt: Attempt, take watcher: Observer) -> Sess
 }
 
 // Returns when the student passes.
-pub fn Session.follow(edit self, home: Home) {
+pub fn Session.follow(edit self, home: Home, continues: SignalQueue) {
+  from continues, home
+
   while @stage() is :open | :over_limit {
     next = @watcher.next(home.folder) catch e {
       home.check_present()
@@ -47,7 +53,7 @@ pub fn Session.follow(edit self, home: Home) {
     pending = requests.pending(home)
     if pending is some(request) and request.wish is :begin(lesson) {
       Console.print("")
-      self = Session.begin(home, lesson)
+      self = Session.begin(home, lesson, continues)
       request.answer(home)
       continue
     }
