@@ -225,6 +225,24 @@ test "a .bak is the student's own if the lesson names it, or no save made it" {
   expect play(lesson, commands, :typed).verdict() is :over_limit(_)
 }
 
+test "a backup that a save leaves outside isn't a file that was moved out" {
+  saved = "save emacs outside report.txt"
+  expect play("move", "{saved}; rm report.txt", each(Pace.all)).verdict()
+    == :destroyed(:file("report.txt"))
+  expect play("move", "{saved}; mv-out report.txt", :typed).verdict() == :unfinished
+}
+
+test "any version that the student moves out survives, if it's intact or can be mended" {
+  commands = each(
+    "save sed ~ report.txt typo; mv report.txt~ report.txt",
+    "save sed ~ report.txt typo; mv-out report.txt~; mv-in report.txt",
+    "cp report.txt x; write report.txt oops",
+    "append report.txt oops",
+  )
+  attempt = play("move", "{commands}; mv-out report.txt", :typed)
+  expect attempt.verdict() == :unfinished and attempt.state.moved_out == ["report.txt"]
+}
+
 test "an editor may take its time over a draft" {
   draft = each(".goutputstream-X1Y2Z3", "report.txt___jb_tmp___", "report.txt.vsctmp")
   commands = "cp report.txt {draft}; mv {draft} report.txt; mv report.txt archive/report.txt"

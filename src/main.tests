@@ -1000,3 +1000,25 @@ test "a suspension is noticed whatever the coach was doing" with scenarios {
     expect said.ends_with("{missed}\n{passed_unseen}\n")
   })
 }
+
+test "a loss and its offer stand once the name is free" with scenarios {
+  spoiling = each(
+    "write notes.txt oops",
+    "save emacs outside notes.txt Monday",
+    "save sed ~ notes.txt Monday; mv-out notes.txt~",
+  )
+  on_machine(() => {
+    coach = start_lesson("move")
+    type_each(coach, spoiling)
+    expect_check_to_offer("notes.txt")
+    backup = read_file("backup")
+
+    type_each(coach, each("mv-out notes.txt", "rm notes.txt"))
+    expect_check_to_offer("notes.txt")
+    expect not coach.stdout().contains("Move it back in")
+    restore("notes.txt")
+    expect read_file("home/practice/notes.txt") == "Send the report by Friday.\n"
+    expect read_file("backup") == backup
+    expect act(coach, "mv report.txt archive/report.txt").contains(passed)
+  })
+}

@@ -51,3 +51,14 @@ hear "1. You saved 'report.txt'"
 mv report.txt archive
 passes
 never_heard Hint
+
+lesson move
+edit notes.txt -c "set backupdir=$top" -c s/Friday/Monday/
+hear "once its name is free"
+rm notes.txt
+check_gives 3
+"$PROGRAM" restore "$home" notes.txt > /dev/null
+cmp notes.txt "$top/notes.txt~"
+mv report.txt archive
+passes
+never_heard "Move it back in"

@@ -31,6 +31,16 @@ rm server.conf
 refused server.conf
 never_heard "Or put back"
 
+lesson move
+echo oops > notes.txt
+hear "once its name is free"
+mv notes.txt ..
+check_gives 3
+restore notes.txt
+mv report.txt archive
+passes
+never_heard "Move it back in"
+
 # No link is followed, and the practice folder itself is made again.
 lesson tidy
 mkdir "$top/mine"
