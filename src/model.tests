@@ -10,10 +10,14 @@ pub data File {
   mode: Int = 0o644,
   seed: Text? = none,
   is_saved_over: Bool = false,
+  // These are cleared when it comes back into the folder.
+  was_left_outside_by_a_save: Bool = false,
+  was_outside_during_a_loss: Bool = false,
   rewrites: Int = 0,
 }
 
-// A name has the position of its file in `files`. What's moved out is named from `away`.
+// A name has the position of its file in `files`. What's moved out is named from `away`, and a
+// backup that's kept outside is ../backup.
 pub data Model {
   lesson: Lesson,
   names: Map<Text, Size> = Map(),
@@ -36,6 +40,7 @@ const away = "../away"
 
 pub fn is_temporary(path: Str) -> Bool { path.ends_with("~") or path.ends_with("#") }
 fn is_within(path: Str, top: Str) -> Bool { path == top or path.starts_with("{top}/") }
+fn is_outside(path: Str) -> Bool { path.starts_with("../") }
 fn parent(path: Str) -> Str { path[..(path.find_last('/') else 0)] }
 
 pub fn Model.new(lesson: Lesson) -> Model {
@@ -50,7 +55,7 @@ pub fn Model.new(lesson: Lesson) -> Model {
 }
 
 pub fn Model.at(self, path: Str) -> File? { @files[try @names.get(path)] }
-pub fn Model.paths(self) -> List<Text> { @names.keys().filter(path => not is_within(path, away)) }
+pub fn Model.paths(self) -> List<Text> { @names.keys().filter(path => not is_outside(path)) }
 
 // Returns none for a locked file.
 fn Model.text_at(self, path: Str) -> Text? {
@@ -87,7 +92,23 @@ pub fn Model.run(edit self, words: [Text]) -> Bool {
     @may_have_hidden_events = true
   }
 
+  @follow_files_outside()
   true
+}
+
+fn Model.follow_files_outside(edit self) {
+  inside = @paths().map(path => @names[path])
+  for file in inside {
+    @files[file].was_left_outside_by_a_save = false
+    @files[file].was_outside_during_a_loss = false
+  }
+
+  if @hides_contents() { return }
+  for file in @names.values().filter(named => not inside.has(named)) {
+    if @lesson.files.any(seed => @files[file].seed == seed.path and @is_destroyed(seed)) {
+      @files[file].was_outside_during_a_loss = true
+    }
+  }
 }
 
 fn Model.apply(edit self, words: [Text]) -> Bool {
@@ -106,7 +127,8 @@ fn Model.apply(edit self, words: [Text]) -> Bool {
     }
     ["cp", from, to] => {
       text = @text_at(from) else return false
-      is_noticeable = @is_students(from) and not is_temporary(to) and @text_at(to) != text
+      may_mend = from.ends_with(".bak") and @names.has(to)
+      is_noticeable = @is_students(from) and not is_temporary(to) and not may_mend and @text_at(to) != text
       if @names.get(to) == @names[from] or not @write(to, text) { return false }
       @may_have_copied = true
       if is_noticeable { @has_copied = true }
@@ -124,6 +146,7 @@ fn Model.apply(edit self, words: [Text]) -> Bool {
       @files[@names[path]].mode = Int(digits.parse_digits(8) else panic("a mode"))
     }
     ["vim" | "emacs" | "idea" | "sed", path, ..] => return @save(words[0], path, words.get(2))
+    ["save", style, suffix, path, ..] => return @save_with_backup(style, suffix, path, words.get(4))
     ["restore", path] => return @restore(path)
     else => return false
   }
@@ -171,7 +194,7 @@ fn Model.write(edit self, path: Str, text: Str) -> Bool {
   @files[@names[path]].kind = :file(text)
   @files[@names[path]].rewrites += 1
   linked = @names.keys().filter(name => @names[name] == @names[path])
-  if linked.any(name => is_within(name, away)) {
+  if linked.any(name => is_outside(name)) {
     @may_have_hidden_events = true
     @disturbed_unseen.extend(linked)
   } else {
@@ -204,7 +227,18 @@ fn Model.save(edit self, editor: Str, path: Str, line: Text?) -> Bool {
     @disturbed.add(path)
   }
 
+  @files[@names[path]].was_left_outside_by_a_save = not is_copy
   @make(path, File { kind: :file(text), seed: if is_copy { none } else { @at(path)?.seed } })
+  true
+}
+
+// It's a plain save, except that the old version may keep a name.
+fn Model.save_with_backup(edit self, style: Str, suffix: Str, path: Str, line: Text?) -> Bool {
+  backup = if suffix == "outside" { "../backup" } else { "{path}{suffix}" }
+  previous = copy @names.get(path) else return false
+  if @at(backup)?.kind == :folder or @names.get(backup) == previous { return false }
+  if not @save("sed", path, line) { return false }
+  if style == "vim" { _ = @names.swap_remove(backup) } else { @names[backup] = previous }
   true
 }
 
@@ -288,10 +322,25 @@ pub fn Model.follow(self, from: Str, path: Str, depth: Int = 0) -> Text? {
   reached
 }
 
-// Adds the names outside of each intact original that has left nothing but editors' files behind.
+fn Model.is_backup(self, path: Str) -> Bool {
+  file = @names[path]
+  is_temporary(path) or (path.ends_with(".bak")
+    and @names.any((_, later) => later > file and @files[later].seed == @files[file].seed))
+}
+
+// The names outside of the originals that the student moved out.
+pub fn Model.moved_out(self) -> List<Text> {
+  @names.keys().filter(path => {
+    file = @files[@names[path]]
+    is_outside(path) and file.seed is not none and not file.was_left_outside_by_a_save
+  })
+}
+
+// Adds the names outside of each intact original that has left nothing but backups behind.
 pub fn Model.recoverable_paths(self) -> List<Text> {
-  inside = @paths().filter(path => not is_temporary(path)).filter_map(path => @at(path)?.seed)
-  @paths() + @names.keys().filter(path => @lesson.files.any(seed => {
+  inside = @paths().filter(path => not @is_backup(path)).filter_map(path => @at(path)?.seed)
+  outside = @moved_out().filter(path => not @files[@names[path]].was_outside_during_a_loss)
+  @paths() + outside.filter(path => @lesson.files.any(seed => {
     @at(path)?.seed == seed.path and @text_at(path) == seed.text and not inside.has(seed.path)
   }))
 }
@@ -309,10 +358,5 @@ fn Model.has_text_at(self, paths: [Text], seed: Seed) -> Bool {
   paths.any(path => @text_at(path) == seed.text)
 }
 
-// The coach can't read an original that's outside, or a file that's locked.
-pub fn Model.hides_contents(self) -> Bool {
-  @names.any(
-    (path, file) => @files[file].mode == 0
-      or (is_within(path, away) and @files[file].seed is not none)
-  )
-}
+// The coach can't read a file that's locked.
+pub fn Model.hides_contents(self) -> Bool { @names.any((_, file) => @files[file].mode == 0) }

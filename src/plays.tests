@@ -29,6 +29,7 @@ pub type Action =
   | spoil(Pick)
   | chmod(Pick, Pick)
   | save(Editor, Pick, is_changed: Bool)
+  | save_with_backup(manner: Pick, path: Pick, is_changed: Bool)
   | restore(Pick)
   // Chance seldom makes these series. Each runs one command now, and adds more to the solution.
   | put_back(Pick, Pick)
@@ -120,6 +121,11 @@ pub fn command_for(truth: Model, action: Action, edit remaining: List<Text>, ser
       path = truth.starting(pick)
       remaining.push("restore '{path}'")
       "rm '{if with_folders { path.cut('/').0 } else { path[..] }}'"
+    }
+    :save_with_backup(manner, path, is_changed) => {
+      style = ["sed", "perl", "vim", "emacs", "script"][manner % 5]
+      suffix = ["outside", ".bak", "~"][manner % 3]
+      "save {style} {suffix} '{truth.existing(path)}' {if is_changed { "line{serial}" } else { "" }}"
     }
     :save(editor, path, false) => "{editor.name} '{truth.existing(path)}'"
     :save(editor, path, true) => "{editor.name} '{truth.existing(path)}' line{serial}"

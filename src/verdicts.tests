@@ -29,7 +29,8 @@ fn disagreement(game: Play) -> Text? {
   truth = game.model
   saw_all = game.attempt.history is :complete(_)
   has_broken = truth.lesson.limits.any(limit => truth.has_broken(limit))
-  has_lost = not truth.has_essentials_at(truth.paths()) and not truth.hides_contents()
+  has_lost =
+    not truth.has_essentials_at(truth.paths() + truth.moved_out()) and not truth.hides_contents()
   if not saw_all and not truth.may_have_hidden_events {
     return complaint(game, "no event was missed")
   }
@@ -84,6 +85,24 @@ test "typed commands are judged as exactly in a teacher's lesson" (
 ) {
   (statements, solution) = invention.lesson()
   compare_typed(statements, solution, actions)
+}
+
+// This asks only the coach, so it shares none of the model's beliefs about what's destroyed.
+test "freeing a destroyed file's name never takes away its restore" (actions: Actions) {
+  var game = Play.begin(each("move", "rename", "hard-link"), "")
+  for action in actions {
+    if game.run(plays.command_for(game.model, action, edit game.remaining, game.typed.size)) {
+      game.pause()
+    }
+  }
+
+  :destroyed(loss) = game.attempt.verdict() else return
+  path = loss.path()
+  freeing = each("rm '{path}'", "mv-out '{path}'", "mv '{path}' z", "mv '{path}' z~")
+  if not game.run(freeing) { return }
+  game.pause()
+  expect game.attempt.verdict() is :destroyed(_) and game.allows_restore(path)
+  expect not game.attempt.state.moved_out.has(path)
 }
 
 // What has happened since the last pause. `named` has the files that gained a name, and `unseen`
@@ -180,7 +199,7 @@ fn compare_any_paste(name: Str, solution: Str, actions: Actions) {
   var played = Play.begin(name, solution)
   played.each_command(actions, (edit game, command) => {
     // A new version counts as the original only if the coach saw the save.
-    is_save = command.words().first() is some("vim" | "emacs" | "idea" | "sed")
+    is_save = command.words().first() is some("vim" | "emacs" | "idea" | "sed" | "save")
     if is_save or must_pause(game, command) {
       game.pause()
 
