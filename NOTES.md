@@ -21,11 +21,13 @@ They hold for a teacher's lessons as for the built-in ones.
 12. A restore that's refused changes nothing.
 13. Keeping a `~` or `.bak` backup when I save never costs me a move, a copy or my original, unless the lesson names that backup's path.
 14. If I worked while the coach was suspended for two seconds or more, it neither says that this work broke a limit, nor that I kept within the limits.
+15. Freeing a destroyed file's name, within the limits, never takes away the restore that I was offered.
 
 ## Other rules
 - A lesson is passed as soon as the folder is still with every goal met and nothing extra in it. A verdict that a watching coach gave stands until the next start or reset. `check` records nothing.
 - After a broken limit, the coach only waits for a reset. After something is destroyed it goes on judging, so a student who brings the contents back can still pass.
-- A file that's moved out of the practice folder, on the same disk, isn't destroyed. Only a coach that was watching can tell, and only until it's stopped.
+- A file that's moved out of the practice folder, on the same disk, isn't destroyed, so long as it or a file in the folder has its contents. Only a coach that was watching can tell, and only until it's stopped.
+- A backup that a save moves outside doesn't count as moved out. Nor does any version that was outside while the one inside had its contents destroyed. Either is still an original if it's moved in. No event shows a backup that's made outside as a hard link, so only the second rule covers that.
 - A `start`, `reset` or `restore` that's interrupted, or gives up after 10 seconds, before a running coach has seen it does nothing.
 - Before `check` reports a pass or a loss, it waits up to 10 seconds for a running coach to agree, and otherwise exits with 2. It waits as long for one that's building the folder.
 - Contents aren't destroyed while any file still includes them, even an editor's backup, or while some file or folder can't be read. Of a long or binary file, only the first 256 bytes are searched.
@@ -50,7 +52,7 @@ They hold for a teacher's lessons as for the built-in ones.
 - A file is gone once it has an editor's name, so `mv ./-f f~` passes for deleting it.
 
 ### Restoring a file
-- A file can be restored if its original is gone, or its contents are. One that lives on under another name, even as an editor's backup, can't. Nor can one that a watching coach knows to be outside with its contents.
+- A file can be restored if its original is gone, or its contents are. One that lives on under another name, even as an editor's backup, can't. Nor can one that a watching coach knows to be moved out with its contents.
 - A restore is also refused while a folder can't be read, if the practice folder wasn't fully built, or if a file, a symbolic link or a read-only folder is in the way. It changes no mode to get through.
 - PATH is a `file` statement's path, and not a starting hard link's. It may begin with `./`, and is offered that way if it begins with a dash.
 - The restored file is the only original. Whatever is left of the earlier one counts as any other file.

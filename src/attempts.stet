@@ -82,6 +82,7 @@ pub fn Attempt.advance(edit self, home: io.Folder, take burst: Burst) -> List<St
     @state.originals = replay.originals
     @kept = replay.kept
     for identity in deleted { @state.originals.forget(identity) }
+    for identity in replay.backups_outside { @held.write_off(identity) }
   }
 
   if not is_explained { @history = :events_missed }
@@ -93,8 +94,8 @@ pub fn Attempt.advance(edit self, home: io.Folder, take burst: Burst) -> List<St
   taken
 }
 
-// The verdict trusts any original that was moved out. But a student may free a spoiled file's name
-// that way, so a restore reads the one that began at `path`.
+// A spoiled original that's outside is no loss while the folder has its contents. It may be
+// restored all the same.
 pub fn Attempt.state_for_restoring(self, path: Str) -> State {
   var state = copy @state
   if @lesson.seed_at(path) is some(seed) and not @held.have_contents(state.originals, seed) {
@@ -113,7 +114,7 @@ pub fn Attempt.go_on_from(edit self, home: io.Folder, take state: State) {
 fn Attempt.locate_originals(edit self, home: io.Folder) {
   @held.hold(home, @state.snapshot, @state.originals)
   @held.release_deleted(@state.snapshot, edit @state.originals)
-  @state.moved_out = @held.moved_out(@lesson, @state.snapshot, @state.originals)
+  @state.moved_out = @held.find_moved_out(@lesson, @state)
 }
 
 pub fn Attempt.verdict(self) -> Verdict { judge.verdict(@lesson, @state, @history) }

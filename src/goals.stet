@@ -104,7 +104,11 @@ pub fn State.has_lost_file(self, seed: Seed) -> Bool {
 
 // An editor's backup is as good as any other file here, and so is one that has only been added to.
 pub fn State.has_lost_contents(self, seed: Seed) -> Bool {
-  not @may_be_out_of_sight(seed) and not @snapshot.entries.any((_, entry) => may_hold(entry, seed))
+  not @may_be_out_of_sight(seed) and not @may_hold_contents(seed)
+}
+
+pub fn State.may_hold_contents(self, seed: Seed) -> Bool {
+  @snapshot.is_partial or @snapshot.entries.any((_, entry) => may_hold(entry, seed))
 }
 
 fn may_hold(entry: Entry, seed: Seed) -> Bool {

@@ -14,6 +14,8 @@ pub type Replay {
   pub readonly steps: List<Step> = [],
   pub readonly originals: Originals,
   pub readonly kept: Backups,
+  // The old versions that saves moved out of the folder.
+  pub readonly backups_outside: List<Identity> = [],
   lesson: read Lesson,
   layout: Layout,
   ahead: Lookahead,
@@ -160,9 +162,11 @@ fn Replay.was_just_set_aside(self, path: Str) -> Bool {
 // Takes back the steps that turn out to have been part of a save of `path`.
 fn Replay.untell_backup(edit self, path: Str) {
   if not @was_just_set_aside(path) { return }
-  _ = @steps.pop()
-  some(SetAside { entry, backup: some(name), .. }) = @set_aside.take() else return
-  @kept.add(entry.identity, (@layout.entries.get(name) else return).identity)
+  aside = @set_aside.take() else panic("it was just set aside")
+  if @steps.pop() is some(:moved_out(_)) { @backups_outside.push(aside.entry.identity) }
+
+  name = aside.backup else return
+  @kept.add(aside.entry.identity, (@layout.entries.get(name) else return).identity)
 
   // The backup from the save before may have been removed to make room.
   if @steps.last() is some(:deleted(removed)) and removed == name { _ = @steps.pop() }

@@ -18,7 +18,11 @@ pub fn Invention.lesson(self) -> (Text, Text) {
     command = plays.command_for(truth, action, edit unused, -1 - serial)
 
     // No goal may name an editor's file, and a save makes two originals out of one.
-    if command.contains("~") or action is :save(_, _, _) | :save_with_backup(_, _, _) | :mend_typo(_, _) | :put_backup_away(_) {
+    if command.contains("~")
+        or action is :save(_, _, _)
+          | :save_with_backup(_, _, _)
+          | :mend_typo(_, _)
+          | :put_backup_away(_) {
       continue
     }
 

@@ -128,7 +128,8 @@ fn Model.apply(edit self, words: [Text]) -> Bool {
     ["cp", from, to] => {
       text = @text_at(from) else return false
       may_mend = from.ends_with(".bak") and @names.has(to)
-      is_noticeable = @is_students(from) and not is_temporary(to) and not may_mend and @text_at(to) != text
+      is_noticeable =
+        @is_students(from) and not is_temporary(to) and not may_mend and @text_at(to) != text
       if @names.get(to) == @names[from] or not @write(to, text) { return false }
       @may_have_copied = true
       if is_noticeable { @has_copied = true }
@@ -227,7 +228,6 @@ fn Model.save(edit self, editor: Str, path: Str, line: Text?) -> Bool {
     @disturbed.add(path)
   }
 
-  @files[@names[path]].was_left_outside_by_a_save = not is_copy
   @make(path, File { kind: :file(text), seed: if is_copy { none } else { @at(path)?.seed } })
   true
 }
@@ -238,6 +238,10 @@ fn Model.save_with_backup(edit self, style: Str, suffix: Str, path: Str, line: T
   previous = copy @names.get(path) else return false
   if @at(backup)?.kind == :folder or @names.get(backup) == previous { return false }
   if not @save("sed", path, line) { return false }
+
+  // No event reports a hard link that's made outside, so it can't be told from the student's own.
+  is_link = style == "perl" and not @names.has(backup)
+  if suffix == "outside" and not is_link { @files[previous].was_left_outside_by_a_save = true }
   if style == "vim" { _ = @names.swap_remove(backup) } else { @names[backup] = previous }
   true
 }
@@ -324,8 +328,9 @@ pub fn Model.follow(self, from: Str, path: Str, depth: Int = 0) -> Text? {
 
 fn Model.is_backup(self, path: Str) -> Bool {
   file = @names[path]
-  is_temporary(path) or (path.ends_with(".bak")
-    and @names.any((_, later) => later > file and @files[later].seed == @files[file].seed))
+  is_temporary(path)
+    or (path.ends_with(".bak")
+      and @names.any((_, later) => later > file and @files[later].seed == @files[file].seed))
 }
 
 // The names outside of the originals that the student moved out.
