@@ -149,10 +149,10 @@ fn Replay.expect_save(edit self, path: Str, entry: Entry, take backup: Text? = n
 }
 
 // A save may make its .bak as a hard link or a copy, and leave the file where it is.
-fn Replay.expect_save_if_backup(edit self, path: Str, entry: Entry) {
+fn Replay.expect_save_if_backup(edit self, path: Str) {
   owner = backups.owner(@lesson, path) else return
   file = @layout.entries.get(owner) else return
-  if file.kind == entry.kind { @expect_save(owner, file, path) }
+  if @layout.entries.get(path)?.kind == file.kind { @expect_save(owner, file, path) }
 }
 
 fn Replay.was_just_set_aside(self, path: Str) -> Bool {
@@ -244,7 +244,7 @@ fn Replay.appear(edit self, path: Str, outcome: Entry?, is_from_outside: Bool) {
   // Filling a new file and setting its mode are part of making it.
   if origin is not :hard_link_to(_) { @written.add(entry.identity) }
   @layout.add_name(path, entry)
-  if not is_from_outside { @expect_save_if_backup(path, entry) }
+  if not is_from_outside { @expect_save_if_backup(path) }
 }
 
 // Tells the arrival of `outcome` at `path` as an editor's save, if that's what it looks like.
@@ -454,7 +454,7 @@ fn Replay.write(edit self, path: Str, outcome: Entry?) {
   }
 
   @layout.update(Entry { ..entry, kind: latest.kind })
-  @expect_save_if_backup(path, latest)
+  @expect_save_if_backup(path)
 }
 
 // A new time, owner or count of links isn't a step.

@@ -109,6 +109,10 @@ test "an editor's save is one step, with or without a change" {
   expect steps_of("cp a x; {editor} a") == [:made("x", :copy_of("a")), :saved("a")]
 }
 
+test "a .bak that's a hard link is a backup even if its file is then written to" {
+  expect steps_of("ln a x; save perl .bak a; write x new")?.has(:saved("a")) == true
+}
+
 test "temporary files aren't steps" {
   expect steps_of("cp a a~; chmod 600 a~; touch .a.swp; ln -s me@1 .#a; mv a~ b~; rm .a.swp") == []
   expect steps_of("write scratch x; mv scratch other; rm other") == []

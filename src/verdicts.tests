@@ -133,6 +133,9 @@ fn Paste.add(edit self, before: Model, after: Model) {
     if after.count_names(file) > before.count_names(file) { @named.add(file) }
     was_temporary = before.names.any((name, other) => other == file and model.is_temporary(name))
     if was_temporary and before.names.get(path) != file { @named.add(file) }
+
+    // A save's backup may be a new hard link, though its file has no more names than before.
+    if path.ends_with(".bak") and before.names.get(path) != file { @named.add(file) }
     if before.count_names(file) == 0 { @unseen.add(file) }
     if before.count_names(file) == 0 and file < before.files.size and not model.is_temporary(path) {
       @arrivals.add((path, file))
