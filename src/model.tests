@@ -215,7 +215,12 @@ fn Model.save(edit self, editor: Str, path: Str, line: Text?) -> Bool {
   text = if line is some(typed) { "{typed}\n" } else { before }
   if editor == "vim" { _ = @names.swap_remove(backup) }
   if editor == "emacs" {
-    if not @write("#{path.cut_last('/').1 else path}#", text) { return false }
+    autosave = "#{path.cut_last('/').1 else path}#"
+    if not @write(autosave, text) { return false }
+    if @paths().any(name => not is_temporary(name) and @names[name] == @names[autosave]) {
+      @may_have_copied = true
+    }
+
     @names[backup] = @names[path]
   }
 
