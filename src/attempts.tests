@@ -97,6 +97,12 @@ test "a name that has to be separate keeps its contents" {
   expect play(lesson, "rm b; write b other", :typed).verdict() == :unfinished
 }
 
+test "a hard link doesn't pass for a separate copy" {
+  lesson = "file a; goal b contents a; goal b separate a"
+  expect play(lesson, "cp a b", :typed).verdict() == :passed
+  expect play(lesson, "ln a b", :typed).verdict() == :unfinished
+}
+
 test "a hard link from outside isn't a move" {
   commands = "mv cats.txt t; mv-out t; mv dogs.txt cats.txt; ln-in dogs.txt"
   attempt = play("swap", commands, each(Pace.all))

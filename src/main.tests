@@ -525,6 +525,28 @@ test "a lesson that's refused changes nothing" with scenarios {
   })
 }
 
+test "a separate goal is refused unless its second path is required at the end" with scenarios {
+  on_machine(() => {
+    goals = each("separate A", "separate a; goal c original a", "separate a; goal a absent")
+    write_file("x", teacher.file("file a; goal b contents a; goal b {goals}"))
+    refused = start_command(each("verify ./x", "start ./x home"))
+    expect refused.wait_for_exit(5s) == 2 and refused.stderr().starts_with("./x:3: ")
+    expect run_command("check home").stderr.contains("no such file or folder")
+  })
+}
+
+test "an attempt that was started with such a goal still opens" with scenarios {
+  on_machine(() => {
+    _ = start_lesson("file a; goal b contents a; goal b separate a", is_watched: false)
+    record = read_file("home/coach-attempt.json") else panic("it was saved")
+    write_file("home/coach-attempt.json", record.replace("separate a", "separate A"))
+    expect run_command("check home").exit_code == 1
+    coach = start_coach("resume home")
+    expect run_command("reset home").exit_code == 0
+    expect act(coach, "cp a b").contains(passed)
+  })
+}
+
 // Takes a built-in lesson's name, or a teacher's statements.
 fn start_lesson(name: Str, is_watched: Bool = true) -> HostProcess {
   is_built_in = catalog.find(name) is not none
