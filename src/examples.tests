@@ -67,4 +67,12 @@ test "a lesson that's accepted can be built, and has a final state that passes" 
   student.run(route_to(ending(lesson)))
   state = State { ..attempt.state, snapshot: survey.take_snapshot(home, practice.folder_name) }
   expect judge.verdict(lesson, state, :events_missed) == :passed
+
+  // A goal that relates two paths says nothing if the second may be missing.
+  for goal in lesson.goals {
+    :hard_link_to(other) | :separate_from(other) | :symlink_to(other) = goal.want else continue
+    var without = copy state
+    _ = without.snapshot.entries.swap_remove(other)
+    expect judge.verdict(lesson, without, :events_missed) != :passed
+  }
 }
