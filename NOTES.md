@@ -64,6 +64,7 @@ They hold for a teacher's lessons as for the built-in ones.
 
 ### Lesson files
 - `goal a hard-link b` and `goal a symlink b` are refused if b neither stays nor has a goal.
+- An attempt whose lesson has a `separate` goal that's now refused can still be checked, resumed and reset, and is judged as that lesson says.
 - Only a stated goal is a path's own. So `file a` with `goal a/b original a` is refused until the teacher adds `goal a folder`.
 - An atomic exchange of a folder above a `whole` file breaks the limit only if it leaves the path missing.
 - `verify` accepts `no-copies` with a `line` that another file also holds, and doesn't warn that typing it is read as a copy.

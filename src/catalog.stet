@@ -23,7 +23,7 @@ pub fn find(name: Str) -> Lesson? { all().first_where(lesson => lesson.name == n
 // Undoes `Lesson.source`. No built-in lesson's name is a valid lesson file.
 pub fn restore(source: Str) -> Lesson? {
   if find(source) is some(lesson) { return lesson }
-  lesson_files.parse(source) catch _ { return none }
+  lesson_files.parse(source, was_accepted: true) catch _ { return none }
 }
 
 fn goal(path: Str, take want: Want) -> Goal { Goal { path, want } }

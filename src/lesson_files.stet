@@ -32,7 +32,9 @@ pub fn read(path: Path) -> Lesson {
   parse(file)
 }
 
-pub fn parse(file: [u8]) -> Lesson {
+// `was_accepted` is for an attempt's lesson, which may date from when a `separate` goal could name
+// any second path.
+pub fn parse(file: [u8], was_accepted: Bool = false) -> Lesson {
   // There's something to do, and some folder passes.
   claim if succeeds {
     not examples.start(result).completes(result) and examples.ending(result).completes(result)
@@ -51,7 +53,7 @@ pub fn parse(file: [u8]) -> Lesson {
   reader.add_start(lines, edit lesson)
   reader.add_goals_and_limits(lines, edit lesson)
   endings.add_implied_goals(edit lesson)
-  reader.check_against_ending(lines, lesson)
+  reader.check_against_ending(lines, lesson, was_accepted)
 
   if not reader.flaws.is_empty() {
     fail Refusal { flaws: reader.flaws.sorted_by(flaw => flaw.line else Int.max_value()) }
@@ -209,8 +211,9 @@ fn Reader.add_goals_and_limits(edit self, lines: [Line], edit lesson: Lesson) {
 }
 
 // Refuses the lines that don't suit what their paths are at the end.
-fn Reader.check_against_ending(edit self, lines: [Line], lesson: Lesson) {
+fn Reader.check_against_ending(edit self, lines: [Line], lesson: Lesson, was_accepted: Bool) {
   for line in lines {
+    if was_accepted and line.statement is :goal(Goal { want: :separate_from(_), .. }) { continue }
     (path, reason) = misfit(lesson, line.statement) else continue
     is_in_doubt = @doubtful.has(path)
       or (not lesson.has_goal_at(path) and @doubtful.any(other => names.is_within(other, path)))
@@ -228,6 +231,8 @@ fn misfit(lesson: Lesson, statement: Statement) -> (Text, Text)? {
     :goal(Goal { want: :hard_link_to(path) | :symlink_to(path), .. })
       if not lesson.has_goal_at(path) =>
         (path, "would be extra at the end, since it's no starting path and has no goal")
+    :goal(Goal { want: :separate_from(path), .. }) if not lesson.requires(path) =>
+      (path, "isn't required at the end, so any file could be separate from it")
     else => none
   }
 }

@@ -58,7 +58,7 @@ test faulted {
   "goal d/e folder; goal d mode 644"                                  => [2]
   "folder d; goal d mode 500"                                         => []
   "folder d; goal d line x; goal d mode 644"                          => []
-  "goal a hard-link b; goal c symlink d; goal e separate f"           => [1, 2]
+  "goal a hard-link b; goal c symlink d; goal e separate f"           => [1, 2, 3]
   "file a; goal b original a; limit whole a; limit whole b; limit whole c" => [3, 4, 5]
   "file a; file b; goal a symlink b; limit whole a"                   => [4]
   "file d/a; goal d absent; limit whole d/a"                          => [3]

@@ -62,6 +62,10 @@ pub fn Lesson.goal_paths(self) -> Set<Text> {
 
 pub fn Lesson.has_goal_at(self, path: Str) -> Bool { @goals.any(goal => goal.path == path) }
 
+pub fn Lesson.requires(self, path: Str) -> Bool {
+  @goals.any(goal => goal.path == path and goal.want is not :absent)
+}
+
 pub fn Lesson.wants(self, path: Str, want: Want) -> Bool {
   @goals.any(goal => goal.path == path and goal.want == want)
 }
