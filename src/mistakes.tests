@@ -81,6 +81,12 @@ test "modes are explained as ls shows them" {
   expect found_after("move", "chmod 0 archive") == [:unreadable_folder]
 }
 
+test "setuid, setgid and the sticky bit have their letters too" {
+  (mode, letters) = each(("4755", "rwsr-xr-x"), ("2755", "rwxr-sr-x"), ("1644", "rw-r--r-T"))
+  expect found_after("modes", "chmod {mode} greet.sh").map(mistake => mistake.hint())
+    == ["'greet.sh' is {letters} ({mode}), but should be rwxr-xr-x (755)."]
+}
+
 test "side effects are pointed out" {
   expect found_after("move", "append notes.txt oops") == [:wrong_contents("notes.txt")]
   expect found_after("move", "rm archive") == [:missing("archive")]

@@ -43,6 +43,10 @@ hear "3. You moved 'spare' to 'dogs.txt'."
 passes
 
 lesson modes
+for mode in 4755 2755 1644 7654; do
+  chmod "$mode" greet.sh
+  hear "is $(ls -l greet.sh | cut -c2-10) ($mode)"
+done
 chmod 777 greet.sh
 hear "should be rwxr-xr-x (755)"
 chmod go-w greet.sh && chmod go= diary.txt
