@@ -87,6 +87,24 @@ test "setuid, setgid and the sticky bit have their letters too" {
     == ["'greet.sh' is {letters} ({mode}), but should be rwxr-xr-x (755)."]
 }
 
+test "every mode can be read back from its letters" {
+  for mode in 0..=0o7777 {
+    var total = 0
+    for position, letter in mode_in_words(mode).cut(' ').0.char_list() {
+      (plain, special) = (0o400 >> position, 0o4000 >> (position / 3))
+      total += match (position, letter) {
+        (_, '-') => 0
+        (0 | 3 | 6, 'r') | (1 | 4 | 7, 'w') | (2 | 5 | 8, 'x') => plain
+        (2 | 5, 'S') | (8, 'T') => special
+        (2 | 5, 's') | (8, 't') => special + plain
+        else => panic("ls shows no such letter there")
+      }
+    }
+
+    expect total == mode
+  }
+}
+
 test "side effects are pointed out" {
   expect found_after("move", "append notes.txt oops") == [:wrong_contents("notes.txt")]
   expect found_after("move", "rm archive") == [:missing("archive")]
