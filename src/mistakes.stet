@@ -351,7 +351,17 @@ pub fn Mistake.hint(self) -> Text {
 fn mode_in_words(mode: Int) -> Text {
   var letters = ""
   for position, letter in "rwxrwxrwx".char_list() {
-    letters.push_char(if (mode & (0o400 >> position)) != 0 { letter } else { '-' })
+    // Setuid, setgid and the sticky bit each share an x's place.
+    is_special = letter == 'x' and (mode & (0o4000 >> (position / 3))) != 0
+    (set, unset) = if not is_special {
+      (letter, '-')
+    } else if position == 8 {
+      ('t', 'T')
+    } else {
+      ('s', 'S')
+    }
+
+    letters.push_char(if (mode & (0o400 >> position)) != 0 { set } else { unset })
   }
 
   "{letters} ({mode.to_radix(8, 3)})"
