@@ -74,6 +74,12 @@ test "each way to get a symbolic link wrong has its own hint" {
     == [:wrong_target(link, "releases/v2.txt")]
 }
 
+const script_lesson = "file run.sh; goal bin/run.sh original run.sh"
+
+test "a right symbolic link may be made before its target" {
+  expect found_after("{script_lesson}; goal run symlink bin/run.sh", "ln -s bin/run.sh run") == []
+}
+
 test "modes are explained as ls shows them" {
   expect found_after("modes", "chmod 764 greet.sh").map(mistake => mistake.hint())
     == ["'greet.sh' is rwxrw-r-- (764), but should be rwxr-xr-x (755)."]
