@@ -80,6 +80,19 @@ test "a right symbolic link may be made before its target" {
   expect found_after("{script_lesson}; goal run symlink bin/run.sh", "ln -s bin/run.sh run") == []
 }
 
+test "a symbolic link that's made early is faulted just if it won't pass once the rest is done" {
+  link = each("run", "d/run")
+  lesson = "{script_lesson}; folder d; goal {link} symlink bin/run.sh"
+  start = each("", "./", "../", "..//", "d/../", "../d/../", "nowhere/../", "/")
+  target = "{start}{each("bin/run.sh", "bin/./run.sh", "bin/run.sh/", "bin", "run.sh", "run")}"
+  is_faulted = not found_after(lesson, "ln -s {target} {link}").is_empty()
+
+  var game = Play.begin(lesson, "")
+  student.run("ln -s {target} {link}; mkdir bin; mv run.sh bin/run.sh")
+  game.pause()
+  expect is_faulted == (game.attempt.verdict() != :passed)
+}
+
 test "modes are explained as ls shows them" {
   expect found_after("modes", "chmod 764 greet.sh").map(mistake => mistake.hint())
     == ["'greet.sh' is rwxrw-r-- (764), but should be rwxr-xr-x (755)."]
