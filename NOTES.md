@@ -40,6 +40,7 @@ They hold for a teacher's lessons as for the built-in ones.
 - A write in place counts under every name of its file, even if the contents end up the same. Writing to a name that was created in the same burst is part of making its file. `touch -m` is reported as a write, though a plain `touch` isn't.
 - Events count as missed after the coach was stopped, a queue overflows, watches run out or a folder can't be read, and whenever a name or contents change with no event to explain it. That lasts until the next start or reset.
 - Any change in the practice folder during a suspension counts, even to an editor's temporary file, or one that's undone. So may one within a few hundredths of a second on either side. The rest of that burst goes unseen too.
+- A symbolic link that leads nowhere draws no hint if it will be right once the rest of the task is done.
 - A line that the student types may end in any whitespace, or none.
 - At most 20 steps are printed for one burst. All of them are judged.
 - A pass on the final state alone is a pass, even if it escaped a limit. The message and the saved attempt say which kind it was.

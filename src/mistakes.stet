@@ -121,6 +121,9 @@ fn recognize(lesson: Lesson, state: State, moves_left: Int?) -> List<Mistake> {
     if not is_as_built { found.push_unique(mistake) }
   }
 
+  early = early_links(lesson, state, found)
+  found.retain(mistake => not (mistake is :dangling_symlink(path) and early.has(path)))
+
   // Once an original has been moved onto a copy, any other hint about that copy would destroy it.
   copies =
     found.filter_map(mistake => if mistake is :copy_for_move(path, _) { copy path } else { none })
@@ -144,6 +147,19 @@ fn recognize(lesson: Lesson, state: State, moves_left: Int?) -> List<Mistake> {
   }
 
   found
+}
+
+// The dangling links that will lead to the right place once the rest of the task is done.
+fn early_links(lesson: Lesson, state: State, found: [Mistake]) -> List<Text> {
+  dangling =
+    found.filter_map(mistake => if mistake is :dangling_symlink(path) { copy path } else { none })
+  if dangling.is_empty() { return [] }
+
+  var ending = examples.ending(lesson).snapshot
+  for path in dangling { ending.entries[path] = state.snapshot.entries[path] }
+  dangling.filter(
+    path => ending.resolve(path) is :inside(end) and lesson.wants(path, :symlink_to(end))
+  )
 }
 
 fn Mistake.advises_a_move(self) -> Bool {
