@@ -113,16 +113,15 @@ fn recognize(lesson: Lesson, state: State, moves_left: Int?) -> List<Mistake> {
   if state.snapshot.is_partial { return [:unreadable_folder] }
 
   start = examples.start(lesson)
+  early = early_links(lesson, state)
   var found = List<Mistake>()
   for goal in lesson.goals {
+    if early.has(goal) { continue }
     mistake = in_goal(lesson, state, goal) else continue
     is_as_built = state.at(goal.path)?.kind == start.at(goal.path)?.kind
       and in_goal(lesson, start, goal) == mistake
     if not is_as_built { found.push_unique(mistake) }
   }
-
-  early = early_links(lesson, state, found)
-  found.retain(mistake => not (mistake is :dangling_symlink(path) and early.has(path)))
 
   // Once an original has been moved onto a copy, any other hint about that copy would destroy it.
   copies =
@@ -149,17 +148,20 @@ fn recognize(lesson: Lesson, state: State, moves_left: Int?) -> List<Mistake> {
   found
 }
 
-// The dangling links that will lead to the right place once the rest of the task is done.
-fn early_links(lesson: Lesson, state: State, found: [Mistake]) -> List<Text> {
-  dangling =
-    found.filter_map(mistake => if mistake is :dangling_symlink(path) { copy path } else { none })
-  if dangling.is_empty() { return [] }
+// The goals whose link leads nowhere yet, but will be right once the rest of the task is done.
+fn early_links(lesson: Lesson, state: State) -> List<Goal> {
+  dangling = lesson.goals.filter(goal => {
+    goal.want is :symlink_to(_) and state.at(goal.path)?.kind is some(:symlink(_, :nowhere))
+  })
 
-  var ending = examples.ending(lesson).snapshot
-  for path in dangling { ending.entries[path] = state.snapshot.entries[path] }
-  dangling.filter(
-    path => ending.resolve(path) is :inside(end) and lesson.wants(path, :symlink_to(end))
-  )
+  if dangling.is_empty() { return [] }
+  var ending = examples.ending(lesson)
+  for goal in dangling {
+    ending.snapshot.entries[goal.path] = state.snapshot.entries[goal.path]
+  }
+
+  ending.snapshot.resolve_links()
+  dangling.filter(goal => ending.meets(goal))
 }
 
 fn Mistake.advises_a_move(self) -> Bool {
