@@ -36,7 +36,7 @@ They hold for a teacher's lessons as for the built-in ones.
 - A move out or in is one move, and so is an atomic exchange. A hard link is none, even from outside.
 - Making a file and putting it in an old one's place within one burst is an editor's save, whoever does it, unless the new one is a copy of some other file. Only a file with a draft's name, such as `a.vsctmp`, may have been made earlier. A backup that's put back later, or a file that's moved in from outside, is no save. A save breaks no limit, but it does break a hard link.
 - A save's backup is moved, linked or copied in the same burst, with no step but the making of the draft between it and the save. It may come before a write in place too, so a pasted `cp a a.bak && echo x >> a` is no copy.
-- Giving a file the text that its own backup holds is no copy, even by `cp a.bak a`. Otherwise a `.bak` that's left behind is like any extra file: moving it is a move, and copying it is a copy.
+- Giving an existing file the text that a save's backup holds is no copy, even by `cp a.bak a`. Otherwise a `.bak` that's left behind is like any extra file: moving it is a move, and a new file with its text is a copy.
 - A write in place counts under every name of its file, even if the contents end up the same. Writing to a name that was created in the same burst is part of making its file. `touch -m` is reported as a write, though a plain `touch` isn't.
 - Events count as missed after the coach was stopped, a queue overflows, watches run out or a folder can't be read, and whenever a name or contents change with no event to explain it. That lasts until the next start or reset.
 - Any change in the practice folder during a suspension counts, even to an editor's temporary file, or one that's undone. So may one within a few hundredths of a second on either side. The rest of that burst goes unseen too.

@@ -2,7 +2,7 @@
 
 import io
 import json { Json }
-import ./backups { Backups }
+import ./backups
 import ./events
 import ./goals { State }
 import ./interpreter
@@ -12,7 +12,7 @@ import ./observer { Burst }
 import ./originals { Originals }
 import ./pins { Pins }
 import ./practice
-import ./snapshots { Snapshot }
+import ./snapshots { Identity, Snapshot }
 import ./steps { Step }
 import ./survey
 
@@ -22,7 +22,8 @@ pub type Attempt {
   pub readonly history: History,
   pub readonly moves_left: Int? = none,
   held: Pins,
-  kept: Backups,
+  // The .bak files that we saw saves make.
+  kept: Set<Identity> = Set(),
 }
 
 // What a coach that's watching has found, which a look at the folder may not show.
@@ -58,7 +59,7 @@ fn Attempt.of(
   take state: State,
   take history: History,
 ) -> Attempt {
-  var attempt = Attempt { lesson, state, history, held: Pins.new(), kept: Backups.new() }
+  var attempt = Attempt { lesson, state, history, held: Pins.new() }
   attempt.locate_originals(home)
   attempt
 }
@@ -89,7 +90,7 @@ pub fn Attempt.advance(edit self, home: io.Folder, take burst: Burst) -> List<St
   if edit @history is :complete(earlier) { earlier.extend(taken) }
   @moves_left = judge.moves_left(@lesson, @history)
   @state.snapshot = burst.after
-  @kept.keep_those_in(@state.snapshot)
+  backups.forget_missing(edit @kept, @state.snapshot)
   @locate_originals(home)
   taken
 }

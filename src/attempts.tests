@@ -223,7 +223,6 @@ test "a .bak is the student's own if the lesson names it, or no save made it" {
     (strict, "cp a a.bak"),
     (strict, "cp b a.bak && write a new"),
     (strict, "write a.bak new; cp a.bak a"),
-    (strict, "save sed .bak a new; cp a.bak b"),
     (strict, "save sed .bak a new; cp a.bak c"),
     ("replace", "mv server.conf server.conf.bak && cp update.conf server.conf"),
     ("replace", "cp update.conf x && mv server.conf server.conf.bak && mv x server.conf"),

@@ -1,6 +1,6 @@
 // Replays a burst's events over the snapshot that came before it, and says what steps they were.
 
-import ./backups { Backups }
+import ./backups
 import ./events { Event }
 import ./layouts { Layout }
 import ./lessons { Lesson }
@@ -13,7 +13,8 @@ import ./steps { Origin, Step }
 pub type Replay {
   pub readonly steps: List<Step> = [],
   pub readonly originals: Originals,
-  pub readonly kept: Backups,
+  // The .bak files that saves have made, in this burst or an earlier one.
+  pub readonly kept: Set<Identity>,
   // The old versions that saves moved out of the folder.
   pub readonly backups_outside: List<Identity> = [],
   lesson: read Lesson,
@@ -45,7 +46,7 @@ pub fn replay(
   before: Snapshot,
   burst: [Event],
   take known: Originals,
-  take kept: Backups,
+  take kept: Set<Identity>,
 ) -> Replay {
   // No original is forgotten, and a file that was only renamed or written to never becomes one.
   claim every original in known.files { result.originals.files.has(original) }
@@ -166,18 +167,17 @@ fn Replay.untell_backup(edit self, path: Str) {
   if @steps.pop() is some(:moved_out(_)) { @backups_outside.push(aside.entry.identity) }
 
   name = aside.backup else return
-  @kept.add(aside.entry.identity, (@layout.entries.get(name) else return).identity)
+  if @layout.entries.get(name) is some(backup) { @kept.add(backup.identity) }
 
   // The backup from the save before may have been removed to make room.
   if @steps.last() is some(:deleted(removed)) and removed == name { _ = @steps.pop() }
 }
 
-// Whether `path` is a .bak that was left by a save of `file`.
-fn Replay.is_backup_of(self, path: Str, file: Entry) -> Bool {
+// Whether `path` is a .bak that was left by a save.
+fn Replay.is_kept_backup(self, path: Str) -> Bool {
   if backups.owner(@lesson, path) is none { return false }
   entry = @layout.entries.get(path) else return false
-  @kept.has(file.identity, entry.identity)
-    or @originals.is_old_version_of(entry.identity, file.identity)
+  @kept.has(entry.identity) or @originals.has_later_version(entry.identity)
 }
 
 fn Replay.is_original(self, entry: Entry) -> Bool { @originals.seed_of(entry.identity) is not none }
@@ -270,7 +270,6 @@ fn Replay.try_save(edit self, path: Str, outcome: Entry?) -> Bool {
   }
 
   @untell_backup(path)
-  @kept.inherit(previous.identity, latest.identity)
   @tell(:saved(path))
   @written.add(latest.identity)
   @layout.put(path, latest)
@@ -287,7 +286,7 @@ fn Replay.is_new_version(self, entry: Entry, previous: Entry) -> Bool {
   entry.kind is :file(_) and match @origin_of(entry) {
     :new_file => true
     :copy_of(_) => entry.text() == previous.text()
-      or @layout.path_with_text_of(entry, path => @is_backup_of(path, previous)) is none
+      or @layout.path_with_text_of(entry, path => @is_kept_backup(path)) is none
     :new_folder | :hard_link_to(_) | :hard_link_to_unseen | :symlink_to(_) | :outside => false
   }
 }
@@ -307,10 +306,11 @@ fn Replay.origin_of(self, entry: Entry) -> Origin {
   }
 }
 
-// One of the student's files that these contents could have been copied from. Mending a typo
-// brings back what the file's own backup holds, and is no copy.
+// One of the student's files that these contents could have been copied from. An edit may well
+// bring back what a backup holds, so only a new file counts as a copy of one.
 fn Replay.source_of(self, entry: Entry) -> Text? {
-  source = @layout.path_with_text_of(entry, path => @is_backup_of(path, entry))
+  is_edit = @layout.any_name_of(entry.identity) is not none
+  source = @layout.path_with_text_of(entry, path => is_edit and @is_kept_backup(path))
   if source is not none { return source }
   text = try entry.text()
   for original in @originals.files {
@@ -406,8 +406,8 @@ fn Replay.exchange(edit self, path: Str, other: Str) {
 
 fn Replay.remove(edit self, path: Str) {
   ends_a_save = @steps.last() is some(:saved(saved))
-    and @layout.entries.get(saved) is some(file)
-    and @is_backup_of(path, file)
+    and backups.owner(@lesson, path) == saved
+    and @is_kept_backup(path)
   entry = @layout.remove(path) else return
   if entry.is_editors(path) or ends_a_save { return }
   if @layout.name_of(entry.identity) is some(remaining) {

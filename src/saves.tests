@@ -95,3 +95,9 @@ test "any series of saves with backups costs nothing" (saves: Saves, last: Save)
     expect game.attempt.history is :complete(_)
   }
 }
+
+test "a save may give a file the line that another's backup holds" (earlier: Save, later: Save) {
+  var game = Game.begin(`file a "first\n"; file b; goal b line first; limit no-copies`)
+  game.save("a", Save { ..earlier, line: :other })
+  game.save("b", Save { ..later, line: :first })
+}
