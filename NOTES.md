@@ -1,8 +1,8 @@
 # Notes
 
 ## Open questions
-- **Should a restore be offered for a `whole` path?** For now it isn't while the limit applies, though the ticket asks for the line after every loss. Freeing that name would break the limit and force a reset, against rule 7.
-- **May a file that no goal needs be restored?** For now it may, if it's destroyed, though it's never offered.
+- **Should Vim's other `.bak` names count as backups?** If `a.txt.bak` is taken and `backup` is off, Vim uses `a.txz.bak` for a moment. For now that costs a move, and may cost a copy and the original, since the ticket allows only the file's own name.
+- **Does rule 13 cover what's later done with a `.bak`?** For now `mv a.bak ..` is a move, and a new file with its text is a copy even if that was typed, as with any extra file.
 
 ## Rules that must always hold
 They hold for a teacher's lessons as for the built-in ones.
@@ -55,6 +55,7 @@ They hold for a teacher's lessons as for the built-in ones.
 ### Restoring a file
 - A file can be restored if its original is gone, or its contents are. One that lives on under another name, even as an editor's backup, can't. Nor can one that a watching coach knows to be moved out with its contents.
 - A restore is also refused while a folder can't be read, if the practice folder wasn't fully built, or if a file, a symbolic link or a read-only folder is in the way. It changes no mode to get through.
+- No restore is offered for a `whole` path while that limit applies. A destroyed file that no goal needs may be restored, though that's never offered.
 - PATH is a `file` statement's path, and not a starting hard link's. It may begin with `./`, and is offered that way if it begins with a dash.
 - The restored file is the only original. Whatever is left of the earlier one counts as any other file.
 - A restore is no step, move or copy, and gives back no moves. If it completes the goal, a watching coach passes the attempt.

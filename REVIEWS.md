@@ -1,4 +1,5 @@
 # Reviews
+A finding is open unless it's marked as fixed.
 
 ## 2027-01-08, after `restore` was added
 I played about 100 attempts with the built program on a real disk. They covered the ticket's kinds of case, odd names pasted into bash, a 4,095-byte path, a linked FOLDER, links in the way, a missing practice folder, one lesson inside another, a record cut short, denied permissions, Vim, sed and Perl, restores that repeat, race or are interrupted, and the largest lessons. I didn't try a power cut or a full disk. No restore removed or overwrote anything in the practice folder.
@@ -18,7 +19,7 @@ Each lesson file below also has a title and a task. Commands are typed in the pr
    - Input: `file f0` to `file f14` and `goal done folder`. Type `rm f*`, and then `for i in {0..14}; do (coach restore FOLDER f$i || echo f$i failed) & done; wait`.
    - Right: each restore puts its file back and exits with 0, or else changes nothing (rule 12). NOTES.md excepts only a failing disk, and a coach that's killed or suspended. With no coach, all 15 succeed within a second.
    - Seen, in nine runs of nine: seven exit with 2 after 10 seconds, saying that the coach "doesn't answer. Is it suspended?", though it was answering throughout. One of those seven files is put back anyway.
-4. **Freeing a spoiled file's name by moving it out withdraws the restore, and draws a hint that leads back to a reset.**
+4. **Freeing a spoiled file's name by moving it out withdraws the restore, and draws a hint that leads back to a reset.** Fixed.
    - Input: in move, `echo oops > notes.txt` draws the offer to restore it "once its name is free". Type `mv notes.txt ..`.
    - Right: the loss and the offer stand, and `check` exits with 3 (rule 5). NOTES.md says that moving a file out doesn't destroy it, but this one's contents were destroyed already. `restore` agrees, and works at this point.
    - Seen: `check` exits with 1 and offers nothing. It and the coach say "Move it back in". After `mv ../notes.txt .`, both say that a reset is needed. Under `max-moves`, obeying that hint also wastes a move.
@@ -48,7 +49,7 @@ I saw each of these. README.md, NOTES.md or a claim allows for it, but it could 
 - In tidy, `mv ./-f f~` passes for deleting it. In edit, deleting both names and making them anew passes.
 
 **Restores**
-- With `file a`, `goal done folder` and `limit whole a`, a bad save of a draws no offer, against the ticket, and `rm a` breaks the limit. So one slip there can still cost all the work. This is NOTES.md's first question.
+- With `file a`, `goal done folder` and `limit whole a`, a bad save of a draws no offer, against the ticket, and `rm a` breaks the limit. So one slip there can still cost all the work. The owner has settled that this stays.
 - In move, after `mv report.txt ..` and stopping and resuming the coach, a restore is allowed. The true original, moved back in, is then called "only a copy".
 - While any file is unreadable, a deleted file that a goal needs only for its contents is just called "gone", and no restore is offered, though one works. In modes, try `chmod 200 diary.txt` and `rm greet.sh`.
 - While something writes in the practice folder every 20 ms, a restore gives up and asks whether the coach is suspended.
@@ -62,17 +63,17 @@ I also played 1,500 random solutions, made of moves, hard links, folders and sav
 As above, each lesson file also has a title and a task, and a coach is watching. Commands are typed in the practice folder, over a second apart. Under /tmp, Vim needs `set backupskip=` to save as it does elsewhere.
 
 ### Bugs, worst first
-1. **With some backup options, a save counts as moves or a copy, and forces a reset.**
+1. **With some backup options, a save counts as moves or a copy, and forces a reset.** Fixed.
    - Input: `file a "old\n"`, `file b`, `folder d`, `goal a line new`, `goal d/b original b` and `limit max-moves 1`. Type `sed -i~ s/old/new/ a` and `mv b d`. Or, in rename, open 'New Folder/beach.txt' in Vim with `set backupext=.bak`, and type `:wq`.
    - Right: each is one save, and the first lesson passes, as it does with `sed -i` or `perl -i~`. SPEC.md says that editors' temporary files never count as mistakes. NOTES.md says that making a file and putting it in an old one's place within one burst is a save, whoever does it, and breaks no limit. It doesn't take .bak for an editor's name, but Vim removes that file within the save.
    - Seen, in 18 runs of 18 each: for sed, "You moved 'a' to 'a~'", "You moved 'sed3sBEgL' to 'a'" and "That broke a limit: Use at most 1 move." For Vim, "That broke a limit: Don't copy any file."
    - Also seen: `sed -i~` breaks `whole`, and `no-copies` if it changes nothing. `sed -i.bak` costs two moves, and `perl -i.bak` one. In move, that Vim save of report.txt draws "The original 'report.txt' is destroyed".
-2. **A coach that was suspended gives wrong verdicts, both ways, without saying that it missed anything.**
+2. **A coach that was suspended gives wrong verdicts, both ways, without saying that it missed anything.** Fixed.
    - Input: start rename without the `&`, and press Ctrl-Z to get the prompt back. Type `mkdir holiday`, `mv N*/beach.txt N*/.route holiday` and `rmdir N*`. Open holiday/beach.txt in Vim and type `:wq`. Then type `fg`.
    - Right: no broken limit, since nothing was copied. The coach either follows the steps, or judges only the final state, as SPEC.md asks when events were missed. README.md excuses only commands less than 200 ms apart.
    - Seen: "You copied 'New Folder/beach.txt' to 'holiday/beach.txt'", "You moved 'New Folder/beach.txt' out of the practice folder" and "That broke a limit". `check` exits with 3.
    - The other way: suspend the coach in swap, which allows three moves, and make five. Type `mkdir t`, `mv cats.txt t/1`, `mv t/1 t/2`, `mv t/2 t/3`, `mv dogs.txt cats.txt`, `mv t/3 dogs.txt` and `rmdir t`. That should break the limit, or pass on the final state alone. Once it's continued, the coach says "You reached the goal within the limits."
-3. **A restore that the coach offered is refused once the name is free.**
+3. **A restore that the coach offered is refused once the name is free.** Fixed.
    - Input: in move, use Vim with `set backup` and a `backupdir` outside FOLDER, on the same disk. Change Friday to Monday in notes.txt, and save. The coach calls its contents destroyed, and offers a restore "once its name is free". Type `rm notes.txt`, and then that command.
    - Right: either the file is put back, or it's never called destroyed and offered. README.md says that a restore is allowed for "any file that's called destroyed, once its name is free".
    - Seen: it exits with 2, and says "it isn't destroyed, and is now outside the practice folder". The hint says to move it back in, though the student moved nothing, and isn't told that Vim's backup is meant. With the coach stopped, the same restore works. Unlike in bug 4 above, the restore itself is refused.
@@ -84,14 +85,14 @@ As above, each lesson file also has a title and a task, and a coach is watching.
    - Input: `goal a line TEXT`, where TEXT is 4,096 x's. Write TEXT and a newline to a.
    - Right: a pass. README.md allows 4,096 bytes, "and any whitespace after it".
    - Seen: "'a' doesn't hold what the task needs." It passes once the newline is cut off.
-6. **The hint about a mode leaves setuid and setgid out of its letters.**
+6. **The hint about a mode leaves setuid and setgid out of its letters.** Fixed.
    - Input: in modes, `chmod 2755 greet.sh`.
    - Right: rwxr-sr-x, as `ls -l` shows.
    - Seen: "'greet.sh' is rwxr-xr-x (2755), but should be rwxr-xr-x (755)." It gives the same letters for 4755.
 
 ### For the owner to decide
 I saw each of these. Nothing rules it out, but it could hurt a student or a teacher.
-- **A slip in `separate` lets a hard link pass for a copy.** `verify` accepts `file a`, `goal b contents a` and `goal b separate A`, though A is nowhere else in the lesson, and then `ln a b` passes. With just `file a` and `goal b separate a`, `ln -s a b` passes.
+- **A slip in `separate` lets a hard link pass for a copy.** `verify` accepts `file a`, `goal b contents a` and `goal b separate A`, though A is nowhere else in the lesson, and then `ln a b` passes. That part is fixed. With just `file a` and `goal b separate a`, `ln -s a b` passes.
 - **Hints have no cap, as steps do.** With 5,000 files in d that have to stay, `mv d e` draws about 10,000 lines, which scroll the task away.
 - **Writes in place stall the coach too,** as saves do in bug 2 above. Adding a line to each of 5,000 files with `>>` leaves it silent for 45 seconds. Renaming the top of 2,000 nested folders takes it 25 seconds, and `check` as long with no coach.
 - **A save outside the practice folder destroys an original.** In move, try `mv report.txt ..`, and then `:wq` on it in Vim.
