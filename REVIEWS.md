@@ -11,7 +11,7 @@ Each lesson file below also has a title and a task. Commands are typed in the pr
    - Input: start tidy and stop the coach. Type `mv cache/results.csv .` and `rm -r cache ./-f`. `check` prints "Passed, on the final state alone." and exits with 0. Then run `coach restore FOLDER cache/thumbnails.db`.
    - Right: it exits with 2 and makes nothing. The ticket and README.md refuse a restore once the attempt has passed. NOTES.md says that `check` records nothing, but also that a lesson is passed as soon as the folder is still with every goal met, and that a pass on the final state is a pass.
    - Seen: it exits with 0, and makes cache and the file. `check` then says "Not finished yet." and exits with 1.
-2. **One edit of every file in a large lesson stalls the coach for minutes.**
+2. **One edit of every file in a large lesson stalls the coach for minutes.** Fixed.
    - Input: `file f0` to `file f5999` and `goal done folder`. Type `sed -i s/This/That/ f*`, which takes half a second.
    - Right: an answer in seconds. `rm f*` gets one in about a second, and with no coach, `check` judges the edited folder in 0.15 seconds. README.md offers lessons of 7,000 files.
    - Seen: the coach says nothing for 499 seconds. Meanwhile `check`, `restore` and `reset` each exit with 2, and ask whether it's suspended. It takes 64 seconds with 3,000 files, and 3 with 1,000.
