@@ -1,9 +1,8 @@
 // These tests run the real main on a simulated machine.
 import shlex
-import sim
 import tasks
 import server/scenarios {
-  HostProcess, becomes_true, main_host, read_file, run_command, start_command, write_file,
+  HostProcess, main_host, read_file, run_command, start_command, write_file,
 }
 import ./catalog
 import ./inventions { Invention }
@@ -11,10 +10,11 @@ import ./lesson_files
 import ./lessons { Lesson }
 import ./model { Model }
 import ./plays { Action }
-import ./snapshots { Snapshot }
+import ./scenes/terminal {
+  act, at_each_file_operation, expect_refusal, missed, offer, passed, passed_unseen, restore,
+  start_coach, start_lesson, survey_home, type_commands, type_each,
+}
 import ./solutions
-import ./student
-import ./survey
 import ./teacher
 
 fn on_machine(scene: fn()) { scenarios.run(main, autostart: false, scene) }
@@ -26,27 +26,9 @@ test "the lessons are listed in order" with scenarios {
   })
 }
 
-fn start_coach(arguments: Str) -> HostProcess {
-  coach = start_command(arguments)
-  expect becomes_true(5s, () => coach.stdout().contains("I'm watching"))
-  coach
-}
-
-fn type_commands(commands: Str) {
-  main_host().run_function(() => student.run(commands) catch e { panic("{commands}: {e}") })
-}
-
-// Returns what the coach says in reply.
-fn act(coach: HostProcess, commands: Str) -> Text {
-  already_said = coach.stdout().size
-  type_commands(commands)
-  _ = tasks.sleep(3s)
-  coach.stdout()[already_said..]
-}
-
 test "a lesson is set, followed, hinted at and passed" with scenarios {
   on_machine(() => {
-    coach = start_coach("start hard-link home")
+    coach = start_lesson("hard-link")
     expect coach.stdout().ends_with("cd /here/home/practice\n\n")
     expect act(coach, "cp song.txt favorites/song.txt").starts_with("""
       1. You copied 'song.txt' to 'favorites/song.txt'.
@@ -56,17 +38,15 @@ test "a lesson is set, followed, hinted at and passed" with scenarios {
     expect act(coach, "rm favorites/song.txt; ln song.txt favorites/song.txt").lines() == [
       "2. You deleted 'favorites/song.txt'.",
       "3. You made 'favorites/song.txt', a hard link to 'song.txt'.",
-      "Passed. You reached the goal within the limits.",
+      passed,
     ]
     expect coach.exit_code() == 0
   })
 }
 
-const offer = "Or put back just that file, once its name is free: coach restore /here/home"
-
 test "destroyed contents call for a reset, but restoring them still passes" with scenarios {
   on_machine(() => {
-    coach = start_coach("start move home")
+    coach = start_lesson("move")
     expect act(coach, "rm notes.txt")
       .ends_with("A reset is needed: coach reset /here/home\n{offer} notes.txt\n")
     _ = act(coach, "write notes.txt 'Send the report by Friday.'; mv report.txt archive/report.txt")
@@ -86,22 +66,22 @@ test "an unknown lesson and a folder in use are refused" with scenarios {
 
 test "what's done while the coach is stopped is judged by the final state alone" with scenarios {
   on_machine(() => {
-    coach = start_coach("start replace home")
+    coach = start_lesson("replace")
     coach.signal(each(:int, :kill))
     _ = act(coach, "cp update.conf server.conf")
     expect run_command("check home").exit_code == 1
 
     resumed = start_coach("resume home")
     expect run_command("resume home").stderr.contains("another coach is watching it")
-    expect resumed.stdout().contains("I didn't see every step")
-    expect act(resumed, "rm update.conf").ends_with("Passed, on the final state alone.\n")
-    expect run_command("check home").stdout == "Passed, on the final state alone.\n"
+    expect resumed.stdout().contains(missed)
+    expect act(resumed, "rm update.conf").ends_with("{passed_unseen}\n")
+    expect run_command("check home").stdout == "{passed_unseen}\n"
   })
 }
 
 test "a copy doesn't pass for a hard link when nobody was watching" with scenarios {
   on_machine(() => {
-    coach = start_coach("start hard-link home")
+    coach = start_lesson("hard-link")
     coach.signal(:kill)
     _ = act(coach, "cp song.txt favorites/song.txt")
     checked = run_command("check home")
@@ -116,7 +96,7 @@ test "a copy doesn't pass for a hard link when nobody was watching" with scenari
 
 test "a check doesn't get ahead of the coach that saw a limit broken" with scenarios {
   on_machine(() => {
-    coach = start_coach("start replace home")
+    coach = start_lesson("replace")
     type_commands("cp update.conf server.conf; rm update.conf")
     expect run_command("check home").exit_code == 3
     expect coach.stdout().contains("That broke a limit: 'server.conf' must never be missing")
@@ -129,7 +109,7 @@ test "a check doesn't get ahead of the coach that saw a limit broken" with scena
 
 test "an editor's save is remembered after the coach is stopped" with scenarios {
   on_machine(() => {
-    coach = start_coach("start move home")
+    coach = start_lesson("move")
     _ = act(coach, "vim report.txt")
     coach.signal(:kill)
     _ = act(coach, "mv report.txt archive/report.txt")
@@ -139,7 +119,7 @@ test "an editor's save is remembered after the coach is stopped" with scenarios 
 
 test "an editor that stalls while it saves destroys nothing" with scenarios {
   on_machine(() => {
-    coach = start_coach("start move home")
+    coach = start_lesson("move")
     type_commands("mv report.txt report.txt~")
     _ = tasks.sleep(500ms)
     expect act(coach, "cp report.txt~ report.txt; rm report.txt~")
@@ -149,7 +129,7 @@ test "an editor that stalls while it saves destroys nothing" with scenarios {
 
 test "two moves aren't advised when only one is left" with scenarios {
   on_machine(() => {
-    coach = start_coach("start swap home")
+    coach = start_lesson("swap")
     for said in [act(coach, "mv cats.txt a; mv dogs.txt b"), run_command("check home").stdout] {
       expect not said.contains("belongs at") and said.contains("ln gives a file a new name")
     }
@@ -158,15 +138,13 @@ test "two moves aren't advised when only one is left" with scenarios {
 
 test "a reset reaches the coach that's watching, and clears a broken limit" with scenarios {
   on_machine(() => {
-    coach = start_coach("start replace home")
+    coach = start_lesson("replace")
     expect act(coach, "rm server.conf").contains("A reset is needed")
     expect act(coach, "mv update.conf server.conf") == ""
 
     expect run_command("reset home").exit_code == 0
-    expect act(coach, "mv update.conf server.conf").lines() == [
-      "1. You moved 'update.conf' onto 'server.conf', replacing it in one step.",
-      "Passed. You reached the goal within the limits.",
-    ]
+    expect act(coach, "mv update.conf server.conf").lines()
+      == ["1. You moved 'update.conf' onto 'server.conf', replacing it in one step.", passed]
 
     // With no coach running, a reset does the watching itself.
     _ = start_coach("reset home")
@@ -176,7 +154,7 @@ test "a reset reaches the coach that's watching, and clears a broken limit" with
 
 test "a reset that was interrupted doesn't wipe later work" with scenarios {
   on_machine(() => {
-    coach = start_coach("start move home")
+    coach = start_lesson("move")
     coach.signal(:stop)
     reset = start_command("reset home")
     _ = tasks.sleep(1s)
@@ -190,7 +168,7 @@ test "a reset that was interrupted doesn't wipe later work" with scenarios {
 
 test "a start that gives up doesn't make another think that its lesson is ready" with scenarios {
   on_machine(() => {
-    start_coach("start move home").signal(:stop)
+    start_lesson("move").signal(:stop)
     var starts = List<HostProcess>()
     gap = 37ms * each(1..=12)
     for _ in 0..5 {
@@ -208,7 +186,7 @@ type Callers = List<Caller> where it.size <= 5
 test "a lesson is begun exactly if its start says so" (callers: Callers, wakes_in_time: Bool)
     with scenarios {
   on_machine(() => {
-    coach = start_coach("start replace home")
+    coach = start_lesson("replace")
     coach.signal(:stop)
     var starts = List<HostProcess>()
     for position, caller in callers {
@@ -242,18 +220,15 @@ test "of several starts at once, one watches and the others hand their lessons t
 
 test "a half-built folder isn't judged, and can be started again" with scenarios {
   on_machine(() => {
-    operation = each(1..=300)
-    (_, cut) = sim.pause_at_file_operation(
-      operation,
-      500ms,
+    _ = at_each_file_operation(
+      300,
       () => {
         coach = start_command("start tidy home")
         _ = coach.wait_for_exit(900ms)
         coach.signal(:kill)
       },
-      _ => main_host().power_loss(),
+      () => main_host().power_loss(),
     )
-    if operation == 300 { expect cut is none }  // So no operation was left out.
 
     checked = run_command("check home")
     match checked.exit_code {
@@ -262,7 +237,7 @@ test "a half-built folder isn't judged, and can be started again" with scenarios
       else => expect checked.exit_code == 3 and checked.stdout.contains("wasn't fully built")
     }
 
-    again = start_coach("start tidy home")
+    again = start_lesson("tidy")
     _ = act(again, "mv cache/results.csv results.csv; rm cache; rm -f")
     expect again.exit_code() == 0
   })
@@ -270,19 +245,16 @@ test "a half-built folder isn't judged, and can be started again" with scenarios
 
 test "a check doesn't ask for a reset while a coach is building the folder" with scenarios {
   on_machine(() => {
-    operation = each(1..=300)
-    (_, paused) = sim.pause_at_file_operation(
-      operation,
-      500ms,
+    (_, paused) = at_each_file_operation(
+      300,
       () => { _ = start_command("start tidy home").wait_for_exit(900ms) },
-      _ => {
+      () => {
         has_begun = read_file("home/coach-attempt.json") is not none
         check = start_command("check home")
         _ = check.wait_for_exit(300ms)
         (check, has_begun)
       },
     )
-    if operation == 300 { expect paused is none }  // So no operation was left out.
 
     (check, has_begun) = paused else return
     expect check.wait_for_exit(15s) == if has_begun { 1 } else { 2 }
@@ -292,7 +264,7 @@ test "a check doesn't ask for a reset while a coach is building the folder" with
 
 test "a check just after an editor's save doesn't call the file destroyed" with scenarios {
   on_machine(() => {
-    _ = start_coach("start move home")
+    _ = start_lesson("move")
     type_commands("sed report.txt")
     expect run_command("check home").exit_code == 1
   })
@@ -300,11 +272,11 @@ test "a check just after an editor's save doesn't call the file destroyed" with 
 
 test "a check knows that a file was moved out for as long as the coach is watching" with scenarios {
   on_machine(() => {
-    coach = start_coach("start move home")
+    coach = start_lesson("move")
     type_commands("mv-out report.txt")
     checked = run_command("check home")
     expect checked.exit_code == 1 and checked.stdout.contains("Move it back in")
-    expect not checked.stdout.contains("I didn't see every step")
+    expect not checked.stdout.contains(missed)
 
     // Nothing reports that the file outside is replaced, and a stopped coach can't vouch for it.
     if each(true, false) { type_commands("touch x~; mv-out x~") } else { coach.signal(:kill) }
@@ -314,7 +286,7 @@ test "a check knows that a file was moved out for as long as the coach is watchi
 
 test "several checks at once agree, and don't take each other for a coach" with scenarios {
   on_machine(() => {
-    coach = start_coach("start move home")
+    coach = start_lesson("move")
     _ = act(coach, "mv-out report.txt")
     is_stopped = each(true, false)
     if is_stopped { coach.signal(:kill) }
@@ -329,11 +301,10 @@ test "several checks at once agree, and don't take each other for a coach" with 
 
 type FewActions = List<Action> where it.size <= 8
 
-fn compare_checks(lesson: Lesson, solution: Str, actions: FewActions) {
-  var truth = Model.new(lesson)
+fn compare_checks(name: Str, solution: Str, actions: FewActions) {
+  var truth = Model.new(teacher.any_lesson(name))
   var remaining = solution.split(';').map(command => copy command).reversed()
-  if lesson.file_text is some(text) { write_file("x", text) }
-  coach = start_coach("start {if lesson.file_text is none { lesson.name } else { "./x" }} home")
+  coach = start_lesson(name)
   for serial, action in plays.with_ending(actions, remaining.size) {
     command = plays.command_for(truth, action, edit remaining, serial)
     words = shlex.split(command) else panic("its quotes are closed")
@@ -368,7 +339,7 @@ fn compare_checks(lesson: Lesson, solution: Str, actions: FewActions) {
 test "a check right after any command says what the coach does" (choice: u8, actions: FewActions)
     with scenarios {
   (name, solution) = solutions.all[Int(choice) % solutions.all.size]
-  on_machine(() => compare_checks(teacher.any_lesson(name), solution, actions))
+  on_machine(() => compare_checks(name, solution, actions))
 }
 
 test "a check agrees with the coach in a teacher's lesson" (
@@ -376,7 +347,7 @@ test "a check agrees with the coach in a teacher's lesson" (
   actions: FewActions,
 ) with scenarios {
   (statements, solution) = invention.lesson()
-  on_machine(() => compare_checks(teacher.lesson(statements), solution, actions))
+  on_machine(() => compare_checks(statements, solution, actions))
 }
 
 test "verify prints the briefing, and all that's asked of each path" with scenarios {
@@ -467,7 +438,7 @@ test "a teacher's lesson is played as a built-in one is" with scenarios {
 
 test "an attempt keeps a lesson that was handed over, whatever becomes of its file" with scenarios {
   on_machine(() => {
-    first = start_coach("start move home")
+    first = start_lesson("move")
     write_file("sort.lesson", teacher.sort_lesson)
     expect run_command("start ./sort.lesson home").exit_code == 0
     expect first.stdout().contains("Sort the inbox")
@@ -489,7 +460,7 @@ test "an attempt keeps a lesson that was handed over, whatever becomes of its fi
 
 test "several versions of one file that wait for a coach are each begun" with scenarios {
   on_machine(() => {
-    coach = start_coach("start move home")
+    coach = start_lesson("move")
     coach.signal(:stop)
     starts = List.filled_by(3, version => {
       write_file("x", teacher.sort_lesson + "task version{version}")
@@ -516,7 +487,7 @@ test "a lesson that's refused changes nothing" with scenarios {
       ]
     expect run_command("check home").stderr.contains("no such file or folder")
 
-    coach = start_coach("start move home")
+    coach = start_lesson("move")
     _ = act(coach, "write mine work")
     record = read_file("home/coach-attempt.json")
     expect run_command("start ./sort.lesson home").exit_code == 2 and act(coach, "") == ""
@@ -547,34 +518,9 @@ test "an attempt that was started with such a goal still opens" with scenarios {
   })
 }
 
-// Takes a built-in lesson's name, or a teacher's statements.
-fn start_lesson(name: Str, is_watched: Bool = true) -> HostProcess {
-  is_built_in = catalog.find(name) is not none
-  if not is_built_in { write_file("x", teacher.file(name)) }
-  coach = start_coach("start {if is_built_in { name } else { "./x" }} home")
-  if not is_watched { coach.signal(:kill) }
-  coach
-}
-
-fn type_each(coach: HostProcess, commands: Str) {
-  for command in commands.split(';') { _ = act(coach, command) }
-}
-
-fn restore(path: Str) {
-  expect run_command("restore home {shlex.quote(path)}")
-    == scenarios.CommandResult { stdout: "I put back '{path}'.\n" }
-}
-
 fn expect_check_to_offer(path: Str) {
   checked = run_command("check home")
   expect checked.exit_code == 3 and checked.stdout.ends_with("{offer} {path}\n")
-}
-
-// Each path in the home, with its identity, mode and contents.
-fn survey_home() -> Snapshot {
-  main_host().run_function(() => {
-    survey.take_snapshot(io.Folder.open_to_read("."), "home") catch e { panic("{e}") }
-  })
 }
 
 test "a file is restored with no coach, and is then the original" with scenarios {
@@ -585,7 +531,7 @@ test "a file is restored with no coach, and is then the original" with scenarios
     restore("report.txt")
     type_each(coach, "mv report.txt archive/report.txt")
     checked = run_command("check home")
-    expect checked.exit_code == 0 and checked.stdout.ends_with("on the final state alone.\n")
+    expect checked.exit_code == 0 and checked.stdout.ends_with("{passed_unseen}\n")
   })
 }
 
@@ -650,22 +596,6 @@ test "a restore that's refused says why, and changes nothing" with scenarios {
     expect_refusal(coach, path, reason)
   })
 }
-
-fn expect_refusal(coach: HostProcess, path: Str, reason: Str) {
-  before = (survey_without_record(), read_file("home/coach-attempt.json"), coach.stdout())
-  refused = run_command("restore home {shlex.quote(path)}")
-  expect refused.exit_code == 2 and refused.stdout == "" and refused.stderr.contains(reason)
-  _ = tasks.sleep(3s)
-  expect (survey_without_record(), read_file("home/coach-attempt.json"), coach.stdout()) == before
-}
-
-fn survey_without_record() -> Snapshot {
-  var snapshot = survey_home()
-  _ = snapshot.entries.swap_remove("coach-attempt.json")
-  snapshot
-}
-
-const passed = "Passed. You reached the goal within the limits."
 
 test "a watching coach tells of a restore, which is no step" with scenarios {
   on_machine(() => {
@@ -842,18 +772,12 @@ test "a restore that's interrupted or gives up isn't done later" with scenarios 
 
 // Restores cache/results.csv, and interferes before each file operation in turn.
 fn restore_despite(interfere: concurrent fn()) -> HostProcess {
-  operation = each(1..=250)
-  (run, paused) = sim.pause_at_file_operation(
-    operation,
-    500ms,
-    () => {
-      started = start_command("restore home cache/results.csv")
-      _ = started.wait_for_exit(5s)
-      started
-    },
-    _ => interfere(),
-  )
-  if operation == 250 { expect paused is none }  // So no operation was left out.
+  (run, _) = at_each_file_operation(250, () => {
+    started = start_command("restore home cache/results.csv")
+    _ = started.wait_for_exit(5s)
+    started
+  }, interfere)
+
   run
 }
 
@@ -911,8 +835,6 @@ test "a .bak that a save leaves costs no move, but is extra" with scenarios {
   })
 }
 
-const missed = "I didn't see every step, so I'll judge only what the folder shows."
-const passed_unseen = "Passed, on the final state alone."
 const usual_swap = "mv cats.txt t; mv dogs.txt cats.txt; mv t dogs.txt"
 
 // Returns what the coach says once it's continued.
@@ -1009,14 +931,7 @@ test "a suspension is noticed whatever the coach was doing" with scenarios {
   on_machine(() => {
     coach = start_lesson("swap")
     type_commands("sed cats.txt")
-    operation = each(1..=150)
-    (_, paused) = sim.pause_at_file_operation(
-      operation,
-      500ms,
-      () => { _ = tasks.sleep(600ms) },
-      _ => coach.signal(:stop),
-    )
-    if operation == 150 { expect paused is none }  // So no operation was left out.
+    _ = at_each_file_operation(150, () => { _ = tasks.sleep(600ms) }, () => coach.signal(:stop))
 
     said = act_while_suspended(coach, "mv dogs.txt t; mv t dogs.txt; {usual_swap}", 2s)
     expect said.ends_with("{missed}\n{passed_unseen}\n")
