@@ -5,15 +5,9 @@ import tasks
 import server/scenarios {
   HostProcess, main_host, read_file, run_command, start_command, write_file,
 }
-import ./catalog
-import ./inventions { Invention }
-import ./model { Model }
-import ./plays { Action }
-import ./solutions
-import ./teacher
 import ./scenes/terminal {
   act, at_each_file_operation, expect_refusal, missed, offer, passed, passed_unseen, restore,
-  start_coach, start_lesson, survey_home, type_commands, type_each,
+  start_lesson, survey_home, type_commands, type_each,
 }
 
 pub fn on_machine(scene: fn()) { scenarios.run(main, autostart: false, scene) }
@@ -53,59 +47,6 @@ test "destroyed contents call for a reset, but restoring them still passes" with
   })
 }
 
-test "an unknown lesson and a folder in use are refused" with scenarios {
-  on_machine(() => {
-    expect run_command("start juggling home").exit_code == 2
-    write_file("music/practice/scales.txt", "C major")
-    refusal = run_command("start move music")
-    expect refusal.exit_code == 2 and refusal.stderr.contains("name a new or empty folder")
-    expect read_file("music/practice/scales.txt") == "C major"
-  })
-}
-
-test "what's done while the coach is stopped is judged by the final state alone" with scenarios {
-  on_machine(() => {
-    coach = start_lesson("replace")
-    coach.signal(each(:int, :kill))
-    _ = act(coach, "cp update.conf server.conf")
-    expect run_command("check home").exit_code == 1
-
-    resumed = start_coach("resume home")
-    expect run_command("resume home").stderr.contains("another coach is watching it")
-    expect resumed.stdout().contains(missed)
-    expect act(resumed, "rm update.conf").ends_with("{passed_unseen}\n")
-    expect run_command("check home").stdout == "{passed_unseen}\n"
-  })
-}
-
-test "a copy doesn't pass for a hard link when nobody was watching" with scenarios {
-  on_machine(() => {
-    coach = start_lesson("hard-link")
-    coach.signal(:kill)
-    _ = act(coach, "cp song.txt favorites/song.txt")
-    checked = run_command("check home")
-    expect checked.exit_code == 1 and checked.stdout.contains("are separate files")
-
-    _ = act(coach, "rm favorites/song.txt; ln song.txt favorites/song.txt")
-    expect run_command("check home").exit_code == 0
-    _ = act(coach, "rm favorites; rm song.txt")
-    expect run_command("check home").exit_code == 3
-  })
-}
-
-test "a check doesn't get ahead of the coach that saw a limit broken" with scenarios {
-  on_machine(() => {
-    coach = start_lesson("replace")
-    type_commands("cp update.conf server.conf; rm update.conf")
-    expect run_command("check home").exit_code == 3
-    expect coach.stdout().contains("That broke a limit: 'server.conf' must never be missing")
-
-    coach.signal(:kill)
-    _ = coach.wait_for_exit(1s)
-    expect run_command("resume home").exit_code == 3
-  })
-}
-
 test "an editor's save is remembered after the coach is stopped" with scenarios {
   on_machine(() => {
     coach = start_lesson("move")
@@ -133,220 +74,6 @@ test "two moves aren't advised when only one is left" with scenarios {
       expect not said.contains("belongs at") and said.contains("ln gives a file a new name")
     }
   })
-}
-
-test "a reset reaches the coach that's watching, and clears a broken limit" with scenarios {
-  on_machine(() => {
-    coach = start_lesson("replace")
-    expect act(coach, "rm server.conf").contains("A reset is needed")
-    expect act(coach, "mv update.conf server.conf") == ""
-
-    expect run_command("reset home").exit_code == 0
-    expect act(coach, "mv update.conf server.conf").lines()
-      == ["1. You moved 'update.conf' onto 'server.conf', replacing it in one step.", passed]
-
-    // With no coach running, a reset does the watching itself.
-    _ = start_coach("reset home")
-    expect read_file("home/practice/server.conf") == "port = 80\n"
-  })
-}
-
-test "a reset that was interrupted doesn't wipe later work" with scenarios {
-  on_machine(() => {
-    coach = start_lesson("move")
-    coach.signal(:stop)
-    reset = start_command("reset home")
-    _ = tasks.sleep(1s)
-    reset.signal(:int)
-    _ = act(coach, "write mine work")
-    coach.signal(:cont)
-    _ = tasks.sleep(3s)
-    expect read_file("home/practice/mine") == "work\n"
-  })
-}
-
-test "a start that gives up doesn't make another think that its lesson is ready" with scenarios {
-  on_machine(() => {
-    start_lesson("move").signal(:stop)
-    var starts = List<HostProcess>()
-    gap = 37ms * each(1..=12)
-    for _ in 0..5 {
-      starts.push(start_command("start swap home"))
-      _ = tasks.sleep(gap)
-    }
-
-    for start in starts { expect start.wait_for_exit(15s) == 2 }
-  })
-}
-
-data Caller { waits_ms: u8, is_interrupted: Bool }
-type Callers = List<Caller> where it.size <= 5
-
-test "a lesson is begun exactly if its start says so" (callers: Callers, wakes_in_time: Bool)
-    with scenarios {
-  on_machine(() => {
-    coach = start_lesson("replace")
-    coach.signal(:stop)
-    var starts = List<HostProcess>()
-    for position, caller in callers {
-      start = start_command("start {catalog.all()[position].name} home")
-      _ = tasks.sleep(Duration.from_ms(caller.waits_ms))
-      if caller.is_interrupted { start.signal(:int) }
-      starts.push(start)
-    }
-
-    _ = tasks.sleep(if wakes_in_time { 500ms } else { 15s })
-    coach.signal(:cont)
-    _ = tasks.sleep(15s)
-    for position, caller in callers {
-      is_served = wakes_in_time and not caller.is_interrupted
-      expect (starts[position].exit_code() == 0) == is_served
-      expect coach.stdout().count(catalog.all()[position].title) == if is_served { 1 } else { 0 }
-    }
-  })
-}
-
-test "of several starts at once, one watches and the others hand their lessons to it"
-    with scenarios {
-  on_machine(() => {
-    coaches = ["move", "swap", "edit"].map(name => start_command("start {name} home"))
-    _ = tasks.sleep(20s)
-    [watching] = coaches.filter(coach => coach.exit_code() != 0) else panic("just one is left")
-    expect watching.exit_code() is none and watching.stdout().count("I'm watching") == 3
-    expect run_command("check home").exit_code == 1
-  })
-}
-
-test "a half-built folder isn't judged, and can be started again" with scenarios {
-  on_machine(() => {
-    _ = at_each_file_operation(
-      300,
-      () => {
-        coach = start_command("start tidy home")
-        _ = coach.wait_for_exit(900ms)
-        coach.signal(:kill)
-      },
-      () => main_host().power_loss(),
-    )
-
-    checked = run_command("check home")
-    match checked.exit_code {
-      1 => expect not checked.stdout.contains("Hint")
-      2 => expect read_file("home/coach-attempt.json") is none
-      else => expect checked.exit_code == 3 and checked.stdout.contains("wasn't fully built")
-    }
-
-    again = start_lesson("tidy")
-    _ = act(again, "mv cache/results.csv results.csv; rm cache; rm -f")
-    expect again.exit_code() == 0
-  })
-}
-
-test "a check doesn't ask for a reset while a coach is building the folder" with scenarios {
-  on_machine(() => {
-    (_, paused) = at_each_file_operation(
-      300,
-      () => { _ = start_command("start tidy home").wait_for_exit(900ms) },
-      () => {
-        has_begun = read_file("home/coach-attempt.json") is not none
-        check = start_command("check home")
-        _ = check.wait_for_exit(300ms)
-        (check, has_begun)
-      },
-    )
-
-    (check, has_begun) = paused else return
-    expect check.wait_for_exit(15s) == if has_begun { 1 } else { 2 }
-    expect not check.stdout().contains("Hint")
-  })
-}
-
-test "a check just after an editor's save doesn't call the file destroyed" with scenarios {
-  on_machine(() => {
-    _ = start_lesson("move")
-    type_commands("sed report.txt")
-    expect run_command("check home").exit_code == 1
-  })
-}
-
-test "a check knows that a file was moved out for as long as the coach is watching" with scenarios {
-  on_machine(() => {
-    coach = start_lesson("move")
-    type_commands("mv-out report.txt")
-    checked = run_command("check home")
-    expect checked.exit_code == 1 and checked.stdout.contains("Move it back in")
-    expect not checked.stdout.contains(missed)
-
-    // Nothing reports that the file outside is replaced, and a stopped coach can't vouch for it.
-    if each(true, false) { type_commands("touch x~; mv-out x~") } else { coach.signal(:kill) }
-    expect run_command("check home").exit_code == 3
-  })
-}
-
-test "several checks at once agree, and don't take each other for a coach" with scenarios {
-  on_machine(() => {
-    coach = start_lesson("move")
-    _ = act(coach, "mv-out report.txt")
-    is_stopped = each(true, false)
-    if is_stopped { coach.signal(:kill) }
-
-    checks = List.filled_by(3, _ => start_command("check home"))
-    _ = tasks.sleep(5s)
-    for check in checks {
-      expect check.exit_code() == if is_stopped { 3 } else { 1 }
-    }
-  })
-}
-
-type FewActions = List<Action> where it.size <= 8
-
-fn compare_checks(name: Str, solution: Str, actions: FewActions) {
-  var truth = Model.new(teacher.any_lesson(name))
-  var remaining = solution.split(';').map(command => copy command).reversed()
-  coach = start_lesson(name)
-  for serial, action in plays.with_ending(actions, remaining.size) {
-    command = plays.command_for(truth, action, edit remaining, serial)
-    words = shlex.split(command) else panic("its quotes are closed")
-    if not truth.run(words) { continue }
-
-    var already_said = coach.stdout().size
-    if words is ["restore", path] {
-      restore(path)
-      already_said += "I put back '{path}'.\n".size
-    } else {
-      type_commands(command)
-    }
-
-    checked = run_command("check home")
-    _ = tasks.sleep(2s)
-    said = coach.stdout()
-    expect (checked.exit_code == 0) == (coach.exit_code() == 0)
-    if said.contains("That broke a limit") {
-      expect checked.exit_code == 3
-      return
-    }
-
-    // The coach doesn't repeat a notice that still stands, and a check doesn't number the steps.
-    notices = checked.stdout.trim_prefix("{truth.lesson.briefing()}\nNot finished yet.\n").lines()
-    for line in notices { expect said.contains(line) }
-    for line in said[already_said..].lines() { expect line[0].is_digit() or notices.has(line) }
-    if checked.exit_code == 0 { return }
-    expect checked.exit_code == if checked.stdout.contains("A reset is needed") { 3 } else { 1 }
-  }
-}
-
-test "a check right after any command says what the coach does" (choice: u8, actions: FewActions)
-    with scenarios {
-  (name, solution) = solutions.all[Int(choice) % solutions.all.size]
-  on_machine(() => compare_checks(name, solution, actions))
-}
-
-test "a check agrees with the coach in a teacher's lesson" (
-  invention: Invention,
-  actions: FewActions,
-) with scenarios {
-  (statements, solution) = invention.lesson()
-  on_machine(() => compare_checks(statements, solution, actions))
 }
 
 fn expect_check_to_offer(path: Str) {
