@@ -48,3 +48,53 @@ test "two moves aren't advised when only one is left" with scenarios {
     }
   })
 }
+
+test "a symbolic link is hinted at until it's right" with scenarios {
+  on_machine(() => {
+    coach = start_lesson("symlink")
+    expect act(coach, "cp releases/v2.txt site/current.txt").lines() == [
+      "1. You copied 'releases/v2.txt' to 'site/current.txt'.",
+      "Hint: 'site/current.txt' isn't a symbolic link. ln needs -s to make one.",
+    ]
+    expect act(coach, "ln -sf ../releases/v1.txt site/current.txt").lines() == [
+      "2. You replaced 'site/current.txt' in one step with a symbolic link to '../releases/v1.txt'.",
+      "Hint: 'site/current.txt' doesn't lead to 'releases/v2.txt'. ls -l shows its target.",
+    ]
+    expect act(coach, "ln -sf ../releases/v2.txt site/current.txt").ends_with("{passed}\n")
+  })
+}
+
+test "only 20 steps of a burst are printed, but all are counted" with scenarios {
+  on_machine(() => {
+    coach = start_lesson("move")
+    made = List.filled_by(25, index => "f{(index + 1).zero_pad(2)}")
+    said = act(coach, made.map(name => "touch {name}").join("; "))
+    printed = List.filled_by(20, index => "{index + 1}. You made '{made[index]}', a new file.\n")
+    expect said == printed.join("") + """
+      ... and 5 more.
+      Hint: 'f01' and 24 more aren't part of the goal, so they can't be there at the end.
+
+      """
+    expect act(coach, "mkdir z").starts_with("26. You made 'z', a new folder.\n")
+  })
+}
+
+test "a write to a file with three names is told as one to them all" with scenarios {
+  on_machine(() => {
+    coach = start_lesson(
+      "file a; link b a; link c a; goal a line x; goal b hard-link a; goal c hard-link a"
+    )
+    expect act(coach, "write a x").lines()
+      == ["1. You wrote to 'a' in place, and so to 'b' and every other name of that file.", passed]
+  })
+}
+
+test "a hard link from outside passes, and a resume then just says so" with scenarios {
+  on_machine(() => {
+    coach = start_lesson("move")
+    _ = act(coach, "mv-out report.txt")
+    expect act(coach, "ln-in archive/report.txt").lines()
+      == ["2. You made 'archive/report.txt', a hard link to one of the lesson's files.", passed]
+    expect run_command("resume home") == scenarios.CommandResult { stdout: "{passed}\n" }
+  })
+}

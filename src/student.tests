@@ -22,10 +22,18 @@ fn run_one(folder: io.Folder, words: [Text]) {
     ["mv-in", to] => io.Folder.open_to_edit("away").rename("parked", to, into: folder)
     ["cp", from, to] => write(folder, to, folder.read(from))
     ["ln", from, to] => file_details.make_hard_link_in(folder, from, to)
-    ["ln-in", at] => file_details.make_hard_link("away/parked", "home/practice/{at}")
+    ["ln-in", at] => {
+      top = io.Folder.open_to_edit(".")
+      file_details.make_hard_link_in(top, "away/parked", "home/practice/{at}")
+    }
     ["ln", "-s", target, at] => folder.with_parent(at, (parent, name) => {
       if FileControl.any_link_in(target, parent.handle, name) is :failed(reason) { fail reason }
     })
+    ["ln", "-sf", target, at] => {
+      scratch = names.join(names.parent(at), "CuAb12Cd")
+      run_one(folder, ["ln", "-s", target, scratch])
+      folder.rename(scratch, at)
+    }
     ["rm", path] => folder.remove_tree(path)
     ["mkdir", path] => folder.make_folders(path)
     ["touch", path] => write(folder, path, "")

@@ -2,7 +2,7 @@
 import tasks
 import server/scenarios { run_command }
 import /src/main { on_machine }
-import ./terminal { act, passed, start_lesson, type_commands, type_each }
+import ./terminal { act, expect_refusal, passed, start_lesson, type_commands, type_each }
 
 const edit_and_move =
   `file a "old\n"; file b; folder d; goal a line new; goal d/b original b; limit max-moves 1`
@@ -42,5 +42,33 @@ test "a .bak that a save leaves costs no move, but is extra" with scenarios {
     checked = run_command("check home")
     expect checked.exit_code == 1 and checked.stdout.contains("'a.bak' isn't part of the goal")
     expect act(coach, "rm a.bak").lines() == ["3. You deleted 'a.bak'.", passed]
+  })
+}
+
+test "a .bak stands in for an original that a save spoiled" with scenarios {
+  on_machine(() => {
+    coach = start_lesson("move")
+    expect act(coach, "save sed .bak notes.txt 'Send the report by Monday.'")
+      .ends_with("Don't delete or replace 'notes.txt.bak' yet: the task still needs it.\n")
+    expect run_command("check home").exit_code == 1
+    expect act(coach, "rm notes.txt").lines() == [
+      "2. You deleted 'notes.txt'.",
+      "Hint: The file that belongs at 'notes.txt' is now at 'notes.txt.bak'.",
+    ]
+    expect_refusal(coach, "notes.txt", "it isn't destroyed, and is now at 'notes.txt.bak'")
+    _ = act(coach, "mv notes.txt.bak notes.txt")
+    expect act(coach, "mv report.txt archive/report.txt").ends_with("{passed}\n")
+  })
+}
+
+test "a pasted swap by way of a .bak is three moves, and no save" with scenarios {
+  on_machine(() => {
+    paste = "mv cats.txt cats.txt.bak && mv dogs.txt cats.txt && mv cats.txt.bak dogs.txt"
+    expect act(start_lesson("swap"), paste).lines() == [
+      "1. You moved 'cats.txt' to 'cats.txt.bak'.",
+      "2. You moved 'dogs.txt' to 'cats.txt'.",
+      "3. You moved 'cats.txt.bak' to 'dogs.txt'.",
+      passed,
+    ]
   })
 }

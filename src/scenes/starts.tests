@@ -1,11 +1,12 @@
 // `start` and `reset`: building the folder, and handing a lesson to a coach that's running.
+import io
 import tasks
 import server/scenarios {
   HostProcess, main_host, read_file, run_command, start_command, write_file,
 }
 import /src/catalog
 import /src/main { on_machine }
-import ./terminal { act, at_each_file_operation, passed, start_coach, start_lesson }
+import ./terminal { act, at_each_file_operation, passed, start_coach, start_lesson, survey_home }
 
 data Caller { waits_ms: u8, is_interrupted: Bool }
 type Callers = List<Caller> where it.size <= 5
@@ -17,6 +18,26 @@ test "an unknown lesson and a folder in use are refused" with scenarios {
     refusal = run_command("start move music")
     expect refusal.exit_code == 2 and refusal.stderr.contains("name a new or empty folder")
     expect read_file("music/practice/scales.txt") == "C major"
+  })
+}
+
+test "the other commands refuse an empty folder, and leave it empty" with scenarios {
+  on_machine(() => {
+    main_host().run_function(() => io.make_folders("home") catch e { panic("{e}") })
+    refusal = run_command(each("check home", "reset home", "resume home", "restore home a"))
+    expect refusal.exit_code == 2 and refusal.stderr.contains("no lesson has been started there")
+    expect survey_home().entries.is_empty()
+  })
+}
+
+test "a damaged record is refused, and the student's work is kept" with scenarios {
+  on_machine(() => {
+    _ = act(start_lesson("move", is_watched: false), "write work mine")
+    write_file("home/coach-attempt.json", "\{\n")
+    refusal = run_command(each("check home", "reset home", "start move home"))
+    expect refusal.exit_code == 2
+    expect refusal.stderr.contains("its coach-attempt.json is damaged, so start in a new folder")
+    expect read_file("home/practice/work") == "mine\n"
   })
 }
 
