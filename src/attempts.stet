@@ -78,7 +78,7 @@ pub fn Attempt.advance(edit self, home: io.Folder, take burst: Burst) -> List<St
     seen = events.from_changes(burst.changes, burst.after)
     replay = interpreter.replay(@lesson, @state.snapshot, seen, @state.originals, @kept)
     is_explained = replay.explains(burst.after) and not burst.after.is_partial
-    taken = replay.steps
+    taken = replay.steps()
     deleted = @held.unheld(@state.originals).filter(identity => replay.deleted_unread(identity))
     @state.originals = replay.originals
     @kept = replay.kept

@@ -1,7 +1,11 @@
 // Replays a burst's events over the snapshot that came before it, and says what steps they were.
+// Its part saves.stet finds the events that together are an editor's save.
+
+part saves
 
 import ./backups
 import ./events { Event }
+import ./journals { Backup, Journal }
 import ./layouts { Layout }
 import ./lessons { Lesson }
 import ./lookahead { Lookahead }
@@ -11,7 +15,6 @@ import ./snapshots { Entry, Identity, Snapshot }
 import ./steps { Origin, Step }
 
 pub type Replay {
-  pub readonly steps: List<Step> = [],
   pub readonly originals: Originals,
   // The .bak files that saves have made, in this burst or an earlier one.
   pub readonly kept: Set<Identity>,
@@ -19,6 +22,7 @@ pub type Replay {
   pub readonly backups_outside: List<Identity> = [],
   lesson: read Lesson,
   layout: Layout,
+  journal: Journal = Journal.new(),
   ahead: Lookahead,
   // The files that could be another's next version: those that were made during this burst, and
   // those that had a draft's name when it began.
@@ -31,15 +35,9 @@ pub type Replay {
   rewriting: Set<Identity> = Set(),
   // The files that stand in for unseen successors. A new file may reuse their inode numbers.
   stand_ins: Set<Identity> = Set(),
-  // The file that was just moved out of the way or backed up, as an editor does before it saves.
-  set_aside: SetAside? = none,
   // The folders that were moved in from outside. What came in them isn't a further step.
   imported: Set<Identity> = Set(),
 }
-
-// `step` is the position of the step that did it, and `backup` is the path of any .bak that it
-// made.
-type SetAside { path: Text, entry: Entry, step: Int, backup: Text? }
 
 pub fn replay(
   lesson: Lesson,
@@ -86,6 +84,8 @@ spec fn is_new(before: Snapshot, burst: [Event], identity: Identity) -> Bool {
 spec fn Replay.may_inherit(self, identity: Identity) -> Bool {
   @drafts.has(identity) or @ahead.may_reappear(identity)
 }
+
+pub fn Replay.steps(self) -> List<Step> { @journal.steps() }
 
 // Whether the events account for `after`. If they don't, some were missed.
 pub fn Replay.explains(self, after: Snapshot) -> Bool {
@@ -138,45 +138,9 @@ fn Replay.end_writing(edit self, path: Str) {
   if @layout.entries.get(path) is some(entry) { _ = @rewriting.swap_remove(entry.identity) }
 }
 
-fn Replay.tell(edit self, take step: Step) {
-  may_be_draft = step is :made(_, _) and @set_aside?.step == @steps.size - 1
-  if not may_be_draft { @set_aside = none }
-  @steps.push(step)
-}
-
-// Notes that the last step may be the start of a save of `path`.
-fn Replay.expect_save(edit self, path: Str, entry: Entry, take backup: Text? = none) {
-  @set_aside = SetAside { path, entry, step: @steps.size - 1, backup }
-}
-
-// A save may make its .bak as a hard link or a copy, and leave the file where it is.
-fn Replay.expect_save_if_backup(edit self, path: Str) {
-  owner = backups.owner(@lesson, path) else return
-  file = @layout.entries.get(owner) else return
-  if @layout.entries.get(path)?.kind == file.kind { @expect_save(owner, file, path) }
-}
-
-fn Replay.was_just_set_aside(self, path: Str) -> Bool {
-  @set_aside is some(aside) and aside.path == path and aside.step == @steps.size - 1
-}
-
-// Takes back the steps that turn out to have been part of a save of `path`.
-fn Replay.untell_backup(edit self, path: Str) {
-  if not @was_just_set_aside(path) { return }
-  aside = @set_aside.take() else panic("it was just set aside")
-  if @steps.pop() is some(:moved_out(_)) { @backups_outside.push(aside.entry.identity) }
-
-  name = aside.backup else return
-  if @layout.entries.get(name) is some(backup) { @kept.add(backup.identity) }
-
-  // The backup from the save before may have been removed to make room.
-  if @steps.last() is some(:deleted(removed)) and removed == name { _ = @steps.pop() }
-}
-
 // Whether `path` is a .bak that was left by a save.
-fn Replay.is_kept_backup(self, path: Str) -> Bool {
+fn Replay.is_kept_backup(self, path: Str, entry: Entry) -> Bool {
   if backups.owner(@lesson, path) is none { return false }
-  entry = @layout.entries.get(path) else return false
   @kept.has(entry.identity) or @originals.has_later_version(entry.identity)
 }
 
@@ -239,56 +203,12 @@ fn Replay.appear(edit self, path: Str, outcome: Entry?, is_from_outside: Bool) {
 
   if is_from_outside and entry.kind is :folder { @imported.add(entry.identity) }
   origin: Origin = if is_from_outside { :outside } else { @origin_of(entry) }
-  @tell(if @layout.entries.has(path) { :replaced(path, origin) } else { :made(path, origin) })
+  step: Step = if @layout.entries.has(path) { :replaced(path, origin) } else { :made(path, origin) }
 
   // Filling a new file and setting its mode are part of making it.
   if origin is not :hard_link_to(_) { @written.add(entry.identity) }
   @layout.add_name(path, entry)
-  if not is_from_outside { @expect_save_if_backup(path) }
-}
-
-// Tells the arrival of `outcome` at `path` as an editor's save, if that's what it looks like.
-fn Replay.try_save(edit self, path: Str, outcome: Entry?) -> Bool {
-  displaced: Entry? = if @was_just_set_aside(path) {
-    @set_aside?.entry
-  } else {
-    @layout.entries.get(path)
-  }
-
-  previous = displaced else return false
-  if previous.kind is not :file(_) { return false }
-  if outcome is some(entry) and not @drafts.has(entry.identity) { return false }
-
-  // If this version was gone before we looked, the previous one stands in for it.
-  var latest = previous
-  if (outcome else @later_sight_of_successor(previous)) is some(entry) {
-    if not @is_new_version(entry, previous) { return false }
-    @originals.inherit(previous.identity, entry.identity)
-    latest = entry
-  } else {
-    @stand_ins.add(previous.identity)
-  }
-
-  @untell_backup(path)
-  @tell(:saved(path))
-  @written.add(latest.identity)
-  @layout.put(path, latest)
-  true
-}
-
-// A file that's here already can't be the new version, even if it has the same contents.
-fn Replay.later_sight_of_successor(self, previous: Entry) -> Entry? {
-  entry = try @ahead.reappearance_of(previous)
-  if @layout.any_name_of(entry.identity) is none { entry } else { none }
-}
-
-fn Replay.is_new_version(self, entry: Entry, previous: Entry) -> Bool {
-  entry.kind is :file(_) and match @origin_of(entry) {
-    :new_file => true
-    :copy_of(_) => entry.text() == previous.text()
-      or @layout.path_with_text_of(entry, path => @is_kept_backup(path)) is none
-    :new_folder | :hard_link_to(_) | :hard_link_to_unseen | :symlink_to(_) | :outside => false
-  }
+  @tell(step, entry)
 }
 
 fn Replay.origin_of(self, entry: Entry) -> Origin {
@@ -310,7 +230,8 @@ fn Replay.origin_of(self, entry: Entry) -> Origin {
 // bring back what a backup holds, so only a new file counts as a copy of one.
 fn Replay.source_of(self, entry: Entry) -> Text? {
   is_edit = @layout.any_name_of(entry.identity) is not none
-  source = @layout.path_with_text_of(entry, path => is_edit and @is_kept_backup(path))
+  source =
+    @layout.path_with_text_of(entry, (path, other) => is_edit and @is_kept_backup(path, other))
   if source is not none { return source }
   text = try entry.text()
   for original in @originals.files {
@@ -331,68 +252,20 @@ fn Replay.leave(edit self, path: Str, is_folder: Bool) {
   if listed_at is some(to) and not @layout.entries.has(to) { return @rename(path, to, is_folder) }
 
   _ = @layout.take_tree(path, is_folder)
-  if @is_ignored(path, entry) { return }
-  @tell(:moved_out(path))
-  @expect_save(path, entry)
+  if not @is_ignored(path, entry) { @tell(:moved_out(path), entry) }
 }
 
 fn Replay.rename(edit self, from: Str, to: Str, is_folder: Bool) {
   if not is_folder and @try_finish_draft(from, to) { return }
-  moving = @layout.entries.get(from)
-  if moving is some(entry) and not (@is_ignored(from, entry) and @is_ignored(to, entry)) {
-    is_backup = entry.is_editors(to)
-    @tell(
-      if @layout.entries.has(to) and not is_backup {
-        :moved_over(from, to)
-      } else {
-        :moved(from, to)
-      }
-    )
-    if is_backup { @expect_save(from, entry) }
-    if backups.owner(@lesson, to) == from { @expect_save(from, entry, to) }
-  }
-
+  moving = copy @layout.entries.get(from)
+  was_taken = @layout.entries.has(to)
   tree = @layout.take_tree(from, is_folder)
   @layout.put_tree(to, tree)
-}
 
-// Editors, `sed -i`, `ln -f` and rsync make a file under a name of their own and then rename it.
-// That's told as if it had been made at its final name.
-fn Replay.try_finish_draft(edit self, from: Str, to: Str) -> Bool {
-  if @try_save_with_backup(from, to) { return true }
-  if @layout.entries.get(from) is some(entry) {
-    if @was_made_by(@steps.size - 1, from) and @layout.entries.has(to) {
-      _ = @steps.pop()
-    } else if @is_original(entry) or not entry.is_editors(from) {
-      return false
-    }
-  }
-
-  draft = @layout.remove(from)
-  @appear(to, draft, is_from_outside: false)
-  true
-}
-
-fn Replay.was_made_by(self, step: Int, path: Str) -> Bool {
-  @steps.get(step) is some(:made(made, origin)) and made == path and origin is not :outside
-}
-
-// The last two steps may have made a save's draft and its backup, in either order. If this is no
-// save after all, they both stand.
-fn Replay.try_save_with_backup(edit self, from: Str, to: Str) -> Bool {
-  aside = copy @set_aside else return false
-  position = if aside.step == @steps.size - 1 { aside.step - 1 } else { aside.step + 1 }
-  if aside.path != to or not @was_made_by(position, from) { return false }
-  [(_, draft)] = @layout.take_tree(from, false) else return false
-
-  making = @steps.remove(position)
-  @expect_save(to, aside.entry, aside.backup)
-  if @try_save(to, draft) { return true }
-
-  @steps.insert(position, making)
-  @set_aside = none
-  @layout.put(from, draft)
-  false
+  entry = moving else return
+  if @is_ignored(from, entry) and @is_ignored(to, entry) { return }
+  replaces = was_taken and not entry.is_editors(to)
+  @tell(if replaces { :moved_over(from, to) } else { :moved(from, to) }, entry)
 }
 
 fn Replay.exchange(edit self, path: Str, other: Str) {
@@ -401,23 +274,20 @@ fn Replay.exchange(edit self, path: Str, other: Str) {
   used = here.map(((suffix, _)) => path + suffix) + there.map(((suffix, _)) => other + suffix)
   @layout.put_tree(path, there)
   @layout.put_tree(other, here)
-  @tell(:swapped(path, other, used.filter(name => not @layout.entries.has(name))))
+  @journal.add(:swapped(path, other, used.filter(name => not @layout.entries.has(name))))
 }
 
 fn Replay.remove(edit self, path: Str) {
-  ends_a_save = @steps.last() is some(:saved(saved))
-    and backups.owner(@lesson, path) == saved
-    and @is_kept_backup(path)
   entry = @layout.remove(path) else return
-  if entry.is_editors(path) or ends_a_save { return }
+  if entry.is_editors(path) { return }
   if @layout.name_of(entry.identity) is some(remaining) {
-    @tell(:unlinked(path, remaining))
+    @tell(:unlinked(path, remaining), entry)
   } else if @is_original(entry)
       and not backups.is_old_version(@lesson, @originals, path, entry)
-      and @layout.path_with_text_of(entry, _ => false) is some(duplicate) {
-    @tell(:deleted_after_copy(path, duplicate))
+      and @layout.path_with_text_of(entry, (_, _) => false) is some(duplicate) {
+    @tell(:deleted_after_copy(path, duplicate), entry)
   } else {
-    @tell(:deleted(path))
+    @tell(:deleted(path), entry)
   }
 }
 
@@ -446,15 +316,14 @@ fn Replay.write(edit self, path: Str, outcome: Entry?) {
   latest = outcome else Entry { ..entry, kind: :file(:unreadable) }
 
   // Even if the contents end up as they were, a reader could have found them half written.
-  if @source_of(latest) is some(source) and latest.text() != entry.text() {
-    @tell(:overwrote(path, source, others))
+  step: Step = if @source_of(latest) is some(source) and latest.text() != entry.text() {
+    :overwrote(path, source, others)
   } else {
-    if @set_aside?.backup is some(backup) and not others.has(backup) { @untell_backup(path) }
-    @tell(:edited(path, others))
+    :edited(path, others)
   }
 
   @layout.update(Entry { ..entry, kind: latest.kind })
-  @expect_save_if_backup(path)
+  @tell(step, entry)
 }
 
 // A new time, owner or count of links isn't a step.
@@ -462,7 +331,7 @@ fn Replay.change_mode(edit self, path: Str, outcome: Entry?) {
   entry = @layout.entries.get(path) else return
   if entry.is_editors(path) { return }
   if outcome is some(latest) and latest.mode != entry.mode {
-    @tell(:changed_mode(path, entry.mode, latest.mode))
     @layout.update(Entry { ..entry, mode: latest.mode })
+    @tell(:changed_mode(path, entry.mode, latest.mode), entry)
   }
 }

@@ -25,7 +25,7 @@ fn steps_of(commands: Str) -> List<Step>? {
   student.run(commands)
   burst = watcher.next(home) else panic("the folder is still")
   replayed = replay(lesson, before, events.from_changes(burst.changes, burst.after), known, Set())
-  if replayed.explains(burst.after) { replayed.steps } else { none }
+  if replayed.explains(burst.after) { replayed.steps() } else { none }
 }
 
 test "a move, a copy and the two kinds of link are told apart" {
@@ -108,6 +108,27 @@ test "an editor's save is one step, with or without a change" {
   expect steps_of("cp a x; {editor} a") == [:made("x", :copy_of("a")), :saved("a")]
 }
 
+test "a save's draft, its .bak and the deletions around them are one step" {
+  series = each(
+    "write x new; mv x d/c",
+    "write x new; mv d/c d/c.bak; mv x d/c",
+    "cp d/c d/c.bak; write x new; mv x d/c",
+    "mv d/c d/c.bak; write d/c new; rm d/c.bak",
+  )
+  expect steps_of(series) == [:saved("d/c")]
+  expect steps_of("mv b a.bak; rm a.bak; cp a a.bak; write a new")
+    == [:moved("b", "a.bak"), :edited("a", [])]
+  expect steps_of("mv b a.bak; rm a.bak; mv a a.bak; write a new")
+    == [:moved("b", "a.bak"), :saved("a")]
+}
+
+test "any other step between a backup and the new file makes them no save" {
+  expect steps_of("mv a a.bak; rm b; write a new")
+    == [:moved("a", "a.bak"), :deleted("b"), :made("a", :new_file)]
+  expect steps_of("mv a a.bak; touch y; write x new; mv x a")
+    == [:moved("a", "a.bak"), :made("y", :new_file), :made("x", :new_file), :moved("x", "a")]
+}
+
 test "a .bak that's a hard link is a backup even if its file is then written to" {
   expect steps_of("ln a x; save perl .bak a; write x new")?.has(:saved("a")) == true
 }
@@ -172,14 +193,15 @@ test "filling a new file isn't a write to a replaced one whose inode number it r
     Event { path: "x", kind: :written, outcome: reused },
     Event { path: "x", kind: :renamed("a"), outcome: reused },
   ]
-  expect not replay(no_lesson, holding(1, "one"), burst, Originals {}, Set()).steps
+  expect not replay(no_lesson, holding(1, "one"), burst, Originals {}, Set())
+    .steps()
     .any(step => step is :edited(_, _))
 }
 
 test "a backup that a scratch file replaced isn't followed any further" {
   before = Snapshot { entries: Map.of_pairs([("a~", holding(1, "one").entries["a"])]) }
   burst = [Event { path: "x", kind: :renamed("a~") }, Event { path: "a~", kind: :renamed("b") }]
-  expect replay(no_lesson, before, burst, Originals {}, Set()).steps == []
+  expect replay(no_lesson, before, burst, Originals {}, Set()).steps() == []
 }
 
 test "an old backup that's linked after a save isn't taken for the saved file" {

@@ -91,9 +91,11 @@ pub fn Layout.name_of(self, identity: Identity) -> Text? {
   indexed.first_where(path => @is_name_of(path, identity) and not @entries[path].is_editors(path))
 }
 
-pub fn Layout.path_with_text_of(self, entry: Entry, is_left_out: fn(Str) -> Bool) -> Text? {
+pub fn Layout.path_with_text_of(self, entry: Entry, is_left_out: fn(Str, Entry) -> Bool) -> Text? {
   text = try entry.text()
   (try @paths_by_text.get(text)).first_where(
-    path => @entries.get(path)?.text() == text and not is_left_out(path)
+    path => @entries.get(path) is some(other)
+      and other.text() == text
+      and not is_left_out(path, other)
   )
 }

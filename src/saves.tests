@@ -12,17 +12,17 @@ import ./teacher
 
 with Fs, Disk, Disks, FileInfo, FileControl = FakeDisk.new(), Watch = FakeWatch.new()
 
-table Backup | suffix: Str {
-  bak        | ".bak"
-  tilde      | "~"
-  outside    | "outside"
+table Place | suffix: Str {
+  bak       | ".bak"
+  tilde     | "~"
+  outside   | "outside"
 }
 
 // With so few lines, a save often brings back the one that a backup holds.
 type Line = first | typo | other
 type Interlude = nothing | move_it | take_it_out_and_back | restart_the_coach
 
-data Save { style: Style, backup: Backup, line: Line, then: Interlude }
+data Save { style: Style, backup: Place, line: Line, then: Interlude }
 type Saves = List<Save> where it.size <= 6
 
 data Game { home: io.Folder, attempt: Attempt, watcher: Observer }

@@ -27,6 +27,11 @@ pub type Step =
   | deleted_after_copy(path: Text, duplicate: Text)
   | unlinked(path: Text, remaining: Text)
 
+// Whether it made `path` in the folder, and didn't move it in.
+pub fn Step.creates(self, path: Str) -> Bool {
+  self is :made(made, origin) and made == path and origin is not :outside
+}
+
 // Completes a sentence that begins with "You".
 pub fn Step.describe(self) -> Text {
   match self {
