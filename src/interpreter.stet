@@ -13,6 +13,7 @@ import ./names { is_editor_temporary }
 import ./originals { Originals }
 import ./snapshots { Entry, Identity, Snapshot }
 import ./steps { Origin, Step }
+import ./writes { Writes }
 
 pub type Replay {
   pub readonly originals: Originals,
@@ -23,17 +24,13 @@ pub type Replay {
   lesson: read Lesson,
   layout: Layout,
   journal: Journal = Journal.new(),
+  writes: Writes = Writes.new(),
   ahead: Lookahead,
   // The files that could be another's next version: those that were made during this burst, and
   // those that had a draft's name when it began.
   drafts: Set<Identity> = Set(),
-  // The files whose new contents a step already accounts for.
-  written: Set<Identity> = Set(),
-  // One command may write many times. So until it's renamed, a further write is no step if it's to
-  // a name that was just created, or to a file that was just written in place.
-  filling: Set<Text> = Set(),
-  rewriting: Set<Identity> = Set(),
-  // The files that stand in for unseen successors. A new file may reuse their inode numbers.
+  // The files that stand in for a successor that was gone before we looked. A new file may reuse
+  // their inode numbers.
   stand_ins: Set<Identity> = Set(),
   // The folders that were moved in from outside. What came in them isn't a further step.
   imported: Set<Identity> = Set(),
@@ -98,7 +95,7 @@ fn Replay.explains_entry(self, path: Str, actual: Entry) -> Bool {
   has_changed =
     expected.text() is some(text) and actual.kind != :file(:unreadable) and actual.text() != text
   expected.identity.is_same_file(actual.identity)
-    and (not has_changed or @written.has(expected.identity))
+    and (not has_changed or @writes.is_explained(expected.identity))
 }
 
 pub fn Replay.deleted_unread(self, identity: Identity) -> Bool {
@@ -134,8 +131,8 @@ fn Replay.apply(edit self, event: Event) {
 }
 
 fn Replay.end_writing(edit self, path: Str) {
-  _ = @filling.swap_remove(path)
-  if @layout.entries.get(path) is some(entry) { _ = @rewriting.swap_remove(entry.identity) }
+  @writes.close_name(path)
+  if @layout.entries.get(path) is some(entry) { @writes.close_file(entry.identity) }
 }
 
 // Whether `path` is a .bak that was left by a save.
@@ -156,9 +153,9 @@ fn Replay.create(edit self, path: Str, outcome: Entry?) {
     and @layout.any_name_of(entry.identity) is not none
     and not @stand_ins.has(entry.identity)
   if is_link {
-    _ = @filling.swap_remove(path)
+    @writes.close_name(path)
   } else {
-    @filling.add(path)
+    @writes.open_name(path)
     if outcome is some(entry) { @drafts.add(entry.identity) }
   }
 
@@ -176,7 +173,7 @@ fn Replay.discover(edit self, path: Str, entry: Entry) {
     @layout.put(path, entry)
   } else {
     is_unseen = @layout.any_name_of(entry.identity) is none
-    if is_unseen { @filling.add(path) }
+    if is_unseen { @writes.open_name(path) }
     @appear(path, entry, is_from_outside: is_unseen and @is_original(entry))
   }
 }
@@ -206,7 +203,7 @@ fn Replay.appear(edit self, path: Str, outcome: Entry?, is_from_outside: Bool) {
   step: Step = if @layout.entries.has(path) { :replaced(path, origin) } else { :made(path, origin) }
 
   // Filling a new file and setting its mode are part of making it.
-  if origin is not :hard_link_to(_) { @written.add(entry.identity) }
+  if origin is not :hard_link_to(_) { @writes.explain(entry.identity) }
   @layout.add_name(path, entry)
   @tell(step, entry)
 }
@@ -293,7 +290,7 @@ fn Replay.remove(edit self, path: Str) {
 
 fn Replay.write(edit self, path: Str, outcome: Entry?) {
   entry = @layout.entries.get(path) else return
-  if @filling.has(path) or @rewriting.has(entry.identity) { return }
+  if @writes.is_open(path, entry.identity) { return }
 
   // A stand-in's names may belong to different files.
   linked: List<Text> = if @stand_ins.has(entry.identity) {
@@ -309,8 +306,8 @@ fn Replay.write(edit self, path: Str, outcome: Entry?) {
     return
   }
 
-  @written.add(entry.identity)
-  if not linked.is_empty() { @rewriting.add(entry.identity) } else { @filling.add(path) }
+  @writes.explain(entry.identity)
+  if not linked.is_empty() { @writes.open_file(entry.identity) } else { @writes.open_name(path) }
 
   // If the file was gone before we looked, what it now holds is unknown.
   latest = outcome else Entry { ..entry, kind: :file(:unreadable) }

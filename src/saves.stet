@@ -138,7 +138,7 @@ fn Replay.save(edit self, path: Str, previous: Entry, outcome: Entry?) {
     @stand_ins.add(previous.identity)
   }
 
-  @written.add(latest.identity)
+  @writes.explain(latest.identity)
   @layout.put(path, latest)
   @tell(:saved(path), latest)
 }
