@@ -2,7 +2,7 @@
 
 import io
 import json { Json }
-import ./backups
+import ./backups { SeenSaves }
 import ./events
 import ./goals { State }
 import ./interpreter
@@ -22,8 +22,7 @@ pub type Attempt {
   pub readonly history: History,
   pub readonly moves_left: Int? = none,
   held: Pins,
-  // The .bak files that we saw saves make.
-  kept: Set<Identity> = Set(),
+  seen_saves: SeenSaves = SeenSaves.new(),
 }
 
 // What a coach that's watching has found, which a look at the folder may not show.
@@ -76,13 +75,13 @@ pub fn Attempt.advance(edit self, home: io.Folder, take burst: Burst) -> List<St
   var taken = List<Step>(), is_explained = false
   if not burst.has_missed_events {
     seen = events.from_changes(burst.changes, burst.after)
-    replay = interpreter.replay(@lesson, @state.snapshot, seen, @state.originals, @kept)
+    replay = interpreter.replay(@lesson, @state.snapshot, seen, @state.originals, @seen_saves)
     is_explained = replay.explains(burst.after) and not burst.after.is_partial
     taken = replay.steps()
     deleted = @held.unheld(@state.originals).filter(identity => replay.deleted_unread(identity))
     @state.originals = replay.originals
-    @kept = replay.kept
-    for identity in deleted { @state.originals.forget(identity) }
+    @seen_saves = replay.seen_saves
+    for identity in deleted { @forget(identity) }
     for identity in replay.backups_outside { @held.write_off(identity) }
   }
 
@@ -90,7 +89,7 @@ pub fn Attempt.advance(edit self, home: io.Folder, take burst: Burst) -> List<St
   if edit @history is :complete(earlier) { earlier.extend(taken) }
   @moves_left = judge.moves_left(@lesson, @history)
   @state.snapshot = burst.after
-  backups.forget_missing(edit @kept, @state.snapshot)
+  @seen_saves.forget_missing_bak_files(@state.snapshot)
   @locate_originals(home)
   taken
 }
@@ -106,16 +105,24 @@ pub fn Attempt.state_for_restoring(self, path: Str) -> State {
   state
 }
 
-// Takes in a change that the coach made itself, which is no step.
-pub fn Attempt.go_on_from(edit self, home: io.Folder, take state: State) {
+// Goes on from `state`, in which the coach has put back the file at `path`. That's no step.
+pub fn Attempt.take_in_restore(edit self, home: io.Folder, take state: State, path: Str) {
+  // The new file may have the inode number of one that was deleted.
+  @seen_saves.forget_original(state.snapshot.entries[path].identity)
   @state = state
   @locate_originals(home)
 }
 
 fn Attempt.locate_originals(edit self, home: io.Folder) {
   @held.hold(home, @state.snapshot, @state.originals)
-  @held.release_deleted(@state.snapshot, edit @state.originals)
+  for identity in @held.release_deleted(@state.snapshot) { @forget(identity) }
   @state.moved_out = @held.find_moved_out(@lesson, @state)
+}
+
+// Forgets an original that was deleted, since another file may get its inode number.
+fn Attempt.forget(edit self, identity: Identity) {
+  @state.originals.forget(identity)
+  @seen_saves.forget_original(identity)
 }
 
 pub fn Attempt.verdict(self) -> Verdict { judge.verdict(@lesson, @state, @history) }

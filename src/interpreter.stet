@@ -3,7 +3,7 @@
 
 part saves
 
-import ./backups
+import ./backups { SeenSaves }
 import ./events { Event }
 import ./journals { Backup, Journal }
 import ./layouts { Layout }
@@ -17,8 +17,7 @@ import ./writes { Writes }
 
 pub type Replay {
   pub readonly originals: Originals,
-  // The .bak files that saves have made, in this burst or an earlier one.
-  pub readonly kept: Set<Identity>,
+  pub readonly seen_saves: SeenSaves,
   // The old versions that saves moved out of the folder.
   pub readonly backups_outside: List<Identity> = [],
   lesson: read Lesson,
@@ -41,7 +40,7 @@ pub fn replay(
   before: Snapshot,
   burst: [Event],
   take known: Originals,
-  take kept: Set<Identity>,
+  take seen_saves: SeenSaves,
 ) -> Replay {
   // No original is forgotten, and a file that was only renamed or written to never becomes one.
   claim every original in known.files { result.originals.files.has(original) }
@@ -51,7 +50,7 @@ pub fn replay(
 
   var state = Replay {
     originals: known,
-    kept,
+    seen_saves,
     lesson,
     layout: Layout.of(before),
     ahead: Lookahead.of(burst),
@@ -135,17 +134,15 @@ fn Replay.end_writing(edit self, path: Str) {
   if @layout.entries.get(path) is some(entry) { @writes.close_file(entry.identity) }
 }
 
-// Whether `path` is a .bak that was left by a save.
-fn Replay.is_kept_backup(self, path: Str, entry: Entry) -> Bool {
-  if backups.owner(@lesson, path) is none { return false }
-  @kept.has(entry.identity) or @originals.has_later_version(entry.identity)
-}
-
 fn Replay.is_original(self, entry: Entry) -> Bool { @originals.seed_of(entry.identity) is not none }
 
-// Until it's saved over, an original is the student's own file even under a name like an editor's.
+fn Replay.is_leftover(self, path: Str, entry: Entry) -> Bool {
+  @seen_saves.is_leftover(@lesson, @originals, path, entry)
+}
+
+// Moving an editor's temporary file is no step, though moving a .bak is.
 fn Replay.is_ignored(self, path: Str, entry: Entry) -> Bool {
-  entry.is_editors(path) and not @originals.is_current(entry.identity)
+  entry.is_editors(path) and @is_leftover(path, entry)
 }
 
 fn Replay.create(edit self, path: Str, outcome: Entry?) {
@@ -227,17 +224,13 @@ fn Replay.origin_of(self, entry: Entry) -> Origin {
 // bring back what a backup holds, so only a new file counts as a copy of one.
 fn Replay.source_of(self, entry: Entry) -> Text? {
   is_edit = @layout.any_name_of(entry.identity) is not none
-  source =
-    @layout.path_with_text_of(entry, (path, other) => is_edit and @is_kept_backup(path, other))
+  source = @layout.path_with_text_of(entry, (path, other) => is_edit and @is_leftover(path, other))
   if source is not none { return source }
   text = try entry.text()
   for original in @originals.files {
     path = @layout.any_name_of(original.identity) else continue
     if @layout.entries[path].text() != text or text.is_empty() { continue }
-    if @originals.is_current(original.identity)
-        and not @originals.is_old_version_of(original.identity, entry.identity) {
-      return path
-    }
+    if @seen_saves.may_be_source(@originals, original, entry) { return path }
   }
 
   none
@@ -280,7 +273,7 @@ fn Replay.remove(edit self, path: Str) {
   if @layout.name_of(entry.identity) is some(remaining) {
     @tell(:unlinked(path, remaining), entry)
   } else if @is_original(entry)
-      and not backups.is_old_version(@lesson, @originals, path, entry)
+      and not backups.is_backup(@lesson, @originals, path, entry)
       and @layout.path_with_text_of(entry, (_, _) => false) is some(duplicate) {
     @tell(:deleted_after_copy(path, duplicate), entry)
   } else {

@@ -24,7 +24,8 @@ fn steps_of(commands: Str) -> List<Step>? {
 
   student.run(commands)
   burst = watcher.next(home) else panic("the folder is still")
-  replayed = replay(lesson, before, events.from_changes(burst.changes, burst.after), known, Set())
+  replayed =
+    replay(lesson, before, events.from_changes(burst.changes, burst.after), known, SeenSaves.new())
   if replayed.explains(burst.after) { replayed.steps() } else { none }
 }
 
@@ -193,7 +194,7 @@ test "filling a new file isn't a write to a replaced one whose inode number it r
     Event { path: "x", kind: :written, outcome: reused },
     Event { path: "x", kind: :renamed("a"), outcome: reused },
   ]
-  expect not replay(no_lesson, holding(1, "one"), burst, Originals {}, Set())
+  expect not replay(no_lesson, holding(1, "one"), burst, Originals {}, SeenSaves.new())
     .steps()
     .any(step => step is :edited(_, _))
 }
@@ -201,7 +202,7 @@ test "filling a new file isn't a write to a replaced one whose inode number it r
 test "a backup that a scratch file replaced isn't followed any further" {
   before = Snapshot { entries: Map.of_pairs([("a~", holding(1, "one").entries["a"])]) }
   burst = [Event { path: "x", kind: :renamed("a~") }, Event { path: "a~", kind: :renamed("b") }]
-  expect replay(no_lesson, before, burst, Originals {}, Set()).steps() == []
+  expect replay(no_lesson, before, burst, Originals {}, SeenSaves.new()).steps() == []
 }
 
 test "an old backup that's linked after a save isn't taken for the saved file" {
@@ -213,14 +214,15 @@ test "an old backup that's linked after a save isn't taken for the saved file" {
     Event { path: "b", kind: :created, outcome: backup },
     Event { path: "a", kind: :removed },
   ]
-  expect replay(no_lesson, before, burst, known, Set()).originals == known
+  expect replay(no_lesson, before, burst, known, SeenSaves.new()).originals == known
 }
 
 test "a change that no event reports is noticed" {
-  unchanged = replay(no_lesson, holding(1, "one"), [], Originals {}, Set())
+  unchanged = replay(no_lesson, holding(1, "one"), [], Originals {}, SeenSaves.new())
   expect unchanged.explains(holding(1, "one"))
   expect not unchanged.explains(each(holding(2, "one"), holding(1, "two"), Snapshot {}))
-  expect not replay(no_lesson, Snapshot {}, [], Originals {}, Set()).explains(holding(1, "one"))
+  expect not replay(no_lesson, Snapshot {}, [], Originals {}, SeenSaves.new())
+    .explains(holding(1, "one"))
 }
 
 test "a folder that's moved back in is one move, whatever it holds" {

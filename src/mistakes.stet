@@ -256,9 +256,8 @@ fn in_goal(lesson: Lesson, state: State, goal: Goal) -> Mistake? {
 fn in_missing_file(lesson: Lesson, state: State, goal: Goal) -> Mistake? {
   if goal.want is :original(seed) | :contents_of(seed) {
     for path in state.names_of_original(seed) {
-      is_backup = names.is_editor_temporary(path)
-        or backups.is_old_version(lesson, state.originals, path, state.snapshot.entries[path])
-      if not is_backup and is_stray(lesson, path, seed, goal) { return :misplaced(path, goal.path) }
+      if backups.is_backup(lesson, state.originals, path, state.snapshot.entries[path]) { continue }
+      if is_stray(lesson, path, seed, goal) { return :misplaced(path, goal.path) }
     }
 
     if state.moved_out.has(seed.path) { return :moved_out(seed.path) }

@@ -195,6 +195,8 @@ fn Observer.follow_save(edit self, path: Str, change: Change) {
   _ = @half_saved.swap_remove(path)
   if @pending.last() is some(departure) and departure.move_id == change.move_id {
     from = system.decode_file_name(departure.name)
-    if names.is_editor_temporary(path) or path == from + backups.suffix { @half_saved.add(from) }
+    if names.is_editor_temporary(path) or path == from + backups.bak_suffix {
+      @half_saved.add(from)
+    }
   }
 }

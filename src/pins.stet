@@ -54,16 +54,19 @@ pub fn Pins.unheld(self, known: Originals) -> List<Identity> {
   identities.filter(identity => not @files.any((held, _) => held.is_same_file(identity)))
 }
 
-// Closes the files that have no name left. Their numbers may now be reused, so they're forgotten.
-pub fn Pins.release_deleted(edit self, snapshot: Snapshot, edit known: Originals) {
+// Closes the files that have no name left, and returns them. Their numbers may now be reused.
+pub fn Pins.release_deleted(edit self, snapshot: Snapshot) -> List<Identity> {
+  var released = List<Identity>()
   for identity in @files.keys() {
     if file_details.metadata_of(@files[identity]).links > 0 { continue }
 
     // If it was deleted after the snapshot, the next burst has yet to say how.
     if snapshot.has_file(identity) { continue }
     _ = @files.swap_remove(identity)
-    known.forget(identity)
+    released.push(identity)
   }
+
+  released
 }
 
 pub fn Pins.write_off(edit self, identity: Identity) {
@@ -77,7 +80,7 @@ pub fn Pins.write_off(edit self, identity: Identity) {
 pub fn Pins.find_moved_out(edit self, lesson: Lesson, state: State) -> List<Text> {
   known = state.originals
   inside = Set.of(state.snapshot.entries.filter_map((path, entry) => {
-    is_backup = entry.is_editors(path) or backups.is_old_version(lesson, known, path, entry)
+    is_backup = backups.is_backup(lesson, known, path, entry)
     if is_backup { none } else { known.seed_of(entry.identity) }
   }))
 

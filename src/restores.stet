@@ -66,5 +66,5 @@ pub fn put_back(home: Home, record: Record, edit attempt: Attempt, path: Str) {
   }
 
   draft.finish(home.folder)
-  attempt.go_on_from(home.folder, restored)
+  attempt.take_in_restore(home.folder, restored, path)
 }

@@ -30,7 +30,7 @@ fn Replay.tell(edit self, take step: Step, file: Entry) {
 fn Replay.backup_made_by(self, step: Step, file: Entry) -> Backup? {
   match step {
     :moved_out(path) => Backup { step, path, old_version: file }
-    :moved(path, to) | :moved_over(path, to) if backups.owner(@lesson, to) == path => Backup {
+    :moved(path, to) | :moved_over(path, to) if backups.bak_owner(@lesson, to) == path => Backup {
       step,
       path,
       old_version: file,
@@ -39,7 +39,7 @@ fn Replay.backup_made_by(self, step: Step, file: Entry) -> Backup? {
     :moved(path, to) if file.is_editors(to) => Backup { step, path, old_version: file }
     :made(_, :outside) | :replaced(_, :outside) => none
     :made(at, _) | :replaced(at, _) | :edited(at, _) | :overwrote(at, _, _) => {
-      path = try backups.owner(@lesson, at)
+      path = try backups.bak_owner(@lesson, at)
       old_version = try @layout.entries.get(path)
       if @layout.entries.get(at)?.kind != old_version.kind { return none }
       Backup { step, path, old_version, bak_path: at }
@@ -64,8 +64,8 @@ fn Replay.backup_used_by(self, step: Step) -> Backup? {
 fn Replay.clears_up_after_save(self, step: Step, file: Entry) -> Bool {
   step is :deleted(path) | :deleted_after_copy(path, _) | :unlinked(path, _)
     and @journal.latest() is some(:saved(saved))
-    and backups.owner(@lesson, path) == saved
-    and @is_kept_backup(path, file)
+    and backups.bak_owner(@lesson, path) == saved
+    and @is_leftover(path, file)
 }
 
 // Makes the backup part of its save, and so no step.
@@ -74,7 +74,7 @@ fn Replay.absorb(edit self, backup: Backup) {
   if backup.step is :moved_out(_) { @backups_outside.push(backup.old_version.identity) }
 
   bak_path = backup.bak_path else return
-  if @layout.entries.get(bak_path) is some(bak) { @kept.add(bak.identity) }
+  if @layout.entries.get(bak_path) is some(bak) { @seen_saves.add_bak_file(bak.identity) }
   made_room = @journal.latest() is some(:deleted(path)) and path == bak_path
   if made_room { @journal.drop_latest() }
 }
@@ -132,6 +132,7 @@ fn Replay.is_save(self, previous: Entry, outcome: Entry?) -> Bool {
 fn Replay.save(edit self, path: Str, previous: Entry, outcome: Entry?) {
   var latest = previous
   if @successor(previous, outcome) is some(successor) {
+    if @is_original(previous) { @seen_saves.add_saved_over(previous.identity) }
     @originals.inherit(previous.identity, successor.identity)
     latest = successor
   } else {
@@ -155,7 +156,7 @@ fn Replay.is_new_version(self, entry: Entry, previous: Entry) -> Bool {
   entry.kind is :file(_) and match @origin_of(entry) {
     :new_file => true
     :copy_of(_) => entry.text() == previous.text()
-      or @layout.path_with_text_of(entry, (path, other) => @is_kept_backup(path, other)) is none
+      or @layout.path_with_text_of(entry, (path, other) => @is_leftover(path, other)) is none
     :new_folder | :hard_link_to(_) | :hard_link_to_unseen | :symlink_to(_) | :outside => false
   }
 }

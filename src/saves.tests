@@ -5,7 +5,6 @@ import unix { FakeWatch }
 import ./attempts { Attempt }
 import ./mistakes
 import ./observer { Observer }
-import ./originals { Originals }
 import ./steps { Step }
 import ./student { Style }
 import ./teacher
@@ -48,8 +47,8 @@ fn Game.restart_coach(edit self) {
   // if that were deleted, nothing could tell it from the next file to get its number.
   if io.stat("backup") is some(outside) { io.rename("backup", "backup{outside.inode}") }
 
-  on_record = Originals { files: @attempt.state.originals.files }
-  @attempt = Attempt.resume(@home, @attempt.lesson, @attempt.state.snapshot, on_record)
+  state = copy @attempt.state
+  @attempt = Attempt.resume(@home, @attempt.lesson, state.snapshot, state.originals)
 }
 
 test "any series of saves with backups costs nothing" (saves: Saves, last: Save) {
