@@ -3,6 +3,7 @@
 import io
 import json { Json }
 import ./backups { SeenSaves }
+import ./departures { Departures }
 import ./events
 import ./goals { State }
 import ./interpreter
@@ -22,6 +23,7 @@ pub type Attempt {
   pub readonly history: History,
   pub readonly moves_left: Int? = none,
   held: Pins,
+  departures: Departures = Departures.new(),
   seen_saves: SeenSaves = SeenSaves.new(),
 }
 
@@ -72,17 +74,18 @@ pub fn Attempt.advance(edit self, home: io.Folder, take burst: Burst) -> List<St
       and not (old burst).has_missed_events
   }
 
-  var taken = List<Step>(), is_explained = false
+  var taken = List<Step>(), backups_outside = List<Identity>(), is_explained = false
   if not burst.has_missed_events {
     seen = events.from_changes(burst.changes, burst.after)
     replay = interpreter.replay(@lesson, @state.snapshot, seen, @state.originals, @seen_saves)
     is_explained = replay.explains(burst.after) and not burst.after.is_partial
     taken = replay.steps()
+    backups_outside = replay.backups_outside
+
     deleted = @held.unheld(@state.originals).filter(identity => replay.deleted_unread(identity))
     @state.originals = replay.originals
     @seen_saves = replay.seen_saves
     for identity in deleted { @forget(identity) }
-    for identity in replay.backups_outside { @held.write_off(identity) }
   }
 
   if not is_explained { @history = :events_missed }
@@ -90,19 +93,12 @@ pub fn Attempt.advance(edit self, home: io.Folder, take burst: Burst) -> List<St
   @moves_left = judge.moves_left(@lesson, @history)
   @state.snapshot = burst.after
   @seen_saves.forget_missing_bak_files(@state.snapshot)
-  @locate_originals(home)
+  @locate_originals(home, backups_outside)
   taken
 }
 
-// A spoiled original that's outside is no loss while the folder has its contents. It may be
-// restored all the same.
-pub fn Attempt.state_for_restoring(self, path: Str) -> State {
-  var state = copy @state
-  if @lesson.seed_at(path) is some(seed) and not @held.have_contents(state.originals, seed) {
-    state.moved_out.retain(moved => moved != path)
-  }
-
-  state
+pub fn Attempt.state_for_restoring(self) -> State {
+  State { ..@state, moved_out: @departures.intact(@state, @held) }
 }
 
 // Goes on from `state`, in which the coach has put back the file at `path`. That's no step.
@@ -113,10 +109,12 @@ pub fn Attempt.take_in_restore(edit self, home: io.Folder, take state: State, pa
   @locate_originals(home)
 }
 
-fn Attempt.locate_originals(edit self, home: io.Folder) {
+fn Attempt.locate_originals(edit self, home: io.Folder, backups_outside: [Identity] = []) {
   @held.hold(home, @state.snapshot, @state.originals)
   for identity in @held.release_deleted(@state.snapshot) { @forget(identity) }
-  @state.moved_out = @held.find_moved_out(@lesson, @state)
+
+  @departures.update(@lesson, @state, @held, backups_outside)
+  @state.moved_out = @departures.recoverable(@state, @held)
 }
 
 // Forgets an original that was deleted, since another file may get its inode number.

@@ -4,9 +4,7 @@
 
 import file_details
 import io
-import ./backups
-import ./goals { State }
-import ./lessons { Lesson, Seed }
+import ./lessons { Seed }
 import ./originals { Originals }
 import ./practice
 import ./snapshots { Identity, Snapshot }
@@ -15,9 +13,7 @@ import ./survey
 // How many more files the coach has to be able to open, once the originals are held.
 const spare_descriptors = 128
 
-// The `written_off` files are outside the folder, but don't count as moved out. One that's brought
-// back in is as good as ever.
-pub type Pins { files: Map<Identity, io.File>, written_off: Set<Identity> = Set() }
+pub type Pins { files: Map<Identity, io.File> }
 
 pub fn Pins.new() -> Pins { Pins { files: Map() } }
 
@@ -69,48 +65,12 @@ pub fn Pins.release_deleted(edit self, snapshot: Snapshot) -> List<Identity> {
   released
 }
 
-pub fn Pins.write_off(edit self, identity: Identity) {
-  for held, _ in @files {
-    if held.is_same_file(identity) { @written_off.add(held) }
-  }
-}
+pub fn Pins.identities(self) -> List<Identity> { @files.keys() }
 
-// The seeds that have an original outside the folder and nothing but backups inside it, if their
-// contents survive in that original or in the folder.
-pub fn Pins.find_moved_out(edit self, lesson: Lesson, state: State) -> List<Text> {
-  known = state.originals
-  inside = Set.of(state.snapshot.entries.filter_map((path, entry) => {
-    is_backup = backups.is_backup(lesson, known, path, entry)
-    if is_backup { none } else { known.seed_of(entry.identity) }
-  }))
+// Whether this file, which has to be held, includes the seed's contents, wherever it now is.
+pub fn Pins.has_contents(self, identity: Identity, seed: Seed) -> Bool {
+  file = @files[identity]
 
-  @written_off.retain(identity => @files.has(identity) and not state.snapshot.has_file(identity))
-  var found = List<Text>()
-  for identity, file in @files {
-    if @written_off.has(identity) or state.snapshot.has_file(identity) { continue }
-    seed = lesson.seed_at(known.seed_of(identity) else continue) else continue
-    if inside.has(seed.path) {
-      // Its contents count as destroyed, and freeing its name mustn't change that.
-      if not state.may_hold_contents(seed) { @written_off.add(identity) }
-    } else if holds_contents(file, seed) or state.may_hold_contents(seed) {
-      found.push(seed.path)
-    }
-  }
-
-  found
-}
-
-// Whether any of the seed's originals that still counts includes its contents, wherever it now is.
-pub fn Pins.have_contents(self, known: Originals, seed: Seed) -> Bool {
-  for identity, file in @files {
-    if @written_off.has(identity) { continue }
-    if known.is_file_of(seed.path, identity) and holds_contents(file, seed) { return true }
-  }
-
-  false
-}
-
-fn holds_contents(file: io.File, seed: Seed) -> Bool {
   // The student may be writing to it just now. It's read again after the next burst.
   contents = survey.read_contents(file) catch io.Error { reason: :changed | :busy, .. } {
     return true

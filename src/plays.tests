@@ -151,7 +151,7 @@ pub fn Play.run(edit self, command: Str) -> Bool {
 }
 
 pub fn Play.allows_restore(self, path: Str) -> Bool {
-  state = @attempt.state_for_restoring(path)
+  state = @attempt.state_for_restoring()
   _ = restores.allow(@attempt.lesson, :open, state, path) catch _ { return false }
   true
 }

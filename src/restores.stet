@@ -49,7 +49,7 @@ pub fn put_back(home: Home, record: Record, edit attempt: Attempt, path: Str) {
   // It's no step, and undoes none.
   claim attempt.history == old attempt.history
 
-  found = attempt.state_for_restoring(path) catch e { fail refusal("{e}") }
+  found = attempt.state_for_restoring() catch e { fail refusal("{e}") }
   seed = allow(record.lesson, record.stage, found, path)
   draft = Draft.new(home.folder, seed) catch e { fail refusal("{e}") }
   restored = {
