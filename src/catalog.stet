@@ -21,9 +21,9 @@ pub fn all() -> List<Lesson> {
 pub fn find(name: Str) -> Lesson? { all().first_where(lesson => lesson.name == name) }
 
 // Undoes `Lesson.source`. No built-in lesson's name is a valid lesson file.
-pub fn restore(source: Str) -> Lesson? {
+pub fn from_source(source: Str) -> Lesson? {
   if find(source) is some(lesson) { return lesson }
-  lesson_files.parse(source, was_accepted: true) catch _ { return none }
+  lesson_files.parse(source, checks_separate_goals: false) catch _ { return none }
 }
 
 fn goal(path: Str, take want: Want) -> Goal { Goal { path, want } }

@@ -14,7 +14,7 @@ fn entry(inode: Int, mode: Int, take kind: Kind) -> Entry {
   Entry { identity: Identity { device: 0, inode }, mode, kind }
 }
 
-pub fn start(lesson: Lesson) -> State {
+pub fn starting_folder(lesson: Lesson) -> State {
   var entries = Map<Text, Entry>(), known = Originals {}
   for path in lesson.folders {
     entries[path] = entry(entries.size, lessons.folder_mode, :folder)
@@ -30,7 +30,7 @@ pub fn start(lesson: Lesson) -> State {
 }
 
 // A folder that meets the goals, if any can. They have to include the implied ones.
-pub fn ending(lesson: Lesson) -> State {
+pub fn finished_folder(lesson: Lesson) -> State {
   var snapshot = Snapshot {}, known = Originals {}
   for inode, group in goals_by_file(lesson) {
     chosen = entry_for(group, inode)
@@ -86,7 +86,7 @@ fn entry_for(group: [Goal], inode: Int) -> Entry {
 
 // Sets of goals that no folder can meet together.
 pub fn conflicts(lesson: Lesson) -> List<List<Goal>> {
-  best = ending(lesson)
+  best = finished_folder(lesson)
   unmet = lesson.goals.filter(goal => not best.meets(goal))
   paths = Set.of(unmet.map(goal => copy goal.path))
 

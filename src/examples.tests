@@ -64,7 +64,7 @@ test "a lesson that's accepted can be built, and has a final state that passes" 
   expect attempt.verdict() == :unfinished
   expect io.list_names(".") == ["home"] and home.list_names() == ["practice"]
 
-  student.run(route_to(ending(lesson)))
+  student.run(route_to(finished_folder(lesson)))
   state = State { ..attempt.state, snapshot: survey.take_snapshot(home, practice.folder_name) }
   expect judge.verdict(lesson, state, :events_missed) == :passed
 

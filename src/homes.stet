@@ -84,7 +84,7 @@ pub fn Home.load(self) -> Record {
 
   contents = file.read_all()
   saved = json.decode_saved<SavedRecord>(contents) catch _ { fail Problem.damaged }
-  lesson = catalog.restore(saved.lesson) else fail Problem.damaged
+  lesson = catalog.from_source(saved.lesson) else fail Problem.damaged
 
   device = file.stat().device
   files = saved.originals.map(original => Original {

@@ -12,7 +12,7 @@ const max_file_bytes = 64 * 1024
 
 // `line` is none if no one line is at fault.
 pub data Flaw { line: Int? = none, reason: Text }
-pub data Refusal { flaws: List<Flaw> }
+pub data InvalidLesson { flaws: List<Flaw> }
 
 data Line { number: Int, statement: Statement }
 
@@ -26,18 +26,19 @@ type Reader {
 pub fn read(path: Path) -> Lesson {
   file = io.read(path, max_file_bytes) catch e {
     reason = if e.reason is :too_large { "it's over 64 KiB" } else { "{e.reason}" }
-    fail Refusal { flaws: [Flaw { reason }] }
+    fail InvalidLesson { flaws: [Flaw { reason }] }
   }
 
   parse(file)
 }
 
-// `was_accepted` is for an attempt's lesson, which may date from when a `separate` goal could name
-// any second path.
-pub fn parse(file: [u8], was_accepted: Bool = false) -> Lesson {
+// An attempt's lesson may date from when a `separate` goal could name any second path, so it's read
+// back without `checks_separate_goals`.
+pub fn parse(file: [u8], checks_separate_goals: Bool = true) -> Lesson {
   // There's something to do, and some folder passes.
   claim if succeeds {
-    not examples.start(result).completes(result) and examples.ending(result).completes(result)
+    not examples.starting_folder(result).completes(result)
+      and examples.finished_folder(result).completes(result)
   }
 
   var reader = Reader {}
@@ -53,19 +54,19 @@ pub fn parse(file: [u8], was_accepted: Bool = false) -> Lesson {
   reader.add_start(lines, edit lesson)
   reader.add_goals_and_limits(lines, edit lesson)
   endings.add_implied_goals(edit lesson)
-  reader.check_against_ending(lines, lesson, was_accepted)
+  reader.check_against_ending(lines, lesson, checks_separate_goals)
 
   if not reader.flaws.is_empty() {
-    fail Refusal { flaws: reader.flaws.sorted_by(flaw => flaw.line else Int.max_value()) }
+    fail InvalidLesson { flaws: reader.flaws.sorted_by(flaw => flaw.line else Int.max_value()) }
   }
 
   // These wait for a whole lesson, since a line that was dropped changes what's implied.
-  if examples.start(lesson).completes(lesson) {
-    fail Refusal { flaws: [Flaw { reason: "the starting folder already meets every goal" }] }
+  if examples.starting_folder(lesson).completes(lesson) {
+    fail InvalidLesson { flaws: [Flaw { reason: "the starting folder already meets every goal" }] }
   }
 
-  if not examples.ending(lesson).completes(lesson) {
-    fail Refusal { flaws: examples.conflicts(lesson).map(goals => conflict_flaw(goals)) }
+  if not examples.finished_folder(lesson).completes(lesson) {
+    fail InvalidLesson { flaws: examples.conflicts(lesson).map(goals => conflict_flaw(goals)) }
   }
 
   lesson
@@ -211,9 +212,15 @@ fn Reader.add_goals_and_limits(edit self, lines: [Line], edit lesson: Lesson) {
 }
 
 // Refuses the lines that don't suit what their paths are at the end.
-fn Reader.check_against_ending(edit self, lines: [Line], lesson: Lesson, was_accepted: Bool) {
+fn Reader.check_against_ending(
+  edit self,
+  lines: [Line],
+  lesson: Lesson,
+  checks_separate_goals: Bool,
+) {
   for line in lines {
-    if was_accepted and line.statement is :goal(Goal { want: :separate_from(_), .. }) { continue }
+    is_separate_goal = line.statement is :goal(Goal { want: :separate_from(_), .. })
+    if is_separate_goal and not checks_separate_goals { continue }
     (path, reason) = misfit(lesson, line.statement) else continue
     is_in_doubt = @doubtful.has(path)
       or (not lesson.has_goal_at(path) and @doubtful.any(other => names.is_within(other, path)))

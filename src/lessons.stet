@@ -38,7 +38,7 @@ pub data Lesson {
 pub const file_mode = 0o644
 pub const folder_mode = 0o755
 
-// What a record or a request keeps of the lesson, for `catalog.restore`.
+// What a record or a request keeps of the lesson, for `catalog.from_source`.
 pub fn Lesson.source(self) -> Text { @file_text else @name }
 
 // The file that starts at `path`.

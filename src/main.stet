@@ -1,7 +1,7 @@
 import cli
 import io
 import ./commands { Exit }
-import ./drafts { Draft }
+import ./restored_files { RestoredFile }
 import ./homes { Home, Problem }
 import ./practice
 import ./requests
@@ -18,11 +18,11 @@ claim never uses files except [
   io.Folder.lock,
   io.make_folders,
   practice.build,
-  Draft.new,
-  Draft.fill,
-  Draft.move_in,
-  Draft.finish,
-  Draft.discard,
+  RestoredFile.new,
+  RestoredFile.fill,
+  RestoredFile.move_in,
+  RestoredFile.finish,
+  RestoredFile.discard,
   Home.save,
   requests.try_send,
   requests.pending,

@@ -112,7 +112,7 @@ fn recognize(lesson: Lesson, state: State, moves_left: Int?) -> List<Mistake> {
 
   if state.snapshot.is_partial { return [:unreadable_folder] }
 
-  start = examples.start(lesson)
+  start = examples.starting_folder(lesson)
   early = early_links(lesson, state)
   var found = List<Mistake>()
   for goal in lesson.goals {
@@ -155,13 +155,13 @@ fn early_links(lesson: Lesson, state: State) -> List<Goal> {
   })
 
   if dangling.is_empty() { return [] }
-  var ending = examples.ending(lesson)
+  var finished = examples.finished_folder(lesson)
   for goal in dangling {
-    ending.snapshot.entries[goal.path] = state.snapshot.entries[goal.path]
+    finished.snapshot.entries[goal.path] = state.snapshot.entries[goal.path]
   }
 
-  ending.snapshot.resolve_links()
-  dangling.filter(goal => ending.meets(goal))
+  finished.snapshot.resolve_links()
+  dangling.filter(goal => finished.meets(goal))
 }
 
 fn Mistake.advises_a_move(self) -> Bool {

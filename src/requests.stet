@@ -27,7 +27,7 @@ fn Wish.text(self) -> Text {
 
 // Returns none for a request that has been answered.
 fn parse_wish(text: Str) -> Wish? {
-  path = text.strip_prefix(restore_prefix) else return :begin(try catalog.restore(text))
+  path = text.strip_prefix(restore_prefix) else return :begin(try catalog.from_source(text))
   if path.has('\0') { none } else { :restore(path) }
 }
 

@@ -1,7 +1,7 @@
 // Puts back one starting file that was destroyed, or says why not.
 
 import ./attempts { Attempt }
-import ./drafts { Draft }
+import ./restored_files { RestoredFile }
 import ./goals { State }
 import ./homes { Home, Record, Stage }
 import ./lessons { Lesson, Seed }
@@ -42,29 +42,29 @@ pub fn allow(lesson: Lesson, stage: Stage, state: State, path: Str) -> Seed {
 
 // The caller holds the home's lock. `record` is what's saved there, and the attempt is up to date.
 pub fn put_back(home: Home, record: Record, edit attempt: Attempt, path: Str) {
-  claim before Draft.new(_, made) { allow returned made }
+  claim before RestoredFile.new(_, made) { allow returned made }
   claim before Home.save(_, _) { allow returned _ }
-  claim before Draft.move_in(_, _) { Home.save returned _ }
+  claim before RestoredFile.move_in(_, _) { Home.save returned _ }
 
   // It's no step, and undoes none.
   claim attempt.history == old attempt.history
 
   found = attempt.state_for_restoring() catch e { fail refusal("{e}") }
   seed = allow(record.lesson, record.stage, found, path)
-  draft = Draft.new(home.folder, seed) catch e { fail refusal("{e}") }
+  file = RestoredFile.new(home.folder, seed) catch e { fail refusal("{e}") }
   restored = {
-    state = found.with_restored(seed, draft.fill())
+    state = found.with_restored(seed, file.fill())
 
     // The record comes first, so that the file is never there without counting as the original.
     home.save(Record { ..record, originals: state.originals })
-    draft.move_in(home.folder)
+    file.move_in(home.folder)
     state
   } catch e {
-    draft.discard(home.folder)
+    file.discard(home.folder)
     if home.load() != record { home.save(record) }
     fail refusal("{e}")
   }
 
-  draft.finish(home.folder)
+  file.finish(home.folder)
   attempt.take_in_restore(home.folder, restored, path)
 }

@@ -9,17 +9,17 @@ import ./practice
 import ./snapshots { Snapshot }
 import ./survey
 
-// The draft's folder is laid out like the home. `top` is the part that the home lacks: the file
-// itself, or the highest folder that's missing above it.
-pub type Draft { seed: Seed, name: Text, folder: io.Folder, top: Text }
+// It waits in a `folder` of its own, called `name`, which is laid out like the home. `top` is the
+// part that the home lacks: the file itself, or the highest folder that's missing above it.
+pub type RestoredFile { seed: Seed, name: Text, folder: io.Folder, top: Text }
 
-pub fn Draft.new(home: io.Folder, seed: Seed) -> Draft {
+pub fn RestoredFile.new(home: io.Folder, seed: Seed) -> RestoredFile {
   top = first_missing(home, seed)
 
   // A student may keep files in the home too, and so could have taken any fixed name.
   name = "coach-draft-{Random.below(Int.max_value())}"
   home.make_folders(name, durable: false)
-  Draft { seed, name, folder: home.subfolder(name), top }
+  RestoredFile { seed, name, folder: home.subfolder(name), top }
 }
 
 fn folder_names(seed: Seed) -> List<Text> {
@@ -45,7 +45,7 @@ fn first_missing(home: io.Folder, seed: Seed) -> Text {
 }
 
 // Makes the file and the folders above it, and returns what they'll be in the practice folder.
-pub fn Draft.fill(self) -> Snapshot {
+pub fn RestoredFile.fill(self) -> Snapshot {
   var folder = make_subfolder(@folder, practice.folder_name)
   for name in folder_names(@seed) { folder = make_subfolder(folder, name) }
 
@@ -66,15 +66,15 @@ fn make_subfolder(folder: io.Folder, name: Str) -> io.Folder {
 }
 
 // Fails if the student has taken the name meanwhile. It doesn't sync, so a failure moves nothing.
-pub fn Draft.move_in(self, home: io.Folder) {
+pub fn RestoredFile.move_in(self, home: io.Folder) {
   claim never uses files except [io.Folder.rename_new]
 
   @folder.rename_new(@top, @top, durable: false, into: home)
 }
 
-pub fn Draft.finish(self, home: io.Folder) {
+pub fn RestoredFile.finish(self, home: io.Folder) {
   home.sync(names.parent(@top))
   @discard(home)
 }
 
-pub fn Draft.discard(self, home: io.Folder) { home.remove_tree(@name) }
+pub fn RestoredFile.discard(self, home: io.Folder) { home.remove_tree(@name) }
