@@ -1,7 +1,7 @@
 import system { Disks, FakeDisk }
 import unix { FakeWatch }
 import ./catalog
-import ./observer { Observer }
+import ./coaches { Coach }
 import ./solutions
 import ./student
 import ./teacher
@@ -12,16 +12,10 @@ with Fs, Disk, Disks, FileInfo, FileControl = FakeDisk.new(), Watch = FakeWatch.
 type Pace = typed | pasted
 
 fn play(name: Str, commands: Str, pace: Pace) -> Attempt {
-  home = io.Folder.open_or_create("home")
-  var attempt = Attempt.begin(home, teacher.any_lesson(name))
-  var watcher = Observer.start("home")
+  var coach = Coach.begin(name)
   bursts: List<Str> = if pace is :typed { commands.split(';').list() } else { [commands] }
-  for burst in bursts {
-    student.run(burst)
-    _ = attempt.advance(home, watcher.next(home) else panic("the folder is still"))
-  }
-
-  attempt
+  for burst in bursts { _ = coach.watch(burst) }
+  take coach.attempt
 }
 
 test "each lesson starts unfinished, and has a solution" {
@@ -137,16 +131,14 @@ test "contents aren't destroyed by adding a lot to them" {
 type FewBytes = List<u8> where it.size <= 256
 
 test "written bytes destroy contents only by taking their place" (bytes: FewBytes) {
-  home = io.Folder.open_or_create("home")
-  var attempt = play("move", "", :typed), watcher = Observer.start("home")
+  var coach = Coach.begin("move")
   is_appended = each(true, false)
-  file = home.open_to_write("practice/notes.txt")
+  file = coach.home.open_to_write("practice/notes.txt")
   if not is_appended { file.resize(0) }
   file.add(concat([bytes, "x".repeat(each(1, 5000))]))
-  student.run("mv report.txt archive/report.txt")
-  _ = attempt.advance(home, watcher.next(home) else panic("the folder is still"))
+  _ = coach.watch("mv report.txt archive/report.txt")
   is_kept = is_appended or bytes.contains("Send the report by Friday.\n")
-  expect attempt.verdict()
+  expect coach.attempt.verdict()
     == if is_kept { Verdict.unfinished } else { :destroyed(:contents("notes.txt")) }
 }
 
@@ -312,14 +304,12 @@ fn Model.write(edit self, slot: Slot, take text: Text) {
 }
 
 fn play_model(name: Str, take model: Model, commands: List<Command>, compare: fn(Model, Attempt)) {
-  home = io.Folder.open_or_create("home")
-  var attempt = Attempt.begin(home, teacher.any_lesson(name))
-  var watcher = Observer.start("home")
+  var coach = Coach.begin(name)
   for command in commands + [Command.pause] {
     if model.apply(command) is some(line) { student.run(line) }
     if command is :pause {
-      _ = attempt.advance(home, watcher.next(home) else panic("the folder is still"))
-      compare(model, attempt)
+      _ = coach.catch_up()
+      compare(model, coach.attempt)
     }
   }
 }

@@ -90,7 +90,7 @@ test "a symbolic link that's made early is faulted just if it won't pass once th
   var game = Play.begin(lesson, "")
   student.run("ln -s {target} {link}; mkdir bin; mv run.sh bin/run.sh")
   game.pause()
-  expect is_faulted == (game.attempt.verdict() != :passed)
+  expect is_faulted == (game.verdict() != :passed)
 }
 
 test "modes are explained as ls shows them" {
@@ -223,11 +223,9 @@ fn obey_hints(name: Str, solution: Str, actions: Actions) {
     if not game.run(command) { return }
     game.pause()
     var truth = copy game.model
-    if game.attempt.verdict() is not :unfinished or not truth.has_essentials_at(truth.paths()) {
-      return
-    }
+    if game.verdict() is not :unfinished or not truth.has_essentials_at(truth.paths()) { return }
 
-    found = find(truth.lesson, game.attempt.state, game.attempt.moves_left)
+    found = find(truth.lesson, game.coach.attempt.state, game.coach.attempt.moves_left)
     for line in found.flat_map(mistake => obedient_commands(truth.lesson, mistake)) {
       words = shlex.split(line) else panic("its quotes are closed")
       is_warned_off = words is ["rm", path] | ["ln", "-f", _, path] | ["cp", _, path]
@@ -236,7 +234,7 @@ fn obey_hints(name: Str, solution: Str, actions: Actions) {
         )
       if not is_warned_off { _ = truth.run(words) }
       expect truth.has_essentials_at(truth.paths())
-      if game.attempt.history is :complete(_) {
+      if game.saw_all() {
         expect not truth.lesson.limits.any(limit => truth.has_broken(limit))
       }
     }

@@ -1,13 +1,11 @@
 // Plays drawn commands on both the fake disk and the model, with a coach watching.
-import io
 import shlex
-import ./attempts { Attempt }
+import ./coaches { Coach }
 import ./homes { Home, Record }
+import ./judge { Verdict }
 import ./model { Model }
-import ./observer { Observer }
 import ./restores
 import ./student
-import ./teacher
 
 // Chooses among the names that suit a command.
 pub type Pick = Int where 0 <= it < 60
@@ -41,22 +39,16 @@ pub type Action =
 
 pub type Actions = List<Action> where it.size <= 24
 
-pub data Play {
-  model: Model,
-  attempt: Attempt,
-  home: io.Folder,
-  watcher: Observer,
-  remaining: List<Text>,
-  typed: List<Text> = [],
-}
+pub data Play { model: Model, coach: Coach, remaining: List<Text>, typed: List<Text> = [] }
 
 pub fn Play.begin(name: Str, solution: Str) -> Play {
-  lesson = teacher.any_lesson(name)
-  home = io.Folder.open_or_create("home")
-  attempt = Attempt.begin(home, lesson)
+  coach = Coach.begin(name)
   remaining = solution.split(';').map(command => copy command.trim()).reversed()
-  Play { model: Model.new(lesson), attempt, home, watcher: Observer.start("home"), remaining }
+  Play { model: Model.new(coach.attempt.lesson), coach, remaining }
 }
+
+pub fn Play.verdict(self) -> Verdict { @coach.attempt.verdict() }
+pub fn Play.saw_all(self) -> Bool { @coach.attempt.history is :complete(_) }
 
 fn Model.existing(self, pick: Pick) -> Text {
   paths = @paths()
@@ -140,7 +132,7 @@ pub fn with_ending(actions: [Action], solution_size: Size) -> List<Action> {
 pub fn Play.run(edit self, command: Str) -> Bool {
   words = shlex.split(command) else panic("its quotes are closed")
   if words is ["restore", _] { @pause() }
-  if @attempt.verdict() is :passed | :over_limit(_) { return false }
+  if @verdict() is :passed | :over_limit(_) { return false }
 
   // After a paste that hid a step, the coach may take another file for the original.
   if words is ["restore", path] and not @allows_restore(path) { return false }
@@ -151,20 +143,20 @@ pub fn Play.run(edit self, command: Str) -> Bool {
 }
 
 pub fn Play.allows_restore(self, path: Str) -> Bool {
-  state = @attempt.state_for_restoring()
-  _ = restores.allow(@attempt.lesson, :open, state, path) catch _ { return false }
+  state = @coach.attempt.state_for_restoring()
+  _ = restores.allow(@coach.attempt.lesson, :open, state, path) catch _ { return false }
   true
 }
 
 fn Play.restore(edit self, path: Str) {
-  record = Record { lesson: @attempt.lesson, stage: :open }
-  restores.put_back(Home.open("home"), record, edit @attempt, path)
-  @watcher.overlook_arrival(path)
+  record = Record { lesson: @coach.attempt.lesson, stage: :open }
+  restores.put_back(Home.open("home"), record, edit @coach.attempt, path)
+  @coach.watcher.overlook_arrival(path)
 }
 
 // Lets the coach catch up.
 pub fn Play.pause(edit self) {
-  _ = @attempt.advance(@home, @watcher.next(@home) else panic("the folder is still"))
+  _ = @coach.catch_up()
   @typed.push("(pause)")
 }
 

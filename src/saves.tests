@@ -3,11 +3,10 @@ import io
 import system { Disks, FakeDisk }
 import unix { FakeWatch }
 import ./attempts { Attempt }
+import ./coaches { Coach }
 import ./mistakes
-import ./observer { Observer }
 import ./steps { Step }
 import ./student { Style }
-import ./teacher
 
 with Fs, Disk, Disks, FileInfo, FileControl = FakeDisk.new(), Watch = FakeWatch.new()
 
@@ -24,25 +23,12 @@ type Interlude = nothing | move_it | take_it_out_and_back | restart_the_coach
 data Save { style: Style, backup: Place, line: Line, then: Interlude }
 type Saves = List<Save> where it.size <= 6
 
-data Game { home: io.Folder, attempt: Attempt, watcher: Observer }
-
-fn Game.begin(statements: Str) -> Game {
-  home = io.Folder.open_or_create("home")
-  attempt = Attempt.begin(home, teacher.lesson(statements))
-  Game { home, attempt, watcher: Observer.start("home") }
-}
-
-fn Game.run(edit self, commands: Str) -> List<Step> {
-  student.run(commands)
-  @attempt.advance(@home, @watcher.next(@home) else panic("the folder is still"))
-}
-
-fn Game.save(edit self, path: Str, save: Save) {
-  taken = @run("save {save.style.name} {save.backup.suffix} {path} {save.line.name}")
+fn Coach.save(edit self, path: Str, save: Save) {
+  taken = @watch("save {save.style.name} {save.backup.suffix} {path} {save.line.name}")
   expect taken == [if save.style is :nano { Step.edited(path, []) } else { :saved(path) }]
 }
 
-fn Game.restart_coach(edit self) {
+fn Coach.restart(edit self) {
   // A new coach can't hold a backup that's outside, and the fake disk keeps no times of birth. So
   // if that were deleted, nothing could tell it from the next file to get its number.
   if io.stat("backup") is some(outside) { io.rename("backup", "backup{outside.inode}") }
@@ -56,47 +42,47 @@ test "any series of saves with backups costs nothing" (saves: Saves, last: Save)
   goal: Str = if is_original { `file a "first\n"; goal z original a` } else { "goal z line first" }
   moves = saves.count(save => save.then is :move_it)
     + 2 * saves.count(save => save.then is :take_it_out_and_back)
-  var game = Game.begin("{goal}; limit no-copies; limit max-moves {moves + 1}"), path = "a"
-  if not is_original { _ = game.run("write a first") }
+  var coach = Coach.begin("{goal}; limit no-copies; limit max-moves {moves + 1}"), path = "a"
+  if not is_original { _ = coach.watch("write a first") }
 
   for save in saves {
-    game.save(path, save)
+    coach.save(path, save)
     match save.then {
       :nothing => {}
       :move_it => {
-        _ = game.run("mv {path} {path}a")
+        _ = coach.watch("mv {path} {path}a")
         path += "a"
       }
       :take_it_out_and_back => {
-        _ = game.run("mv-out {path}")
-        if save.line is :first { expect game.attempt.verdict() == :unfinished }
-        _ = game.run("mv-in {path}")
+        _ = coach.watch("mv-out {path}")
+        if save.line is :first { expect coach.attempt.verdict() == :unfinished }
+        _ = coach.watch("mv-in {path}")
       }
       // The record has just the originals, and so no backup that was made by copying.
       :restart_the_coach => if is_original and saves.all(made => made.style is not :kate | :nano) {
-        game.restart_coach()
+        coach.restart()
       }
     }
   }
 
-  game.save(path, Save { ..last, line: :first })
-  left = game.attempt.state.snapshot.entries.keys().filter(name => name.ends_with(".bak"))
-  hints = mistakes.find(game.attempt.lesson, game.attempt.state, game.attempt.moves_left)
-  _ = game.run("mv {path} z")
+  coach.save(path, Save { ..last, line: :first })
+  left = coach.attempt.state.snapshot.entries.keys().filter(name => name.ends_with(".bak"))
+  hints = mistakes.find(coach.attempt.lesson, coach.attempt.state, coach.attempt.moves_left)
+  _ = coach.watch("mv {path} z")
   for name in left {
     expect hints.any(hint => hint is :extra(first, others) and (first == name or others.has(name)))
-    expect game.attempt.verdict() == :unfinished
-    expect game.run("rm {name}") == [:deleted(name)]
+    expect coach.attempt.verdict() == :unfinished
+    expect coach.watch("rm {name}") == [:deleted(name)]
   }
 
-  expect game.attempt.verdict() == :passed
+  expect coach.attempt.verdict() == :passed
   if saves.all(save => save.then is not :restart_the_coach) {
-    expect game.attempt.history is :complete(_)
+    expect coach.attempt.history is :complete(_)
   }
 }
 
 test "a save may give a file the line that another's backup holds" (earlier: Save, later: Save) {
-  var game = Game.begin(`file a "first\n"; file b; goal b line first; limit no-copies`)
-  game.save("a", Save { ..earlier, line: :other })
-  game.save("b", Save { ..later, line: :first })
+  var coach = Coach.begin(`file a "first\n"; file b; goal b line first; limit no-copies`)
+  coach.save("a", Save { ..earlier, line: :other })
+  coach.save("b", Save { ..later, line: :first })
 }

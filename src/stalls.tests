@@ -3,10 +3,8 @@ import io
 import system { Disks, FakeDisk }
 import tasks
 import unix { FakeWatch }
-import ./attempts { Attempt }
-import ./catalog
+import ./coaches { Coach }
 import ./narrator { Narrator }
-import ./observer { Observer }
 
 with Fs, Disk, Disks, FileInfo, FileControl = FakeDisk.new(), Watch = FakeWatch.new()
 
@@ -50,17 +48,16 @@ fn save(style: Style, path: Str, between_calls: Stall, in_write: Stall) {
 }
 
 fn said_of_save(name: Str, style: Style, between_calls: Stall, in_write: Stall) -> List<Text> {
-  lesson = catalog.find(name) else panic("it's in the catalog")
-  home = io.Folder.open_or_create("home")
-  var attempt = Attempt.begin(home, lesson), watcher = Observer.start("home")
+  var coach = Coach.begin(name)
+  path = copy coach.attempt.lesson.files[0].path
   var voice = Narrator.new("home"), said = List<Text>()
   end = Clock.monotonic() + 3s
   _ = tasks.all(
     () => while Clock.monotonic() < end {
-      taken = attempt.advance(home, watcher.next(home) else continue)
-      said.append(voice.update(attempt, taken))
+      taken = coach.try_catch_up() else continue
+      said.append(voice.update(coach.attempt, taken))
     },
-    () => save(style, lesson.files[0].path, between_calls, in_write),
+    () => save(style, path, between_calls, in_write),
   )
 
   said

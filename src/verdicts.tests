@@ -10,13 +10,13 @@ import ./solutions
 with Fs, Disk, Disks, FileInfo, FileControl = FakeDisk.new(), Watch = FakeWatch.new()
 
 fn complaint(game: Play, problem: Str) -> Text {
-  "{game.attempt.verdict()}, but {problem}: {game.typed.join("; ")}"
+  "{game.verdict()}, but {problem}: {game.typed.join("; ")}"
 }
 
 // Says how the verdict is harsher than the model's.
 fn unfairness(game: Play, further_moves: Int = 0) -> Text? {
   truth = Model { ..game.model, moves: game.model.moves + further_moves }
-  match game.attempt.verdict() {
+  match game.verdict() {
     :over_limit(limit) if not truth.may_have_broken(limit) => complaint(game, "it was kept")
     :unfinished | :destroyed(_) if truth.is_done() => complaint(game, "the goal was reached")
     :destroyed(_) if truth.has_essentials_at(truth.paths()) => complaint(game, "it's still there")
@@ -27,7 +27,7 @@ fn unfairness(game: Play, further_moves: Int = 0) -> Text? {
 // Says how the verdict differs from the model's, in either direction.
 fn disagreement(game: Play) -> Text? {
   truth = game.model
-  saw_all = game.attempt.history is :complete(_)
+  saw_all = game.saw_all()
   has_broken = truth.lesson.limits.any(limit => truth.has_broken(limit))
   has_lost =
     not truth.has_essentials_at(truth.paths() + truth.moved_out()) and not truth.hides_contents()
@@ -35,7 +35,7 @@ fn disagreement(game: Play) -> Text? {
     return complaint(game, "no event was missed")
   }
 
-  match game.attempt.verdict() {
+  match game.verdict() {
     :over_limit(_) => unfairness(game)
     _ if saw_all and has_broken => complaint(game, "a limit was broken")
     :passed if not truth.is_done() => complaint(game, "the goal wasn't reached")
@@ -96,13 +96,13 @@ test "freeing a destroyed file's name never takes away its restore" (actions: Ac
     }
   }
 
-  :destroyed(loss) = game.attempt.verdict() else return
+  :destroyed(loss) = game.verdict() else return
   path = loss.path()
   freeing = each("rm '{path}'", "mv-out '{path}'", "mv '{path}' z", "mv '{path}' z~")
   if not game.run(freeing) { return }
   game.pause()
-  expect game.attempt.verdict() is :destroyed(_) and game.allows_restore(path)
-  expect not game.attempt.state.moved_out.has(path)
+  expect game.verdict() is :destroyed(_) and game.allows_restore(path)
+  expect not game.coach.attempt.state.moved_out.has(path)
 }
 
 // What has happened since the last pause. `named` has the files that gained a name, and `unseen`
@@ -233,5 +233,5 @@ test "a teacher's lesson that has a solution is accepted, and that solution pass
     if game.run(command) { game.pause() }
   })
 
-  expect played.attempt.verdict() == :passed
+  expect played.verdict() == :passed
 }
