@@ -147,7 +147,8 @@ fn Model.apply(edit self, words: [Text]) -> Bool {
       @files[@names[path]].mode = Int(digits.parse_digits(8) else panic("a mode"))
     }
     ["vim" | "emacs" | "idea" | "sed", path, ..] => return @save(words[0], path, words.get(2))
-    ["save", style, suffix, path, ..] => return @save_with_backup(style, suffix, path, words.get(4))
+    ["save", editor, suffix, path, ..] =>
+      return @save_with_backup(editor, suffix, path, words.get(4))
     ["restore", path] => return @restore(path)
     else => return false
   }
@@ -238,16 +239,16 @@ fn Model.save(edit self, editor: Str, path: Str, line: Text?) -> Bool {
 }
 
 // It's a plain save, except that the old version may keep a name.
-fn Model.save_with_backup(edit self, style: Str, suffix: Str, path: Str, line: Text?) -> Bool {
+fn Model.save_with_backup(edit self, editor: Str, suffix: Str, path: Str, line: Text?) -> Bool {
   backup = if suffix == "outside" { "../backup" } else { "{path}{suffix}" }
   previous = copy @names.get(path) else return false
   if @at(backup)?.kind == :folder or @names.get(backup) == previous { return false }
   if not @save("sed", path, line) { return false }
 
   // No event reports a hard link that's made outside, so it can't be told from the student's own.
-  is_link = style == "perl" and not @names.has(backup)
+  is_link = editor == "perl" and not @names.has(backup)
   if suffix == "outside" and not is_link { @files[previous].was_left_outside_by_a_save = true }
-  if style == "vim" { _ = @names.swap_remove(backup) } else { @names[backup] = previous }
+  if editor == "vim" { _ = @names.swap_remove(backup) } else { @names[backup] = previous }
   true
 }
 

@@ -10,7 +10,8 @@ import ./student
 // Chooses among the names that suit a command.
 pub type Pick = Int where 0 <= it < 60
 
-pub type Editor = vim | emacs | idea | sed
+// The editors that student.tests has a command for.
+pub type EditorCommand = vim | emacs | idea | sed
 
 pub type Action =
   | proceed  // with the next command of a solution
@@ -26,13 +27,13 @@ pub type Action =
   | mkdir(Pick)
   | spoil(Pick)
   | chmod(Pick, Pick)
-  | save(Editor, Pick, is_changed: Bool)
+  | save(EditorCommand, Pick, is_changed: Bool)
   | save_with_backup(manner: Pick, path: Pick, is_changed: Bool)
   | restore(Pick)
   // Chance seldom makes these series. Each runs one command now, and adds more to the solution.
   | put_back(Pick, Pick)
   | overwrite(Pick, Pick)
-  | mend_typo(Editor, Pick)
+  | mend_typo(EditorCommand, Pick)
   | put_backup_away(Pick)
   | detour(Pick, Pick)
   | delete_and_restore(Pick, with_folders: Bool)
@@ -115,9 +116,9 @@ pub fn command_for(truth: Model, action: Action, edit remaining: List<Text>, ser
       "rm '{if with_folders { path.cut('/').0 } else { path[..] }}'"
     }
     :save_with_backup(manner, path, is_changed) => {
-      style = ["sed", "perl", "vim", "emacs", "script"][manner % 5]
+      editor = ["sed", "perl", "vim", "vim_with_backup", "script"][manner % 5]
       suffix = ["outside", ".bak", "~"][manner % 3]
-      "save {style} {suffix} '{truth.existing(path)}' {if is_changed { "line{serial}" } else { "" }}"
+      "save {editor} {suffix} '{truth.existing(path)}' {if is_changed { "line{serial}" } else { "" }}"
     }
     :save(editor, path, false) => "{editor.name} '{truth.existing(path)}'"
     :save(editor, path, true) => "{editor.name} '{truth.existing(path)}' line{serial}"

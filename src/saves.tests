@@ -4,9 +4,9 @@ import system { Disks, FakeDisk }
 import unix { FakeWatch }
 import ./attempts { Attempt }
 import ./coaches { Coach }
+import ./editors { Editor }
 import ./mistakes
 import ./steps { Step }
-import ./student { Style }
 
 with Fs, Disk, Disks, FileInfo, FileControl = FakeDisk.new(), Watch = FakeWatch.new()
 
@@ -20,12 +20,12 @@ table Place | suffix: Str {
 type Line = first | typo | other
 type Interlude = nothing | move_it | take_it_out_and_back | restart_the_coach
 
-data Save { style: Style, backup: Place, line: Line, then: Interlude }
+data Save { editor: Editor, backup: Place, line: Line, then: Interlude }
 type Saves = List<Save> where it.size <= 6
 
 fn Coach.save(edit self, path: Str, save: Save) {
-  taken = @watch("save {save.style.name} {save.backup.suffix} {path} {save.line.name}")
-  expect taken == [if save.style is :nano { Step.edited(path, []) } else { :saved(path) }]
+  taken = @watch("save {save.editor.name} {save.backup.suffix} {path} {save.line.name}")
+  expect taken == [if save.editor is :nano { Step.edited(path, []) } else { :saved(path) }]
 }
 
 fn Coach.restart(edit self) {
@@ -59,7 +59,7 @@ test "any series of saves with backups costs nothing" (saves: Saves, last: Save)
         _ = coach.watch("mv-in {path}")
       }
       // The record has just the originals, and so no backup that was made by copying.
-      :restart_the_coach => if is_original and saves.all(made => made.style is not :kate | :nano) {
+      :restart_the_coach => if is_original and saves.all(made => made.editor is not :kate | :nano) {
         coach.restart()
       }
     }

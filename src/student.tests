@@ -1,8 +1,13 @@
 // Plays a student on the fake disk. Each command makes the calls that its real namesake does.
+//
+// "save EDITOR BACKUP PATH [LINE]" is just a save, as editors.tests makes it. BACKUP is a suffix,
+// "outside" or "none". "vim PATH [LINE]", and the same with emacs, idea or sed, is that save with
+// the editor's usual backup, after any other files that the editor makes while it's open.
 import file_details
 import io
 import shlex
 import unix { FileControl }
+import ./editors { Editor, write }
 import ./names
 
 // Runs commands such as "cp a b; rm a" or "cp a b && rm a" in home/practice.
@@ -46,27 +51,27 @@ fn run_one(folder: io.Folder, words: [Text]) {
         mode: Int(digits.parse_digits(8) else panic("a mode")),
       )
     }
-    ["vim", path, ..] => save_like_vim(folder, path, edited(folder, path, words.get(2)))
-    ["emacs", path, ..] => save_like_emacs(folder, path, edited(folder, path, words.get(2)))
-    ["idea", path, ..] => save_like_idea(folder, path, edited(folder, path, words.get(2)))
-    ["sed", path, ..] => {
-      write(folder, "sedAb12Cd", edited(folder, path, words.get(2)))
-      folder.rename("sedAb12Cd", path)
-    }
-    ["save", style, suffix, path, ..] => save_with_backup(
-      Style.from_name(style) else panic("unknown style"),
-      "home/practice/{path}",
-      if suffix == "outside" { "backup" } else { "home/practice/{path}{suffix}" },
-      edited(folder, path, words.get(4)),
+    ["save", editor, backup, path, ..] => save(
+      folder,
+      Editor.from_name(editor) else panic("unknown editor"),
+      backup,
+      path,
+      words.get(4),
     )
+    ["vim", path, ..] => {
+      write(folder, names.join(names.parent(path), ".{names.last_name(path)}.swp"), [0xb0])
+      write(folder, "4913", "")
+      folder.remove("4913")
+      save(folder, :vim, "~", path, words.get(2))
+    }
+    ["emacs", path, ..] => {
+      write(folder, "#{names.last_name(path)}#", edited(folder, path, words.get(2)))
+      save(folder, :emacs, "~", path, words.get(2))
+    }
+    ["idea", path, ..] => save(folder, :idea, "___jb_old___", path, words.get(2))
+    ["sed", path, ..] => save(folder, :sed, "none", path, words.get(2))
     else => panic("unknown command")
   }
-}
-
-fn write(folder: io.Folder, path: Str, contents: [u8]) {
-  file = folder.open_to_write(path)
-  file.resize(0)
-  file.add(contents)
 }
 
 // An editor saves the line that it's given, or else the file as it was.
@@ -74,45 +79,12 @@ fn edited(folder: io.Folder, path: Str, line: Text?) -> List<u8> {
   if line is some(typed) { "{typed}\n".bytes } else { folder.read(path) }
 }
 
-fn save_like_vim(folder: io.Folder, path: Str, contents: [u8]) {
-  swap_file = names.join(names.parent(path), ".{names.last_name(path)}.swp")
-  write(folder, swap_file, [0xb0])
-  write(folder, "4913", "")
-  folder.remove("4913")
-  folder.rename(path, "{path}~")
-  write(folder, path, contents)
-  folder.remove("{path}~")
-}
-
-fn save_like_emacs(folder: io.Folder, path: Str, contents: [u8]) {
-  write(folder, "#{names.last_name(path)}#", contents)
-  folder.rename(path, "{path}~")
-  write(folder, path, contents)
-}
-
-fn save_like_idea(folder: io.Folder, path: Str, contents: [u8]) {
-  write(folder, "{path}___jb_tmp___", contents)
-  folder.rename(path, "{path}___jb_old___")
-  folder.rename("{path}___jb_tmp___", path)
-  folder.remove("{path}___jb_old___")
-}
-
-// The ways to save with a backup, as in "save sed .bak a new". Only `vim` removes it afterward, and
-// only `nano` writes in place.
-pub type Style = sed | perl | vim | emacs | script | kate | nano
-
-fn save_with_backup(style: Style, path: Str, backup: Str, contents: [u8]) {
-  top = io.Folder.open_to_edit(".")
-  draft = names.join(names.parent(path), "XXAb12Cd")
-  if style is :sed | :perl { write(top, draft, contents) }
-  if style is :vim | :emacs | :nano { top.remove(backup) }
-  match style {
-    :perl if not top.exists(backup) => file_details.make_hard_link_in(top, path, backup)
-    :kate | :nano => write(top, backup, top.read(path))
-    else => top.rename(path, backup)
+fn save(folder: io.Folder, editor: Editor, backup: Str, path: Str, line: Text?) {
+  backup_path: Text? = match backup {
+    "none" => none
+    "outside" => "backup"
+    else => "home/practice/{path}{backup}"
   }
 
-  if style is :script | :kate { write(top, draft, contents) }
-  if style is :vim | :emacs | :nano { write(top, path, contents) } else { top.rename(draft, path) }
-  if style is :vim { top.remove(backup) }
+  editors.save(editor, "home/practice/{path}", backup_path, edited(folder, path, line))
 }
