@@ -159,7 +159,9 @@ test "a copy that was made earlier doesn't become the original by taking its pla
 }
 
 test "a save is seen even if the new file gets the inode number of an old backup" {
-  commands = "cp report.txt report.txt~; touch .report.txt.swp; vim report.txt; mv report.txt archive/report.txt"
+  // Vim removes that backup, and Emacs moves the file onto it.
+  saved = "cp report.txt report.txt~; touch .report.txt.swp; {each("vim", "emacs")} report.txt"
+  commands = "{saved}; mv report.txt archive/report.txt"
   expect play("move", commands, :typed).verdict() == :passed
 }
 
