@@ -35,7 +35,8 @@ fn has_later_version(known: Originals, identity: Identity) -> Bool {
   files[position + 1..].any(later => later.seed == files[position].seed)
 }
 
-// It isn't kept in the record. It only matters to limits, which end when a coach stops.
+// The record doesn't keep this. It only affects steps, which aren't judged once a coach has
+// stopped.
 pub type SeenSaves {
   saved_over: List<Identity> = [],   // the originals that a new version replaced
   bak_files: Set<Identity> = Set(),  // the .bak files that saves made
@@ -64,8 +65,8 @@ pub fn SeenSaves.is_leftover(
     and (@bak_files.has(identity) or has_later_version(known, identity))
 }
 
-// Whether `entry` is a copy if it has the contents of this original, which has a leftover's kind of
-// name. If we didn't see that saved over, it's an old version only to the same seed's other files.
+// Whether `entry` may be a copy of `original`, although that's named like a backup. A resumed coach
+// didn't see the save, but the record still shows that a file is no copy of its own old version.
 pub fn SeenSaves.may_be_source(self, known: Originals, original: Original, entry: Entry) -> Bool {
   if @was_saved_over(original.identity) { return false }
   not has_later_version(known, original.identity)

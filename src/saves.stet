@@ -30,11 +30,8 @@ fn Replay.tell(edit self, take step: Step, file: Entry) {
 fn Replay.backup_made_by(self, step: Step, file: Entry) -> Backup? {
   match step {
     :moved_out(path) => Backup { step, path, old_version: file }
-    :moved(path, to) | :moved_over(path, to) if backups.bak_owner(@lesson, to) == path => Backup {
-      step,
-      path,
-      old_version: file,
-      bak_path: to,
+    :moved(path, to) | :moved_over(path, to) if backups.bak_owner(@lesson, to) == path => {
+      Backup { step, path, old_version: file, bak_path: to }
     }
     :moved(path, to) if file.is_editors(to) => Backup { step, path, old_version: file }
     :made(_, :outside) | :replaced(_, :outside) => none
