@@ -21,7 +21,7 @@ These are the ones that neither SPEC.md nor README.md gives.
 ### Verdicts
 - A lesson is passed as soon as the folder is still with every goal met and nothing extra in it.
 - A pass or a broken limit that a watching coach found stands until the next start or reset, even if events are missed later. `check` records nothing.
-- After something is destroyed the coach goes on judging, so a student who brings the contents back can still pass.
+- After a broken limit, the coach only waits for a reset. After something is destroyed it goes on judging, so a student who brings the contents back can still pass.
 - A pass on the final state alone is a pass, even if it escaped a limit. The message and the saved attempt say which kind it was.
 
 ### Steps and limits
@@ -35,11 +35,11 @@ These are the ones that neither SPEC.md nor README.md gives.
 ### Editors and saves
 - Editors' temporary files are known by name (src/names.stet). A folder is never one, and nor is a name that just ends in .tmp or .bak. A file is gone once it has such a name, so `mv ./-f f~` passes for deleting it. Moves and copies of an original still count under any name, until it's saved over.
 - **A save** makes a file and puts it in an old one's place within one burst, whoever does it, so `cp a x && mv x a` and `mv a ../old && cp ../new a` are saves. Only a file with a draft's name, such as `a.vsctmp`, may have been made earlier. It's no save if the new file is a copy of another in the folder, a backup that's put back later, or moved in from outside. A save is one step and breaks no limit, but it does break a hard link. The new file is still the original if the coach saw the save, and otherwise looks like a copy.
-- **A save's backup** is moved, linked or copied in the same burst, with no step but the making of the draft between it and the save. It may come before a write in place too, so a pasted `cp a a.bak && echo x >> a` is no copy. It's outside the practice folder, has an editor's temporary name, or has the file's own name plus `.bak`. Under any other name it's the student's own move or copy. That includes `a.orig`, and the `a.txz.bak` that Vim picks if `a.txt.bak` is taken and `backup` is off.
+- **A save's backup** is moved, linked or copied in the same burst, with no step but the making of the draft between it and the save. It may come before a write in place too, so a pasted `cp a a.bak && echo x >> a` is no copy. It's outside the practice folder, has an editor's temporary name, or has the file's own name plus `.bak` where the lesson doesn't name that path. Under any other name it's the student's own move or copy. That includes `a.orig`, and the `a.txz.bak` that Vim picks if `a.txt.bak` is taken and `backup` is off.
 - **A `.bak` that's left behind** is an extra file like any other, so moving it is a move, and a new file with its text is a copy. The one exception is that giving an existing file its text is no copy, even by `cp a.bak a`.
 
 ### Missed events
-- Events count as missed after the coach was stopped, a queue overflows, watches run out, a path is longer than Linux can watch or a folder can't be read, and whenever a name or contents change with no event to explain it. That lasts until the next start or reset.
+- Events count as missed after the coach was stopped, a queue overflows, watches run out, a path is longer than Linux can watch or a folder can't be read, and whenever a name or contents change with no event to explain it. The coach says so, and that lasts until the next start or reset.
 - Any change in the practice folder during a suspension counts as work, even to an editor's temporary file, or one that's undone. So may one within a few hundredths of a second on either side. The rest of that burst goes unseen too. A suspension in which nothing changed costs nothing.
 - Commands in a suspension of under two seconds are read as one burst. One of nearly two seconds, or one while the coach is busy with a large folder, may be taken for a longer one.
 
