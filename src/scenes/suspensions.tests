@@ -33,6 +33,33 @@ fn act_while_suspended(coach: HostProcess, commands: Str, time: Duration = 5s) -
   coach.stdout()[already_said..]
 }
 
+fn play_with(drawn: [Suspension]) {
+  coach = start_lesson("file a; goal done folder; limit max-moves 6")
+  var has_worked_unseen = false
+  for suspension in drawn {
+    // What's done just before a suspension, or just after the last, is no part of it.
+    type_commands("touch x~")
+    _ = tasks.sleep(50ms + 5ms * suspension.after_ms)
+
+    // One that's within a tenth of a second below the limit may be taken either way.
+    time = if suspension.tenths == 19 { 2s } else { 100ms * suspension.tenths }
+    coach.signal(:stop)
+    if suspension.has_request { write_file("home/coach-request", "") }
+    type_commands(suspension.work.commands)
+    _ = tasks.sleep(time)
+    coach.signal(:cont)
+
+    // A busy coach finishes its file operations before it notices a long suspension, and NOTES.md
+    // lets a change in that moment count as made during it.
+    _ = tasks.sleep(if time >= 2s { 100ms } else { 50ms })
+    if time >= 2s and suspension.work is not :nothing { has_worked_unseen = true }
+  }
+
+  _ = act(coach, "mkdir done")
+  expect coach.stdout().contains(missed) == has_worked_unseen
+  expect coach.stdout().ends_with("{if has_worked_unseen { passed_unseen } else { passed }}\n")
+}
+
 test "honest work during a suspension breaks no limit" with scenarios {
   on_machine(() => {
     coach = start_lesson("rename")
@@ -74,28 +101,25 @@ test "a suspension in which nothing changed costs nothing" with scenarios {
 test "limits are judged unless the folder changed in a suspension of two seconds or more" (
   drawn: Suspensions,
 ) with scenarios {
+  on_machine(() => play_with(drawn))
+}
+
+test "work just after a suspension is judged, even if the coach was busy" with scenarios {
+  on_machine(() => play_with([
+    Suspension { after_ms: 0, tenths: 2, work: :move, has_request: true },
+    Suspension { after_ms: 78, tenths: 20, work: :nothing, has_request: false },
+  ]))
+}
+
+test "an idle coach judges work that comes 50 ms after a suspension" with scenarios {
   on_machine(() => {
-    coach = start_lesson("file a; goal done folder; limit max-moves 6")
-    var has_worked_unseen = false
-    for suspension in drawn {
-      // What's done just before a suspension, or just after the last, is no part of it.
-      type_commands("touch x~")
-      _ = tasks.sleep(50ms + 5ms * suspension.after_ms)
-
-      // One that's within a tenth of a second below the limit may be taken either way.
-      time = if suspension.tenths == 19 { 2s } else { 100ms * suspension.tenths }
-      coach.signal(:stop)
-      if suspension.has_request { write_file("home/coach-request", "") }
-      type_commands(suspension.work.commands)
-      _ = tasks.sleep(time)
-      coach.signal(:cont)
-      _ = tasks.sleep(50ms)
-      if time >= 2s and suspension.work is not :nothing { has_worked_unseen = true }
-    }
-
-    _ = act(coach, "mkdir done")
-    expect coach.stdout().contains(missed) == has_worked_unseen
-    expect coach.stdout().ends_with("{if has_worked_unseen { passed_unseen } else { passed }}\n")
+    coach = start_lesson("swap")
+    _ = tasks.sleep(300ms)
+    coach.signal(:stop)
+    _ = tasks.sleep(2s)
+    coach.signal(:cont)
+    _ = tasks.sleep(50ms)
+    expect act(coach, usual_swap).ends_with("{passed}\n")
   })
 }
 
